@@ -1,5 +1,6 @@
 // Sample values that the tests share.
 import ./optics { Lens, Lenses }
+import ./products { PriceList, Product, Specification }
 
 pub const lens = Lens {
   sphere: -2.00,
@@ -11,3 +12,19 @@ pub const lens = Lens {
 }
 
 pub const lenses = Lenses { right: lens, left: lens }
+
+pub const prices = PriceList {
+  single_vision: 40,
+  bifocal: 70,
+  progressive: 150,
+  standard: 5,
+  polycarbonate: 20,
+  high_index: 55,
+  anti_reflective: 30.50,
+  photochromic: 60,
+  polarized: 48,
+}
+
+// This costs 60.00.
+pub const product = Product { design: :single_vision, material: :polycarbonate }
+pub const specification = Specification { lenses, product }

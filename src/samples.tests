@@ -13,6 +13,10 @@ pub const lens = Lens {
 
 pub const lenses = Lenses { right: lens, left: lens }
 
+// Each of these is well outside tolerance of `lenses`, and of the other.
+pub const off_axis = Lenses { ..lenses, left: Lens { ..lens, axis: 10 } }
+pub const stronger = Lenses { ..lenses, right: Lens { ..lens, sphere: -2.50 } }
+
 pub const prices = PriceList {
   single_vision: 40,
   bifocal: 70,
@@ -28,3 +32,6 @@ pub const prices = PriceList {
 // This costs 60.00.
 pub const product = Product { design: :single_vision, material: :polycarbonate }
 pub const specification = Specification { lenses, product }
+
+// This costs 30.50 more.
+pub const coated = Product { ..product, anti_reflective: true }

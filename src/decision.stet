@@ -1,0 +1,99 @@
+// Decides who pays for a remake.
+import json { Json }
+import ./optics { Lenses }
+import ./products { Money, PriceList, Specification }
+import ./tolerances { Deviation, Tolerances }
+
+// A pair that the lab took on. It keeps the tolerances of that day, so that widening them later
+// can't turn a lab error into the shop's cost.
+pub data Pair { specification: Specification, tolerances: Tolerances }
+
+// What a shop sends with a returned pair: its measurements, and what to make in its place.
+pub data Submission { measured: Lenses, specification: Specification }
+
+pub type Reason = lab_error | upgrade | changed_prescription | no_fault_found
+pub type Outcome = free | allowance | price
+
+pub data Decision is Json {
+  reason: Reason,
+  outcome: Outcome,
+  price: Money,              // what the shop owes
+  faults: List<Deviation>,   // how the returned pair differs from its order
+  changes: List<Deviation>,  // how the new specification does
+}
+
+pub fn decide(
+  returned: Pair,
+  submission: Submission,
+  prices: PriceList,
+  has_allowance: Bool,
+) -> Decision {
+  spec is_good = returned.accepts(submission.measured)
+  spec old_price = prices.price_of(returned.specification.product)
+  spec new_price = prices.price_of(submission.specification.product)
+
+  claim result.reason
+    == if not is_good {
+      :lab_error
+    } else if new_price > old_price {
+      :upgrade
+    } else if not returned.accepts(submission.specification.lenses) {
+      :changed_prescription
+    } else {
+      :no_fault_found
+    }
+
+  claim (result.outcome == :free) == (not is_good and new_price <= old_price)
+  claim (result.outcome == :allowance) == (is_good and new_price <= old_price and has_allowance)
+  claim if result.outcome == :price {
+    result.price == if is_good { new_price } else { new_price - old_price }
+  }
+
+  // The harms: paying for the lab's mistake, paying twice over, and paying more than for a new
+  // order.
+  claim if not is_good { result.outcome != :allowance }
+  claim if not is_good and submission.specification.product == returned.specification.product {
+    result.price == 0
+  }
+
+  claim if result.outcome != :price { result.price == 0 }
+  claim 0 <= result.price <= new_price
+
+  Pair { specification: ordered, tolerances: limits } = returned
+  faults = limits.deviations(ordered.lenses, submission.measured)
+  changes = limits.deviations(ordered.lenses, submission.specification.lenses)
+  full_price = prices.price_of(submission.specification.product)
+  extra = full_price - prices.price_of(ordered.product)
+  is_upgrade = extra > 0
+
+  reason = reason_for(not faults.is_empty(), is_upgrade, not changes.is_empty())
+  outcome = outcome_for(reason, is_upgrade, has_allowance)
+  price: Money = if outcome != :price {
+    0
+  } else if reason == :lab_error {
+    extra
+  } else {
+    full_price
+  }
+
+  Decision { reason, outcome, price, faults, changes }
+}
+
+table reason_for(is_faulty: Bool, is_upgrade: Bool, is_changed: Bool) -> Reason {
+  true  | _     | _     => :lab_error
+  false | true  | _     => :upgrade
+  false | false | true  => :changed_prescription
+  false | false | false => :no_fault_found
+}
+
+table outcome_for(reason: Reason, is_upgrade: Bool, has_allowance: Bool) -> Outcome {
+  _          | true  | _     => :price
+  :lab_error | false | _     => :free
+  _          | false | true  => :allowance
+  _          | false | false => :price
+}
+
+// Whether these lenses are within tolerance of what this pair was meant to be.
+pub spec fn Pair.accepts(self, lenses: Lenses) -> Bool {
+  @tolerances.accepts_pair(@specification.lenses, lenses)
+}

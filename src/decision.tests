@@ -1,0 +1,70 @@
+import ./optics { Lens }
+import ./products { Product }
+import ./samples { coated, lens, lenses, off_axis, prices, product, specification, stronger }
+
+const returned = Pair { specification, tolerances: tolerances.usual }
+
+fn verdict(
+  measured: Lenses,
+  wanted: Lenses,
+  new_product: Product,
+  has_allowance: Bool,
+) -> (Reason, Outcome, Money) {
+  submission = Submission {
+    measured,
+    specification: Specification { lenses: wanted, product: new_product },
+  }
+
+  decision = decide(returned, submission, prices, has_allowance)
+  (decision.reason, decision.outcome, decision.price)
+}
+
+test "a lab error is free, even if the prescription has changed too" {
+  expect verdict(off_axis, each(lenses, stronger), product, each(true, false))
+    == (:lab_error, :free, 0)
+}
+
+test "a changed prescription uses the allowance, or else costs a new pair" {
+  expect verdict(lenses, stronger, product, true) == (:changed_prescription, :allowance, 0)
+  expect verdict(lenses, stronger, product, false) == (:changed_prescription, :price, 60)
+}
+
+test "a good pair that's ordered again is paid for in the same way" {
+  nearly = Lenses { ..lenses, left: Lens { ..lens, axis: 1 } }
+  expect verdict(nearly, nearly, product, true) == (:no_fault_found, :allowance, 0)
+  expect verdict(lenses, lenses, product, false) == (:no_fault_found, :price, 60)
+}
+
+test "an upgrade of a good pair costs a new pair, and never uses the allowance" {
+  expect verdict(lenses, each(lenses, stronger), coated, each(true, false))
+    == (:upgrade, :price, 90.50)
+}
+
+test "an upgrade after a lab error costs only the difference" {
+  expect verdict(off_axis, lenses, coated, each(true, false)) == (:lab_error, :price, 30.50)
+}
+
+test "a cheaper product, or another at the same price, is no upgrade and earns no refund" {
+  cheaper = Product { ..product, material: :standard }
+  expect verdict(off_axis, lenses, cheaper, true) == (:lab_error, :free, 0)
+  expect verdict(lenses, stronger, cheaper, false) == (:changed_prescription, :price, 45)
+
+  flat = PriceList { ..prices, anti_reflective: 0 }
+  submission = Submission {
+    measured: off_axis,
+    specification: Specification { lenses, product: coated },
+  }
+
+  expect decide(returned, submission, flat, true).outcome == :free
+}
+
+test "measurements are compared with the old order, and not with the new one" {
+  submission = Submission {
+    measured: off_axis,
+    specification: Specification { lenses: stronger, product },
+  }
+
+  decision = decide(returned, submission, prices, true)
+  expect decision.faults == [Deviation { eye: :left, property: :axis }]
+  expect decision.changes == [Deviation { eye: :right, property: :sphere }]
+}

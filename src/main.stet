@@ -12,10 +12,12 @@ import server/saved_state
 import ./accounts
 import ./shops
 import ./state { database, lab_role }
+import ./terms
 
 fn add_routes(edit router: http.Router<Text>) {
   accounts.add_routes(edit router)
   shops.add_routes(edit router)
+  terms.add_routes(edit router)
   router.health("/healthz", () => true)
 }
 

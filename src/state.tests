@@ -1,8 +1,11 @@
 // These tests break each rule in `State.rules` on purpose. The routes never do, so nothing else
 // would notice if a rule were weakened or removed.
 
+import ./samples { prices }
+
 fn sample_state() -> State {
   var state = State {}
+  state.set_terms(Terms { prices })
   for id in ["ann", "bo"] { state.add_shop(id, Shop { name: id }) }
   state
 }
@@ -21,4 +24,10 @@ test "only the lab adds shops" {
   expect broken_rule("lab", state => state.add_shop("cy", Shop { name: "cy" })) is none
   expect broken_rule("ann", state => state.add_shop("cy", Shop { name: "cy" }))
     == "only the lab adds shops"
+}
+
+test "only the lab sets the terms" {
+  cheaper = Terms { prices: PriceList { ..prices, bifocal: 1 } }
+  expect broken_rule("lab", state => state.set_terms(cheaper)) is none
+  expect broken_rule("ann", state => state.set_terms(cheaper)) == "only the lab sets the terms"
 }

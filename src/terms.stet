@@ -1,0 +1,22 @@
+// The routes for the lab's terms, which the lab sets and every shop may read.
+import server/http { Request, Response, SignedIn, Staff }
+import server/verbs { Verbs }
+import ./state { database, Terms }
+
+pub fn add_routes(edit router: http.Router<Text>) {
+  router.read("GET /terms", show)
+
+  // allow(mass-assignment): the lab sets every field of its terms.
+  router.write("PUT /terms", set)
+}
+
+fn show(_: SignedIn<Text>, request: Request) -> Terms {
+  database.read(request, state => state.current_terms())
+}
+
+fn set(caller: Staff<Text>, request: Request, terms: Terms) -> Response {
+  database.write(request, caller, (state, _) => {
+    state.set_terms(terms)
+    http.json_of(200, terms)
+  })
+}

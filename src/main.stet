@@ -9,15 +9,18 @@ import server/config
 import server/http
 import server/members
 import server/saved_state
+import ./access { lab_role }
 import ./accounts
+import ./jobs
 import ./shops
-import ./state { database, lab_role }
+import ./state { database }
 import ./terms
 
 fn add_routes(edit router: http.Router<Text>) {
   accounts.add_routes(edit router)
   shops.add_routes(edit router)
   terms.add_routes(edit router)
+  jobs.add_routes(edit router)
   router.health("/healthz", () => true)
 }
 

@@ -3,7 +3,7 @@ import json
 import server/access_test { Customer }
 import server/request_search
 import server/scenarios { Reply, TestClient, anonymous, as_user, kill, start }
-import ./samples { prices }
+import ./samples { prices, specification }
 import ./state { Terms }
 
 const lab_settings: List<Text> = ["LAB_NAME=lab", "LAB_PASSWORD=lab password"]
@@ -26,6 +26,30 @@ fn open_shop(lab: TestClient, name: Str) -> TestShop {
 
 fn set_terms(lab: TestClient, given: Terms = Terms { prices }) {
   expect lab.put("/terms", json.encode(given)).status() == 200
+}
+
+fn job_body(shop: TestShop, number: Int, ordered_on: Str? = none) -> Text {
+  var body =
+    json.object().put("number", number).put("shop", shop.id).put("specification", specification)
+  if ordered_on is some(date) { body = body.put("ordered_on", date) }
+  body.finish()
+}
+
+fn record_jobs(lab: TestClient, shop: TestShop, first: Int, last: Int, ordered_on: Str? = none) {
+  for number in first..=last {
+    expect lab.post("/jobs", job_body(shop, number, ordered_on)).status() == 201
+  }
+}
+
+// Runs a scene on 2027-03-01, in which the lab has set its terms, and Ann's shop has jobs 1 to 10.
+fn with_ten_jobs(scene: fn(TestClient, TestShop)) {
+  with_server(() => {
+    lab = log_in("lab")
+    ann = open_shop(lab, "ann")
+    set_terms(lab)
+    record_jobs(lab, ann, 1, 10)
+    scene(lab, ann)
+  })
 }
 
 // ## Shops
@@ -61,6 +85,40 @@ test "the lab sets the terms, and a shop can read them" with scenarios {
   })
 }
 
+// ## Jobs
+
+test "a job is seen by its shop and the lab, and by no other shop" with scenarios {
+  with_ten_jobs((lab, ann) => {
+    for client in [lab, ann.client] {
+      job = client.get("/jobs/1")
+      expect job.text_at("ordered_on") == "2027-03-01"
+      expect job.json_at("specification") == json.encode(specification)
+    }
+
+    bo = open_shop(lab, "bo").client
+    expect bo.get("/jobs/1").status() == 404
+    expect bo.get("/jobs/1").body == bo.get("/jobs/11").body
+  })
+}
+
+test "a job needs the lab, a shop, a new number and a date that has come" with scenarios {
+  with_ten_jobs((lab, ann) => {
+    expect ann.client.post("/jobs", job_body(ann, 11)).status() == 403
+    expect lab.post("/jobs", job_body(TestShop { ..ann, id: "x" }, 11)).text_at("error")
+      == "unknown_shop"
+    expect lab.post("/jobs", job_body(open_shop(lab, "bo"), 1)).text_at("error") == "job_exists"
+    expect lab.post("/jobs", job_body(ann, 11, "2027-03-02")).text_at("error") == "future_order"
+    expect lab.post("/jobs", job_body(ann, 11, "2027-03-01")).status() == 201
+  })
+}
+
+test "a job can't hold a patient's name" with scenarios {
+  with_ten_jobs((lab, ann) => {
+    body = job_body(ann, 11).replace(`"shop"`, `"patient":"Pat","shop"`)
+    expect lab.post("/jobs", body).status() == 400
+  })
+}
+
 // ## Every route
 
 // The tests below find each route by themselves, and copy the requests that this sends.
@@ -69,10 +127,14 @@ fn set_up_customer(name: Str) -> Customer {
   shop = open_shop(lab, name)
   spare = log_in(name)
   set_terms(lab)
+
+  // Each shop needs numbers of its own.
+  first = 1_000_000 * (name.bytes.sum(byte => Int(byte)) + 1)
+  record_jobs(lab, shop, first, first + 1)
   Customer {
     people: [shop.client],
     staff: [lab],
-    staff_only: ["POST /shops", "PUT /terms"],
+    staff_only: ["POST /shops", "PUT /terms", "POST /jobs"],
     leavers: [(spare, spare.new_request("POST", "/logout", ""))],
   }
 }

@@ -2,23 +2,30 @@
 // synced to a log on disk before its response is sent.
 import error
 import json { Json }
+import time { Date }
 import server/saved_state { Tx }
 import server/store
+import ./access { Viewer, lab_role }
+import ./decision { Pair }
 import ./products { PriceList }
 import ./tolerances { Tolerances }
-
-// The role of the lab's staff. A shop's account has role 0.
-pub const lab_role = 1
 
 // Prices have no default, so that no shop is charged one that the lab didn't choose.
 pub data Terms is Json { prices: PriceList, tolerances: Tolerances = tolerances.usual }
 
 pub data Shop { name: Text }
 
+// Up to 15 digits, which any client's JSON reader keeps exactly.
+pub type JobNumber = Int where 1 <= it <= 999_999_999_999_999
+
+// An original order.
+pub data Job { shop: Text, ordered_on: Date, pair: Pair }
+
 // The tables are private, so other modules reach a row only through the methods below.
 pub type State {
   terms: Terms? = none,
   shops: store.Table<Text, Shop> = store.Table(),  // by the id of the shop's account
+  jobs: store.Table<Int, Job> = store.Table(),     // by job number
 }
 
 pub State is store.Tables
@@ -30,11 +37,13 @@ pub State is saved_state.Stored {
 
   // This runs after every change, whichever route made it. If a rule is broken, nothing is saved.
   fn rules(before: State, after: State, edit tx: Tx) {
-    State { terms, shops } = after  // A new table won't compile until it's listed here.
+    State { terms, shops, jobs } = after  // A new table won't compile until it's listed here.
     is_lab = tx.role >= lab_role
 
     tx.guard_rule("only the lab sets the terms", is_lab or terms == before.terms)
     tx.guard_rule("only the lab adds shops", shops.all_changes(before.shops, (_, _, _) => is_lab))
+    tx.guard_rule("only the lab records jobs", jobs.all_changes(before.jobs, (_, _, _) => is_lab))
+    tx.guard_rule("a job is never changed", jobs.all_old_rows(before.jobs, _ => false))
   }
 }
 
@@ -49,3 +58,25 @@ pub fn State.set_terms(edit self, take terms: Terms) { @terms = terms }
 // ## Shops
 
 pub fn State.add_shop(edit self, id: Str, take shop: Shop) { @shops.insert(id, shop) }
+
+// ## Jobs
+
+pub fn State.add_job(edit self, number: JobNumber, take job: Job) {
+  error.check(@shops.has(job.shop), "There's no such shop.", code: "unknown_shop")
+  if @jobs.has(number) {
+    fail error.conflict("That job number is in use.", code: "job_exists")
+  }
+
+  @jobs.insert(number, job)
+}
+
+// Another shop's job gets 404, as if it didn't exist.
+pub fn State.job(self, viewer: Viewer, number: JobNumber) -> Job {
+  claim if succeeds {
+    @jobs.row(number) == result and (viewer.is_lab or result.shop == viewer.id)
+  }
+
+  job = error.found(@jobs.get(number))
+  if not viewer.may_see(job.shop) { fail error.not_found() }
+  job
+}

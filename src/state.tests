@@ -1,12 +1,17 @@
 // These tests break each rule in `State.rules` on purpose. The routes never do, so nothing else
 // would notice if a rule were weakened or removed.
 
-import ./samples { prices }
+import ./samples { prices, specification }
+
+const today = time.date(Moment.epoch())
+const pair = Pair { specification, tolerances: tolerances.usual }
+const anns_job = Job { shop: "ann", ordered_on: today, pair }
 
 fn sample_state() -> State {
   var state = State {}
   state.set_terms(Terms { prices })
   for id in ["ann", "bo"] { state.add_shop(id, Shop { name: id }) }
+  for number in 1..=10 { state.jobs.insert(number, anns_job) }
   state
 }
 
@@ -30,4 +35,14 @@ test "only the lab sets the terms" {
   cheaper = Terms { prices: PriceList { ..prices, bifocal: 1 } }
   expect broken_rule("lab", state => state.set_terms(cheaper)) is none
   expect broken_rule("ann", state => state.set_terms(cheaper)) == "only the lab sets the terms"
+}
+
+test "only the lab records jobs" {
+  expect broken_rule("lab", state => state.jobs.insert(11, anns_job)) is none
+  expect broken_rule("ann", state => state.jobs.insert(11, anns_job)) == "only the lab records jobs"
+}
+
+test "a job is never changed" {
+  expect broken_rule("lab", state => state.jobs.put(1, Job { ..anns_job, shop: "bo" }))
+    == "a job is never changed"
 }

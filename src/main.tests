@@ -2,7 +2,8 @@
 import json
 import server/access_test { Customer }
 import server/request_search
-import server/scenarios { Reply, TestClient, anonymous, as_user, kill, start }
+import server/scenarios { Reply, TestClient, anonymous, as_user, day, kill, start, wait }
+import ./allowance { Balance, Policy }
 import ./samples { prices, specification }
 import ./state { Terms }
 
@@ -39,6 +40,10 @@ fn record_jobs(lab: TestClient, shop: TestShop, first: Int, last: Int, ordered_o
   for number in first..=last {
     expect lab.post("/jobs", job_body(shop, number, ordered_on)).status() == 201
   }
+}
+
+fn TestShop.balance(self) -> Balance {
+  json.decode<Balance>(@client.get("/shops/{@id}/allowance").body)
 }
 
 // Runs a scene on 2027-03-01, in which the lab has set its terms, and Ann's shop has jobs 1 to 10.
@@ -116,6 +121,31 @@ test "a job can't hold a patient's name" with scenarios {
   with_ten_jobs((lab, ann) => {
     body = job_body(ann, 11).replace(`"shop"`, `"patient":"Pat","shop"`)
     expect lab.post("/jobs", body).status() == 400
+  })
+}
+
+// ## Allowance
+
+test "an order earns allowance for its own shop, for 90 days" with scenarios {
+  with_ten_jobs((lab, ann) => {
+    bo = open_shop(lab, "bo")
+    record_jobs(lab, bo, 11, 20, "2026-12-02")  // Today is the 90th day.
+    record_jobs(lab, bo, 21, 23, "2026-12-01")
+    expect bo.balance() == Balance { orders: 10, earned: 1, used: 0, remaining: 1 }
+
+    wait(day)
+    expect bo.balance() == Balance { orders: 0, earned: 0, used: 0, remaining: 0 }
+    expect ann.balance() == Balance { orders: 10, earned: 1, used: 0, remaining: 1 }
+    expect bo.client.get("/shops/{ann.id}/allowance").status() == 404
+    expect lab.get("/shops/{ann.id}/allowance").int_at("remaining") == 1
+  })
+}
+
+test "the lab sets the share and the number of days" with scenarios {
+  with_ten_jobs((lab, ann) => {
+    record_jobs(lab, ann, 11, 12, "2027-02-28")
+    set_terms(lab, Terms { prices, allowance: Policy { percent: 35, days: 1 } })
+    expect ann.balance() == Balance { orders: 10, earned: 3, used: 0, remaining: 3 }
   })
 }
 

@@ -1,11 +1,15 @@
-// The routes by which the lab manages its shops.
+// The routes for shops, whose accounts the lab manages.
 import json { Json }
-import server/http { Created, Reply, Request, Response, Staff }
+import time
+import server/http { Created, Reply, Request, Response, SignedIn, Staff }
 import server/members
 import server/verbs { Verbs }
+import ./access
+import ./allowance { Balance }
 import ./state { database, Shop }
 
 pub fn add_routes(edit router: http.Router<Text>) {
+  router.read("GET /shops/:shop/allowance", show_allowance)
   router.with(members.slow, group => group.write("POST /shops", open))
 }
 
@@ -19,4 +23,9 @@ fn open(caller: Staff<Text>, request: Request, new: NewShop) -> Response {
     state.add_shop(member.id, Shop { name: member.name })
     Created(ShopResponse { id: member.id, name: member.name }).respond()
   })
+}
+
+fn show_allowance(caller: SignedIn<Text>, request: Request, shop: Str) -> Balance {
+  today = time.date(Clock.now())
+  database.read(request, state => state.balance(access.viewer_for(caller), shop, today))
 }

@@ -6,12 +6,17 @@ import time { Date }
 import server/saved_state { Tx }
 import server/store
 import ./access { Viewer, lab_role }
+import ./allowance { Balance, Policy }
 import ./decision { Pair }
 import ./products { PriceList }
 import ./tolerances { Tolerances }
 
 // Prices have no default, so that no shop is charged one that the lab didn't choose.
-pub data Terms is Json { prices: PriceList, tolerances: Tolerances = tolerances.usual }
+pub data Terms is Json {
+  prices: PriceList,
+  tolerances: Tolerances = tolerances.usual,
+  allowance: Policy = allowance.usual,
+}
 
 pub data Shop { name: Text }
 
@@ -21,11 +26,17 @@ pub type JobNumber = Int where 1 <= it <= 999_999_999_999_999
 // An original order.
 pub data Job { shop: Text, ordered_on: Date, pair: Pair }
 
+data JobIndexes { shop_and_day: store.Index<(Text, Date)> }
+
+JobIndexes is store.Indexes<Int, Job> {
+  fn add_keys(edit self, _number: Int, job: Job) { @shop_and_day.add((job.shop, job.ordered_on)) }
+}
+
 // The tables are private, so other modules reach a row only through the methods below.
 pub type State {
   terms: Terms? = none,
   shops: store.Table<Text, Shop> = store.Table(),  // by the id of the shop's account
-  jobs: store.Table<Int, Job> = store.Table(),     // by job number
+  jobs: store.Table<Int, Job, store.InMemory, JobIndexes> = store.Table(),  // by job number
 }
 
 pub State is store.Tables
@@ -59,6 +70,13 @@ pub fn State.set_terms(edit self, take terms: Terms) { @terms = terms }
 
 pub fn State.add_shop(edit self, id: Str, take shop: Shop) { @shops.insert(id, shop) }
 
+// Another shop gets 404, as if it didn't exist.
+fn State.check_visible(self, viewer: Viewer, shop: Str) {
+  claim succeeds == (@shops.has(shop) and (viewer.is_lab or viewer.id == shop))
+
+  if not (viewer.may_see(shop) and @shops.has(shop)) { fail error.not_found() }
+}
+
 // ## Jobs
 
 pub fn State.add_job(edit self, number: JobNumber, take job: Job) {
@@ -79,4 +97,16 @@ pub fn State.job(self, viewer: Viewer, number: JobNumber) -> Job {
   job = error.found(@jobs.get(number))
   if not viewer.may_see(job.shop) { fail error.not_found() }
   job
+}
+
+// ## Allowance
+
+pub fn State.balance(self, viewer: Viewer, shop: Str, today: Date) -> Balance {
+  claim if succeeds { viewer.is_lab or viewer.id == shop }
+
+  @check_visible(viewer, shop)
+  policy = @current_terms().allowance
+  since = policy.first_day(today)
+  orders = @jobs.all_by(it => it.shop_and_day).under(shop).from((shop, since)).count()
+  policy.balance(orders, 0)
 }

@@ -12,6 +12,7 @@ import server/saved_state
 import ./access { lab_role }
 import ./accounts
 import ./jobs
+import ./remakes
 import ./shops
 import ./state { database }
 import ./terms
@@ -21,6 +22,7 @@ fn add_routes(edit router: http.Router<Text>) {
   shops.add_routes(edit router)
   terms.add_routes(edit router)
   jobs.add_routes(edit router)
+  remakes.add_routes(edit router)
   router.health("/healthz", () => true)
 }
 

@@ -4,8 +4,11 @@ import server/access_test { Customer }
 import server/request_search
 import server/scenarios { Reply, TestClient, anonymous, as_user, day, kill, start, wait }
 import ./allowance { Balance, Policy }
-import ./samples { prices, specification }
+import ./optics { Lenses }
+import ./products { PriceList, Product, Specification }
+import ./samples { coated, lenses, off_axis, prices, product, specification, stronger }
 import ./state { Terms }
+import ./tolerances { Tolerances }
 
 const lab_settings: List<Text> = ["LAB_NAME=lab", "LAB_PASSWORD=lab password"]
 
@@ -44,6 +47,32 @@ fn record_jobs(lab: TestClient, shop: TestShop, first: Int, last: Int, ordered_o
 
 fn TestShop.balance(self) -> Balance {
   json.decode<Balance>(@client.get("/shops/{@id}/allowance").body)
+}
+
+fn remake_body(
+  measured: Lenses,
+  wanted: Lenses,
+  new_product: Product = product,
+  replaces: Int = 0,
+) -> Text {
+  json.object()
+    .put("replaces", replaces)
+    .put("measured", measured)
+    .put("specification", Specification { lenses: wanted, product: new_product })
+    .finish()
+}
+
+fn lab_error() -> Text { remake_body(off_axis, lenses) }
+fn new_prescription() -> Text { remake_body(lenses, stronger) }
+
+fn TestShop.submit(self, number: Int, body: Str) -> Reply {
+  @client.post("/jobs/{number}/remakes", body)
+}
+
+// A reply's reason, outcome and price.
+fn verdict(reply: Reply) -> Text {
+  (reason, outcome) = (reply.text_at("decision.reason"), reply.text_at("decision.outcome"))
+  "{reason} {outcome} {reply.json_at("decision.price")}"
 }
 
 // Runs a scene on 2027-03-01, in which the lab has set its terms, and Ann's shop has jobs 1 to 10.
@@ -149,6 +178,86 @@ test "the lab sets the share and the number of days" with scenarios {
   })
 }
 
+// ## Remakes
+
+test "a remake is free, uses the allowance or has a price" with scenarios {
+  with_ten_jobs((_, ann) => {
+    expect verdict(ann.submit(1, lab_error())) == "lab_error free 0.00"
+    expect verdict(ann.submit(2, remake_body(lenses, lenses, coated))) == "upgrade price 90.50"
+    expect verdict(ann.submit(3, remake_body(off_axis, lenses, coated))) == "lab_error price 30.50"
+    expect ann.balance() == Balance { orders: 10, earned: 1, used: 0, remaining: 1 }
+
+    expect verdict(ann.submit(4, new_prescription())) == "changed_prescription allowance 0.00"
+    expect verdict(ann.submit(5, new_prescription())) == "changed_prescription price 60.00"
+    expect verdict(ann.submit(6, lab_error())) == "lab_error free 0.00"
+    expect ann.balance() == Balance { orders: 10, earned: 1, used: 1, remaining: 0 }
+  })
+}
+
+test "remakes never earn allowance" with scenarios {
+  with_ten_jobs((_, ann) => {
+    for replaces in 0..10 {
+      expect ann.submit(1, remake_body(off_axis, lenses, replaces: replaces)).status() == 201
+      expect ann.submit(2, remake_body(lenses, lenses, replaces: replaces)).status() == 201
+    }
+
+    expect ann.balance() == Balance { orders: 10, earned: 1, used: 1, remaining: 0 }
+  })
+}
+
+test "a remade pair is judged by its own specification, and comes back only once" with scenarios {
+  with_ten_jobs((_, ann) => {
+    expect ann.submit(1, new_prescription()).int_at("sequence") == 1
+    expect ann.submit(1, lab_error()).text_at("error") == "already_remade"
+    expect ann.submit(1, remake_body(lenses, lenses, replaces: 2)).text_at("error")
+      == "unknown_pair"
+
+    // The lab made the old prescription again by mistake, and then got it right.
+    expect verdict(ann.submit(1, remake_body(lenses, stronger, replaces: 1)))
+      == "lab_error free 0.00"
+    expect verdict(ann.submit(1, remake_body(stronger, stronger, replaces: 2)))
+      == "no_fault_found price 60.00"
+  })
+}
+
+test "a pair is judged by the tolerances that it was made under" with scenarios {
+  with_ten_jobs((lab, ann) => {
+    set_terms(lab, Terms { prices, tolerances: Tolerances { ..tolerances.usual, axis: 90 } })
+    expect verdict(ann.submit(1, lab_error())) == "lab_error free 0.00"
+    expect verdict(ann.submit(1, remake_body(off_axis, lenses, replaces: 1)))
+      == "no_fault_found allowance 0.00"
+  })
+}
+
+test "a rise in prices doesn't make the same product an upgrade" with scenarios {
+  with_ten_jobs((lab, ann) => {
+    set_terms(lab, Terms { prices: PriceList { ..prices, single_vision: 50 } })
+    expect verdict(ann.submit(1, lab_error())) == "lab_error free 0.00"
+  })
+}
+
+test "a use of the allowance counts for 90 days, and only against its own shop" with scenarios {
+  with_ten_jobs((lab, ann) => {
+    bo = open_shop(lab, "bo")
+    expect ann.submit(1, new_prescription()).text_at("decision.outcome") == "allowance"
+    expect bo.balance().used == 0
+
+    wait(day * 89)
+    later = TestShop { ..ann, client: log_in("ann") }
+    expect later.balance().used == 1
+    wait(day)
+    expect later.balance().used == 0
+  })
+}
+
+test "only the job's shop can ask for a remake" with scenarios {
+  with_ten_jobs((lab, ann) => {
+    expect open_shop(lab, "bo").submit(1, lab_error()).status() == 404
+    expect ann.submit(11, lab_error()).status() == 404
+    expect lab.post("/jobs/1/remakes", lab_error()).status() == 403
+  })
+}
+
 // ## Every route
 
 // The tests below find each route by themselves, and copy the requests that this sends.
@@ -161,6 +270,7 @@ fn set_up_customer(name: Str) -> Customer {
   // Each shop needs numbers of its own.
   first = 1_000_000 * (name.bytes.sum(byte => Int(byte)) + 1)
   record_jobs(lab, shop, first, first + 1)
+  expect shop.submit(first, lab_error()).status() == 201
   Customer {
     people: [shop.client],
     staff: [lab],

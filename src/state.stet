@@ -7,7 +7,8 @@ import server/saved_state { Tx }
 import server/store
 import ./access { Viewer, lab_role }
 import ./allowance { Balance, Policy }
-import ./decision { Pair }
+import ./decision { Decision, Pair, Submission }
+import ./optics { Lenses }
 import ./products { PriceList }
 import ./tolerances { Tolerances }
 
@@ -32,11 +33,39 @@ JobIndexes is store.Indexes<Int, Job> {
   fn add_keys(edit self, _number: Int, job: Job) { @shop_and_day.add((job.shop, job.ordered_on)) }
 }
 
+// This only bounds what one shop can store.
+const max_remakes_per_job = 1_000
+
+// A pair's place in its job. The original is 0, and remake n + 1 replaces pair n.
+pub type Sequence = Int where 0 <= it <= max_remakes_per_job
+
+// `measured` is of the pair that came back, and `pair` is the one that replaces it.
+pub data Remake {
+  shop: Text,
+  submitted_at: Moment,
+  measured: Lenses,
+  pair: Pair,
+  decision: Decision,
+}
+
+data RemakeIndexes { allowance_used: store.Index<(Text, Date)> }
+
+RemakeIndexes is store.Indexes<(Int, Int), Remake> {
+  fn add_keys(edit self, _key: (Int, Int), remake: Remake) {
+    if remake.decision.outcome == :allowance {
+      @allowance_used.add((remake.shop, time.date(remake.submitted_at)))
+    }
+  }
+}
+
 // The tables are private, so other modules reach a row only through the methods below.
 pub type State {
   terms: Terms? = none,
   shops: store.Table<Text, Shop> = store.Table(),  // by the id of the shop's account
   jobs: store.Table<Int, Job, store.InMemory, JobIndexes> = store.Table(),  // by job number
+
+  // By job number and sequence. These are kept apart from the jobs, which alone earn allowance.
+  remakes: store.Table<(Int, Int), Remake, store.InMemory, RemakeIndexes> = store.Table(),
 }
 
 pub State is store.Tables
@@ -48,7 +77,8 @@ pub State is saved_state.Stored {
 
   // This runs after every change, whichever route made it. If a rule is broken, nothing is saved.
   fn rules(before: State, after: State, edit tx: Tx) {
-    State { terms, shops, jobs } = after  // A new table won't compile until it's listed here.
+    // A new table won't compile until it's listed here.
+    State { terms, shops, jobs, remakes: _ } = after
     is_lab = tx.role >= lab_role
 
     tx.guard_rule("only the lab sets the terms", is_lab or terms == before.terms)
@@ -108,5 +138,55 @@ pub fn State.balance(self, viewer: Viewer, shop: Str, today: Date) -> Balance {
   policy = @current_terms().allowance
   since = policy.first_day(today)
   orders = @jobs.all_by(it => it.shop_and_day).under(shop).from((shop, since)).count()
-  policy.balance(orders, 0)
+  used = @remakes.all_by(it => it.allowance_used).under(shop).from((shop, since)).count()
+  policy.balance(orders, used)
+}
+
+// ## Remakes
+
+fn State.pair(self, number: Int, sequence: Int) -> Pair? {
+  if sequence == 0 { @jobs.get(number)?.pair } else { @remakes.get((number, sequence))?.pair }
+}
+
+// Only a job's latest pair can come back, so that none is paid for twice.
+fn State.returnable_pair(self, number: JobNumber, sequence: Sequence) -> Pair {
+  pair = @pair(number, sequence)
+    else fail error.conflict("The job has no such pair.", code: "unknown_pair")
+  if @remakes.has((number, sequence + 1)) {
+    fail error.conflict("That pair has already been remade.", code: "already_remade")
+  }
+
+  if sequence == max_remakes_per_job {
+    fail error.conflict("The job has too many remakes.", code: "too_many_remakes")
+  }
+
+  pair
+}
+
+pub fn State.add_remake(
+  edit self,
+  viewer: Viewer,
+  number: JobNumber,
+  replaces: Sequence,
+  submission: Submission,
+  now: Moment,
+) -> Remake {
+  shop = @job(viewer, number).shop
+  if shop != viewer.id {
+    fail error.forbidden("Only the job's shop can ask for a remake.")
+  }
+
+  returned = @returnable_pair(number, replaces)
+  terms = @current_terms()
+  has_allowance = @balance(viewer, shop, time.date(now)).remaining > 0
+  remake = Remake {
+    shop,
+    submitted_at: now,
+    measured: submission.measured,
+    pair: Pair { specification: submission.specification, tolerances: terms.tolerances },
+    decision: decision.decide(returned, submission, terms.prices, has_allowance),
+  }
+
+  @remakes.insert((number, replaces + 1), remake)
+  remake
 }

@@ -1,0 +1,50 @@
+// The routes by which a shop returns a pair and has it remade.
+import json { Json }
+import server/http { Created, Reply, Request, Response, SignedIn }
+import server/verbs { Verbs }
+import ./access
+import ./decision { Decision, Submission }
+import ./optics { Lenses }
+import ./products { Specification }
+import ./state { database, JobNumber, Remake, Sequence }
+import ./tolerances { Tolerances }
+
+pub fn add_routes(edit router: http.Router<Text>) {
+  router.write("POST /jobs/:number/remakes", submit)
+}
+
+// `replaces` is the pair that came back: 0 for the original, or else a remake's sequence number.
+data NewRemake is Json { replaces: Sequence = 0, measured: Lenses, specification: Specification }
+
+fn NewRemake.submission(self) -> Submission {
+  Submission { measured: @measured, specification: @specification }
+}
+
+data RemakeResponse is Json {
+  job: Int,
+  sequence: Int,
+  submitted_at: Moment,
+  decision: Decision,
+  measured: Lenses,
+  specification: Specification,
+  tolerances: Tolerances,
+}
+
+fn remake_response(job: Int, sequence: Int, remake: Remake) -> RemakeResponse {
+  RemakeResponse {
+    job,
+    sequence,
+    submitted_at: remake.submitted_at,
+    decision: remake.decision,
+    measured: remake.measured,
+    specification: remake.pair.specification,
+    tolerances: remake.pair.tolerances,
+  }
+}
+
+fn submit(caller: SignedIn<Text>, request: Request, number: JobNumber, new: NewRemake) -> Response {
+  database.write(request, caller, (state, tx) => {
+    remake = state.add_remake(access.writer_for(tx), number, new.replaces, new.submission(), tx.now)
+    Created(remake_response(number, new.replaces + 1, remake)).respond()
+  })
+}

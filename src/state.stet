@@ -78,13 +78,58 @@ pub State is saved_state.Stored {
   // This runs after every change, whichever route made it. If a rule is broken, nothing is saved.
   fn rules(before: State, after: State, edit tx: Tx) {
     // A new table won't compile until it's listed here.
-    State { terms, shops, jobs, remakes: _ } = after
-    is_lab = tx.role >= lab_role
+    // A new table won't compile until it's listed here.
+    State { terms, shops, jobs, remakes } = after
 
-    tx.guard_rule("only the lab sets the terms", is_lab or terms == before.terms)
-    tx.guard_rule("only the lab adds shops", shops.all_changes(before.shops, (_, _, _) => is_lab))
-    tx.guard_rule("only the lab records jobs", jobs.all_changes(before.jobs, (_, _, _) => is_lab))
-    tx.guard_rule("a job is never changed", jobs.all_old_rows(before.jobs, _ => false))
+    only_lab = tx.role >= lab_role
+      or (terms == before.terms
+        and shops.all_changes(before.shops, (_, _, _) => false)
+        and jobs.all_changes(before.jobs, (_, _, _) => false))
+    tx.guard_rule("only the lab changes terms, shops and jobs", only_lab)
+
+    is_history_fixed = jobs.all_old_rows(before.jobs, _ => false)
+      and remakes.all_old_rows(before.remakes, _ => false)
+    kept_history = tx.keeps_rule("a job or a remake is never changed", is_history_fixed)
+    proved require kept_history
+
+    has_one_job = remakes.all_changes(before.remakes, ((number, sequence), _, remake) => {
+      jobs.get(number) is some(job)
+        and remake?.shop == job.shop
+        and job.shop == tx.user_id
+        and sequence > 0
+        and before.pair(number, sequence - 1) is not none
+    })
+
+    kept_one_job = tx.keeps_rule("a remake replaces a pair of the shop's own job", has_one_job)
+    proved require kept_one_job
+
+    earns_nothing = jobs.size() == before.jobs.size() or remakes.size() == before.remakes.size()
+    kept_earns_nothing = tx.keeps_rule("a remake never adds a job", earns_nothing)
+    proved require kept_earns_nothing
+
+    only_good_pairs = remakes.all_changes(before.remakes, ((number, sequence), _, new) => {
+      remake = new else return true
+      remake.decision.outcome != :allowance
+        or (sequence > 0
+          and before.pair(number, sequence - 1) is some(returned)
+          and returned.tolerances.deviations(returned.specification.lenses, remake.measured)
+            .is_empty())
+    })
+
+    kept_only_good_pairs = tx.keeps_rule("a lab error never uses allowance", only_good_pairs)
+    proved require kept_only_good_pairs
+
+    is_within_share = remakes.all_changes(before.remakes, (_, _, new) => {
+      remake = new else return true
+      remake.decision.outcome != :allowance
+        or (remakes.size() == before.remakes.size() + 1
+          and before.has_room(remake.shop, time.date(remake.submitted_at))
+          and remake.submitted_at == tx.now)
+    })
+
+    kept_within_share =
+      tx.keeps_rule("a shop uses no more allowance than it has earned", is_within_share)
+    proved require kept_within_share
   }
 }
 
@@ -137,9 +182,31 @@ pub fn State.balance(self, viewer: Viewer, shop: Str, today: Date) -> Balance {
   @check_visible(viewer, shop)
   policy = @current_terms().allowance
   since = policy.first_day(today)
-  orders = @jobs.all_by(it => it.shop_and_day).under(shop).from((shop, since)).count()
-  used = @remakes.all_by(it => it.allowance_used).under(shop).from((shop, since)).count()
-  policy.balance(orders, used)
+  policy.balance(@orders_since(shop, since), @uses_since(shop, since))
+}
+
+// Whether one more free remake would keep the shop within its share. The rules ask this, and not
+// `balance`, so that a slip there can't get past them.
+fn State.has_room(self, shop: Str, today: Date) -> Bool {
+  policy = @terms?.allowance else return false
+  since = policy.first_day(today)
+  100 * (@uses_since(shop, since) + 1) <= @orders_since(shop, since) * policy.percent
+}
+
+fn State.orders_since(self, shop: Str, since: Date) -> Size {
+  tested claim result
+    == @jobs.sum(job => if job.shop == shop and job.ordered_on >= since { 1 } else { 0 })
+
+  @jobs.all_by(it => it.shop_and_day).under(shop).from((shop, since)).count()
+}
+
+fn State.uses_since(self, shop: Str, since: Date) -> Size {
+  tested claim result == @remakes.sum(remake => {
+    is_use = remake.shop == shop and remake.decision.outcome == :allowance
+    if is_use and time.date(remake.submitted_at) >= since { 1 } else { 0 }
+  })
+
+  @remakes.all_by(it => it.allowance_used).under(shop).from((shop, since)).count()
 }
 
 // ## Remakes
@@ -171,6 +238,26 @@ pub fn State.add_remake(
   submission: Submission,
   now: Moment,
 ) -> Remake {
+  // The saved decision is the one for the pair that came back, at today's prices and allowance.
+  claim if succeeds {
+    (old self).pair(number, replaces) is some(pair)
+      and (old @terms) is some(current)
+      and result.decision == decision.decide(
+        pair,
+        submission,
+        current.prices,
+        (old self).has_room(viewer.id, time.date(now)),
+      )
+  }
+
+  claim if succeeds {
+    @remakes.row((number, replaces + 1)) == result and result.measured == submission.measured
+  }
+
+  // No pair is remade twice, and no remake is an order.
+  claim if (old @remakes).has((number, replaces + 1)) { fails }
+  claim identical(@jobs, old @jobs)
+
   shop = @job(viewer, number).shop
   if shop != viewer.id {
     fail error.forbidden("Only the job's shop can ask for a remake.")

@@ -1,17 +1,25 @@
 // These tests break each rule in `State.rules` on purpose. The routes never do, so nothing else
 // would notice if a rule were weakened or removed.
 
-import ./samples { prices, specification }
+import ./samples { lenses, off_axis, prices, specification }
 
 const today = time.date(Moment.epoch())
 const pair = Pair { specification, tolerances: tolerances.usual }
 const anns_job = Job { shop: "ann", ordered_on: today, pair }
 
+fn remake(measured: Lenses, outcome: decision.Outcome) -> Remake {
+  verdict = Decision { reason: :no_fault_found, outcome, price: 0, faults: [], changes: [] }
+  Remake { shop: "ann", submitted_at: Moment.epoch(), measured, pair, decision: verdict }
+}
+
+// Ann's ten jobs have earned her one free remake, and job 10 has had a lab error. Bo has job 20.
 fn sample_state() -> State {
   var state = State {}
   state.set_terms(Terms { prices })
   for id in ["ann", "bo"] { state.add_shop(id, Shop { name: id }) }
   for number in 1..=10 { state.jobs.insert(number, anns_job) }
+  state.jobs.insert(20, Job { ..anns_job, shop: "bo" })
+  state.remakes.insert((10, 1), remake(off_axis, :free))
   state
 }
 
@@ -25,24 +33,60 @@ fn broken_rule(user_id: Str, make_edit: fn(edit State)) -> Text? {
   tx.broken_rule.map(failure => "{failure.text()}")
 }
 
-test "only the lab adds shops" {
-  expect broken_rule("lab", state => state.add_shop("cy", Shop { name: "cy" })) is none
-  expect broken_rule("ann", state => state.add_shop("cy", Shop { name: "cy" }))
-    == "only the lab adds shops"
-}
+test "only the lab changes terms, shops and jobs" {
+  user_id = each("lab", "ann")
+  expected: Text? = if user_id == "lab" {
+    none
+  } else {
+    "only the lab changes terms, shops and jobs"
+  }
 
-test "only the lab sets the terms" {
   cheaper = Terms { prices: PriceList { ..prices, bifocal: 1 } }
-  expect broken_rule("lab", state => state.set_terms(cheaper)) is none
-  expect broken_rule("ann", state => state.set_terms(cheaper)) == "only the lab sets the terms"
+  expect broken_rule(user_id, state => state.set_terms(cheaper)) == expected
+  expect broken_rule(user_id, state => state.add_shop("cy", Shop { name: "cy" })) == expected
+  expect broken_rule(user_id, state => state.jobs.insert(11, anns_job)) == expected
 }
 
-test "only the lab records jobs" {
-  expect broken_rule("lab", state => state.jobs.insert(11, anns_job)) is none
-  expect broken_rule("ann", state => state.jobs.insert(11, anns_job)) == "only the lab records jobs"
+test "a job or a remake is never changed" {
+  rule = "a job or a remake is never changed"
+  expect broken_rule("lab", state => state.jobs.put(1, Job { ..anns_job, shop: "bo" })) == rule
+  expect broken_rule("ann", state => state.remakes.put((10, 1), remake(lenses, :price))) == rule
+  expect broken_rule("ann", state => state.remakes.remove((10, 1))) == rule
 }
 
-test "a job is never changed" {
-  expect broken_rule("lab", state => state.jobs.put(1, Job { ..anns_job, shop: "bo" }))
-    == "a job is never changed"
+test "a remake replaces a pair of the shop's own job" {
+  rule = "a remake replaces a pair of the shop's own job"
+  free = remake(off_axis, :free)
+  expect broken_rule("ann", state => state.remakes.insert(each((1, 1), (10, 2)), free)) is none
+  expect broken_rule("ann", state => state.remakes.insert(each((11, 1), (1, 0), (1, 2)), free))
+    == rule
+  expect broken_rule("bo", state => state.remakes.insert((1, 1), free)) == rule
+  expect broken_rule("ann", state => state.remakes.insert((1, 1), Remake { ..free, shop: "bo" }))
+    == rule
+}
+
+test "a remake never adds a job" {
+  var before = sample_state(), tx = saved_state.fake_tx("ann", Moment.epoch(), lab_role)
+  var after = copy before
+  after.remakes.insert((1, 1), remake(off_axis, :free))
+  after.jobs.insert(11, anns_job)
+  saved_state.run_rules(before, after, edit tx)
+  expect tx.broken_rule?.text() == "a remake never adds a job"
+}
+
+test "a lab error never uses allowance" {
+  expect broken_rule("ann", state => state.remakes.insert((1, 1), remake(off_axis, :allowance)))
+    == "a lab error never uses allowance"
+}
+
+test "a shop uses no more allowance than it has earned" {
+  rule = "a shop uses no more allowance than it has earned"
+  use = remake(lenses, :allowance)
+  expect broken_rule("ann", state => state.remakes.insert((1, 1), use)) is none
+  expect broken_rule("ann", state => for job in 1..=2 { state.remakes.insert((job, 1), use) })
+    == rule
+  expect broken_rule("bo", state => state.remakes.insert((20, 1), Remake { ..use, shop: "bo" }))
+    == rule
+  backdated = Remake { ..use, submitted_at: Moment.epoch() - 24h }
+  expect broken_rule("ann", state => state.remakes.insert((1, 1), backdated)) == rule
 }

@@ -1,8 +1,10 @@
 // These tests run the real server on a simulated network, disk and clock.
 import json
+import tasks
 import server/access_test { Customer }
 import server/request_search
 import server/scenarios { Reply, TestClient, anonymous, as_user, day, kill, start, wait }
+import server/two_worlds
 import ./allowance { Balance, Policy }
 import ./optics { Lenses }
 import ./products { PriceList, Product, Specification }
@@ -258,6 +260,46 @@ test "only the job's shop can ask for a remake" with scenarios {
   })
 }
 
+// ## Races and failures
+
+test "when three remakes want the last of the allowance, one gets it" with scenarios {
+  with_ten_jobs((_, ann) => {
+    replies =
+      simulate(only: [], () => tasks.map_index(3, i => ann.submit(i + 1, new_prescription())))
+    expect replies.map(reply => reply.text_at("decision.outcome")).sorted()
+      == ["allowance", "price", "price"]
+    expect ann.balance().used == 1
+  })
+}
+
+test "when a pair is returned twice at once, it's remade once" with scenarios {
+  with_ten_jobs((_, ann) => {
+    replies = simulate(only: [], () => tasks.map_index(2, _ => ann.submit(1, new_prescription())))
+    expect replies.map(reply => reply.status()).sorted() == [201, 409]
+  })
+}
+
+fn submit_with_key(shop: TestShop, number: Int) -> Reply {
+  shop.client.with_header("idempotency-key", "key-{number}")
+    .post("/jobs/{number}/remakes", new_prescription())
+}
+
+// This runs many times, with a crash, a power loss, a full disk or a failed sync at each write.
+test "whatever fails, a decision stands and a retry costs nothing more" with scenarios {
+  set_time_limit(120s)
+  with_ten_jobs((_, ann) => {
+    replies = simulate(() => tasks.map_index(2, i => submit_with_key(ann, i + 1)))
+    retries = tasks.map_index(2, i => submit_with_key(ann, i + 1))
+    for i, reply in replies {
+      if reply.end is :status(201) { expect retries[i].body == reply.body }
+    }
+
+    expect retries.map(reply => reply.text_at("decision.outcome")).sorted()
+      == ["allowance", "price"]
+    expect ann.balance() == Balance { orders: 10, earned: 1, used: 1, remaining: 0 }
+  })
+}
+
 // ## Every route
 
 // The tests below find each route by themselves, and copy the requests that this sends.
@@ -289,4 +331,22 @@ test "each route keeps shops apart" with scenarios {
 // a panic or gets a 500.
 test "no sequence of requests breaks a rule" (seed: request_search.Seed) with scenarios {
   request_search.run(with_server, seed, set_up_customer)
+}
+
+// This runs in two worlds, and Ann has her remake in only one. Then Bo and a guest try every route,
+// and the test fails if they're sent anything different.
+test "no other shop can tell that Ann had a remake" with scenarios {
+  two_worlds.run(with_server, worlds => {
+    lab = log_in("lab")
+    (ann, bo) = (open_shop(lab, "ann"), open_shop(lab, "bo"))
+    set_terms(lab, Terms { prices, allowance: Policy { percent: 100, days: 90 } })
+    record_jobs(lab, ann, 1, 1)
+    record_jobs(lab, bo, 2, 2)
+    _ = worlds.secretly(
+      owner: ann.client,
+      outsiders: [bo.client, anonymous()],
+      () => ann.submit(1, new_prescription()),
+    )
+    worlds.also_get(["/jobs/1", "/jobs/2"])
+  })
 }

@@ -1,7 +1,8 @@
+import ./samples { lenses, off_axis, prices, specification }
+
+// ## The rules
 // These tests break each rule in `State.rules` on purpose. The routes never do, so nothing else
 // would notice if a rule were weakened or removed.
-
-import ./samples { lenses, off_axis, prices, specification }
 
 const today = time.date(Moment.epoch())
 const pair = Pair { specification, tolerances: tolerances.usual }
@@ -89,4 +90,73 @@ test "a shop uses no more allowance than it has earned" {
     == rule
   backdated = Remake { ..use, submitted_at: Moment.epoch() - 24h }
   expect broken_rule("ann", state => state.remakes.insert((1, 1), backdated)) == rule
+}
+
+// ## The allowance, against a plain model
+
+// One id begins with the other, which mustn't mix their counts.
+table ModelShop | id: Str {
+  ann           | "ann"
+  anna          | "anna"
+}
+
+type Step = order(ModelShop) | return_good(ModelShop) | return_faulty(ModelShop) | next_day
+
+// An order or a free remake, and the day of it.
+data Event { shop: ModelShop, day: Int }
+
+fn recent(events: [Event], shop: ModelShop, day: Int, policy: Policy) -> Int {
+  events.count(event => event.shop == shop and day - event.day < policy.days)
+}
+
+test "the allowance matches a count of the recent orders and free remakes" (steps: List<Step>) {
+  policy = Policy { percent: 50, days: 3 }
+  var state = State {}, orders = List<Event>(), uses = List<Event>(), day = 0
+  state.set_terms(Terms { prices, allowance: policy })
+  for shop in ModelShop.all { state.add_shop(shop.id, Shop { name: shop.id }) }
+
+  for step in steps {
+    now = Moment.epoch() + 24h * day
+    match step {
+      :next_day => day += 1
+      :order(shop) => {
+        orders.push(Event { shop, day })
+        state.add_job(orders.size, Job { shop: shop.id, ordered_on: time.date(now), pair })
+      }
+      :return_good(shop) | :return_faulty(shop) => {
+        number = (orders.find_where(order => order.shop == shop) else continue) + 1
+        is_good = step is :return_good(_)
+        submission = Submission { measured: if is_good { lenses } else { off_axis }, specification }
+        viewer = access.writer_for(saved_state.fake_tx(shop.id, now))
+        made = state.add_remake(viewer, number, state.remakes.count_under(number), submission, now)
+
+        has_one = recent(uses, shop, day, policy) < recent(orders, shop, day, policy) / 2
+        expect made.decision.outcome
+          == if not is_good { :free } else if has_one { :allowance } else { :price }
+        if is_good and has_one { uses.push(Event { shop, day }) }
+      }
+    }
+  }
+
+  now = Moment.epoch() + 24h * day
+  for shop in ModelShop.all {
+    balance =
+      state.balance(access.writer_for(saved_state.fake_tx(shop.id, now)), shop.id, time.date(now))
+    expect balance.orders == recent(orders, shop, day, policy)
+    expect balance.used == recent(uses, shop, day, policy)
+  }
+}
+
+test "a job's remakes stop at the quota" {
+  var state = sample_state()
+  viewer = access.writer_for(saved_state.fake_tx("ann", Moment.epoch()))
+  submission = Submission { measured: off_axis, specification }
+  for replaces in 0..1_000 {
+    _ = state.add_remake(viewer, 1, replaces, submission, Moment.epoch())
+  }
+
+  expect state.add_remake(viewer, 1, 1_000, submission, Moment.epoch()) fails error.Error {
+    status: 409,
+    ..,
+  }
 }

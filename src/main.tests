@@ -260,6 +260,18 @@ test "only the job's shop can ask for a remake" with scenarios {
   })
 }
 
+test "a quote gives the same decision as a remake, and uses nothing" with scenarios {
+  with_ten_jobs((_, ann) => {
+    for number in 1..=2 {
+      before = ann.balance()
+      quote = ann.client.post("/jobs/{number}/quote", new_prescription())
+      expect quote.text_at("outcome") == if number == 1 { "allowance" } else { "price" }
+      expect ann.balance() == before
+      expect ann.submit(number, new_prescription()).json_at("decision") == quote.body
+    }
+  })
+}
+
 // ## Races and failures
 
 test "when three remakes want the last of the allowance, one gets it" with scenarios {
@@ -312,6 +324,7 @@ fn set_up_customer(name: Str) -> Customer {
   // Each shop needs numbers of its own.
   first = 1_000_000 * (name.bytes.sum(byte => Int(byte)) + 1)
   record_jobs(lab, shop, first, first + 1)
+  expect shop.client.post("/jobs/{first + 1}/quote", lab_error()).status() == 200
   expect shop.submit(first, lab_error()).status() == 201
   Customer {
     people: [shop.client],

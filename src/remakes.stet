@@ -10,6 +10,7 @@ import ./state { database, JobNumber, Remake, Sequence }
 import ./tolerances { Tolerances }
 
 pub fn add_routes(edit router: http.Router<Text>) {
+  router.read("POST /jobs/:number/quote", quote)
   router.write("POST /jobs/:number/remakes", submit)
 }
 
@@ -40,6 +41,13 @@ fn remake_response(job: Int, sequence: Int, remake: Remake) -> RemakeResponse {
     specification: remake.pair.specification,
     tolerances: remake.pair.tolerances,
   }
+}
+
+fn quote(caller: SignedIn<Text>, request: Request, number: JobNumber, new: NewRemake) -> Decision {
+  now = Clock.now()
+  database.read(request, state => {
+    state.quote(access.viewer_for(caller), number, new.replaces, new.submission(), now)
+  })
 }
 
 fn submit(caller: SignedIn<Text>, request: Request, number: JobNumber, new: NewRemake) -> Response {

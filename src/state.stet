@@ -230,6 +230,33 @@ fn State.returnable_pair(self, number: JobNumber, sequence: Sequence) -> Pair {
   pair
 }
 
+// What a remake would cost if it were submitted now.
+pub fn State.quote(
+  self,
+  viewer: Viewer,
+  number: JobNumber,
+  replaces: Sequence,
+  submission: Submission,
+  now: Moment,
+) -> Decision {
+  // It's the decision for the pair that came back, at today's prices and allowance.
+  claim if succeeds {
+    @pair(number, replaces) is some(pair)
+      and @terms is some(current)
+      and result
+        == decision.decide(pair, submission, current.prices, @has_room(viewer.id, time.date(now)))
+  }
+
+  shop = @job(viewer, number).shop
+  if shop != viewer.id {
+    fail error.forbidden("Only the job's shop can ask for a remake.")
+  }
+
+  returned = @returnable_pair(number, replaces)
+  has_allowance = @balance(viewer, shop, time.date(now)).remaining > 0
+  decision.decide(returned, submission, @current_terms().prices, has_allowance)
+}
+
 pub fn State.add_remake(
   edit self,
   viewer: Viewer,
@@ -238,40 +265,24 @@ pub fn State.add_remake(
   submission: Submission,
   now: Moment,
 ) -> Remake {
-  // The saved decision is the one for the pair that came back, at today's prices and allowance.
+  // What's saved is what a quote would have said.
   claim if succeeds {
-    (old self).pair(number, replaces) is some(pair)
-      and (old @terms) is some(current)
-      and result.decision == decision.decide(
-        pair,
-        submission,
-        current.prices,
-        (old self).has_room(viewer.id, time.date(now)),
-      )
-  }
-
-  claim if succeeds {
-    @remakes.row((number, replaces + 1)) == result and result.measured == submission.measured
+    result.decision == (old self).quote(viewer, number, replaces, submission, now)
+      and result.measured == submission.measured
+      and @remakes.row((number, replaces + 1)) == result
   }
 
   // No pair is remade twice, and no remake is an order.
   claim if (old @remakes).has((number, replaces + 1)) { fails }
   claim identical(@jobs, old @jobs)
 
-  shop = @job(viewer, number).shop
-  if shop != viewer.id {
-    fail error.forbidden("Only the job's shop can ask for a remake.")
-  }
-
-  returned = @returnable_pair(number, replaces)
-  terms = @current_terms()
-  has_allowance = @balance(viewer, shop, time.date(now)).remaining > 0
+  quoted = @quote(viewer, number, replaces, submission, now)
   remake = Remake {
-    shop,
+    shop: viewer.id,
     submitted_at: now,
     measured: submission.measured,
-    pair: Pair { specification: submission.specification, tolerances: terms.tolerances },
-    decision: decision.decide(returned, submission, terms.prices, has_allowance),
+    pair: Pair { specification: submission.specification, tolerances: @current_terms().tolerances },
+    decision: quoted,
   }
 
   @remakes.insert((number, replaces + 1), remake)

@@ -7,6 +7,7 @@ import server/http { Created, Reply, Request, Response, SignedIn, Staff }
 import server/verbs { Verbs }
 import ./access
 import ./decision { Pair }
+import ./paging { Page, Wanted }
 import ./products { Specification }
 import ./state { database, Job, JobNumber }
 import ./tolerances { Tolerances }
@@ -14,6 +15,7 @@ import ./tolerances { Tolerances }
 pub fn add_routes(edit router: http.Router<Text>) {
   router.write("POST /jobs", record)
   router.read("GET /jobs/:number", show)
+  router.read("GET /shops/:shop/jobs", list)
 }
 
 // `ordered_on` is today unless it's given, as it is when the lab enters its earlier orders.
@@ -25,14 +27,14 @@ data NewJob is Json {
 }
 
 data JobResponse is Json {
-  number: JobNumber,
+  number: Int,
   shop: Text,
   ordered_on: Date,
   specification: Specification,
   tolerances: Tolerances,
 }
 
-fn job_response(number: JobNumber, job: Job) -> JobResponse {
+fn job_response(number: Int, job: Job) -> JobResponse {
   Pair { specification, tolerances: limits } = job.pair
   JobResponse {
     number,
@@ -61,4 +63,10 @@ fn show(caller: SignedIn<Text>, request: Request, number: JobNumber) -> JobRespo
     request,
     state => job_response(number, state.job(access.viewer_for(caller), number)),
   )
+}
+
+fn list(caller: SignedIn<Text>, request: Request, shop: Str, wanted: Wanted) -> Page<JobResponse> {
+  page =
+    database.read(request, state => state.jobs_of_shop(access.viewer_for(caller), shop, wanted))
+  paging.respond(page, ((number, job)) => job_response(number, job))
 }

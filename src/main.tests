@@ -272,6 +272,46 @@ test "a quote gives the same decision as a remake, and uses nothing" with scenar
   })
 }
 
+// ## Lists
+
+test "a shop's jobs are listed a page at a time, newest first" with scenarios {
+  with_ten_jobs((lab, ann) => {
+    bo = open_shop(lab, "bo")
+    record_jobs(lab, bo, 11, 11)
+    record_jobs(lab, ann, 12, 12, "2027-01-01")
+    expect lab.get("/shops").int_at("items.size") == 2
+
+    first = ann.client.get("/shops/{ann.id}/jobs?limit=10")
+    expect first.int_at("items.0.number") == 10
+    last = ann.client.get("/shops/{ann.id}/jobs?from={first.text_at("next")}")
+    expect last.int_at("items.size") == 1 and last.int_at("items.0.number") == 12
+    expect last.json_at("next") == "null"
+    expect bo.client.get("/shops/{ann.id}/jobs").status() == 404
+  })
+}
+
+test "remakes are listed by job and by shop, as they were decided" with scenarios {
+  with_ten_jobs((lab, ann) => {
+    first = ann.submit(2, lab_error())
+    wait(1s)
+    second = ann.submit(2, remake_body(lenses, lenses, coated, replaces: 1))
+    wait(1s)
+    third = ann.submit(1, new_prescription())
+    set_terms(lab, Terms { prices: PriceList { ..prices, anti_reflective: 99 } })
+
+    for client in [lab, ann.client] {
+      expect client.get("/jobs/2/remakes").json_at("items") == "[{first.body},{second.body}]"
+      expect client.get("/shops/{ann.id}/remakes").json_at("items")
+        == "[{third.body},{second.body},{first.body}]"
+    }
+
+    bo = open_shop(lab, "bo")
+    expect bo.client.get("/jobs/2/remakes").status() == 404
+    expect bo.client.get("/shops/{ann.id}/remakes").status() == 404
+    expect bo.client.get("/shops/{bo.id}/remakes").int_at("items.size") == 0
+  })
+}
+
 // ## Races and failures
 
 test "when three remakes want the last of the allowance, one gets it" with scenarios {
@@ -329,7 +369,7 @@ fn set_up_customer(name: Str) -> Customer {
   Customer {
     people: [shop.client],
     staff: [lab],
-    staff_only: ["POST /shops", "PUT /terms", "POST /jobs"],
+    staff_only: ["GET POST /shops", "PUT /terms", "POST /jobs"],
     leavers: [(spare, spare.new_request("POST", "/logout", ""))],
   }
 }

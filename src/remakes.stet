@@ -5,6 +5,7 @@ import server/verbs { Verbs }
 import ./access
 import ./decision { Decision, Submission }
 import ./optics { Lenses }
+import ./paging { Page, Wanted }
 import ./products { Specification }
 import ./state { database, JobNumber, Remake, Sequence }
 import ./tolerances { Tolerances }
@@ -12,6 +13,8 @@ import ./tolerances { Tolerances }
 pub fn add_routes(edit router: http.Router<Text>) {
   router.read("POST /jobs/:number/quote", quote)
   router.write("POST /jobs/:number/remakes", submit)
+  router.read("GET /jobs/:number/remakes", list_for_job)
+  router.read("GET /shops/:shop/remakes", list_for_shop)
 }
 
 // `replaces` is the pair that came back: 0 for the original, or else a remake's sequence number.
@@ -55,4 +58,26 @@ fn submit(caller: SignedIn<Text>, request: Request, number: JobNumber, new: NewR
     remake = state.add_remake(access.writer_for(tx), number, new.replaces, new.submission(), tx.now)
     Created(remake_response(number, new.replaces + 1, remake)).respond()
   })
+}
+
+fn list_for_job(
+  caller: SignedIn<Text>,
+  request: Request,
+  number: JobNumber,
+  wanted: Wanted,
+) -> Page<RemakeResponse> {
+  page =
+    database.read(request, state => state.remakes_of_job(access.viewer_for(caller), number, wanted))
+  paging.respond(page, ((key, remake)) => remake_response(key.0, key.1, remake))
+}
+
+fn list_for_shop(
+  caller: SignedIn<Text>,
+  request: Request,
+  shop: Str,
+  wanted: Wanted,
+) -> Page<RemakeResponse> {
+  page =
+    database.read(request, state => state.remakes_of_shop(access.viewer_for(caller), shop, wanted))
+  paging.respond(page, ((key, remake)) => remake_response(key.0, key.1, remake))
 }

@@ -6,9 +6,11 @@ import server/members
 import server/verbs { Verbs }
 import ./access
 import ./allowance { Balance }
+import ./paging { Page, Wanted }
 import ./state { database, Shop }
 
 pub fn add_routes(edit router: http.Router<Text>) {
+  router.read("GET /shops", list)
   router.read("GET /shops/:shop/allowance", show_allowance)
   router.with(members.slow, group => group.write("POST /shops", open))
 }
@@ -23,6 +25,11 @@ fn open(caller: Staff<Text>, request: Request, new: NewShop) -> Response {
     state.add_shop(member.id, Shop { name: member.name })
     Created(ShopResponse { id: member.id, name: member.name }).respond()
   })
+}
+
+fn list(caller: Staff<Text>, request: Request, wanted: Wanted) -> Page<ShopResponse> {
+  page = database.read(request, state => state.list_shops(caller, wanted))
+  paging.respond(page, ((id, shop)) => ShopResponse { id, name: shop.name })
 }
 
 fn show_allowance(caller: SignedIn<Text>, request: Request, shop: Str) -> Balance {

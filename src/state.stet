@@ -3,12 +3,14 @@
 import error
 import json { Json }
 import time { Date }
+import server/http
 import server/saved_state { Tx }
 import server/store
 import ./access { Viewer, lab_role }
 import ./allowance { Balance, Policy }
 import ./decision { Decision, Pair, Submission }
 import ./optics { Lenses }
+import ./paging { Wanted }
 import ./products { PriceList }
 import ./tolerances { Tolerances }
 
@@ -48,10 +50,14 @@ pub data Remake {
   decision: Decision,
 }
 
-data RemakeIndexes { allowance_used: store.Index<(Text, Date)> }
+data RemakeIndexes {
+  shop_and_time: store.Index<(Text, Moment)>,
+  allowance_used: store.Index<(Text, Date)>,
+}
 
 RemakeIndexes is store.Indexes<(Int, Int), Remake> {
   fn add_keys(edit self, _key: (Int, Int), remake: Remake) {
+    @shop_and_time.add((remake.shop, remake.submitted_at))
     if remake.decision.outcome == :allowance {
       @allowance_used.add((remake.shop, time.date(remake.submitted_at)))
     }
@@ -145,6 +151,10 @@ pub fn State.set_terms(edit self, take terms: Terms) { @terms = terms }
 
 pub fn State.add_shop(edit self, id: Str, take shop: Shop) { @shops.insert(id, shop) }
 
+pub fn State.list_shops(self, _lab: http.Staff<Text>, wanted: Wanted) -> store.Page<(Text, Shop)> {
+  @shops.all().page(wanted.from, wanted.limit, (id, shop) => (id, shop))
+}
+
 // Another shop gets 404, as if it didn't exist.
 fn State.check_visible(self, viewer: Viewer, shop: Str) {
   claim succeeds == (@shops.has(shop) and (viewer.is_lab or viewer.id == shop))
@@ -172,6 +182,18 @@ pub fn State.job(self, viewer: Viewer, number: JobNumber) -> Job {
   job = error.found(@jobs.get(number))
   if not viewer.may_see(job.shop) { fail error.not_found() }
   job
+}
+
+// The newest come first.
+pub fn State.jobs_of_shop(
+  self,
+  viewer: Viewer,
+  shop: Str,
+  wanted: Wanted,
+) -> store.Page<(Int, Job)> {
+  @check_visible(viewer, shop)
+  rows = @jobs.all_by(it => it.shop_and_day).under(shop).reversed()
+  rows.page(wanted.from, wanted.limit, (number, job) => (number, job))
 }
 
 // ## Allowance
@@ -287,4 +309,20 @@ pub fn State.add_remake(
 
   @remakes.insert((number, replaces + 1), remake)
   remake
+}
+
+// Remakes, each with its job number and sequence.
+pub type RemakePage = store.Page<((Int, Int), Remake)>
+
+// The oldest come first.
+pub fn State.remakes_of_job(self, viewer: Viewer, number: JobNumber, wanted: Wanted) -> RemakePage {
+  _ = @job(viewer, number)
+  @remakes.all().under(number).page(wanted.from, wanted.limit, (key, remake) => (key, remake))
+}
+
+// The newest come first.
+pub fn State.remakes_of_shop(self, viewer: Viewer, shop: Str, wanted: Wanted) -> RemakePage {
+  @check_visible(viewer, shop)
+  rows = @remakes.all_by(it => it.shop_and_time).under(shop).reversed()
+  rows.page(wanted.from, wanted.limit, (key, remake) => (key, remake))
 }

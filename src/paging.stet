@@ -1,0 +1,19 @@
+// Lists are sent a page at a time.
+import json { Json }
+import server/http
+import server/store
+
+pub type PageSize = Int where 1 <= it <= 200
+
+// `from` is the previous page's `next`.
+pub data Wanted is http.Query { from: Text = "", limit: PageSize = 50 }
+
+pub data Page<T> { items: List<T>, next: Text? }
+pub Page<T: Json> is Json { writes_null = true }
+
+pub fn respond<Row: Owned, Item: Owned>(
+  page: store.Page<Row>,
+  to_item: fn(Row) -> Item,
+) -> Page<Item> {
+  Page { items: page.items.map(row => to_item(row)), next: page.next }
+}

@@ -15,6 +15,7 @@ import ./tolerances { Tolerances }
 pub fn add_routes(edit router: http.Router<Text>) {
   router.write("POST /jobs", record)
   router.read("GET /jobs/:number", show)
+  router.write("DELETE /jobs/:number", remove)
   router.read("GET /shops/:shop/jobs", list)
 }
 
@@ -63,6 +64,13 @@ fn show(caller: SignedIn<Text>, request: Request, number: JobNumber) -> JobRespo
     request,
     state => job_response(number, state.job(access.viewer_for(caller), number)),
   )
+}
+
+fn remove(caller: Staff<Text>, request: Request, number: JobNumber) -> Response {
+  database.write(request, caller, (state, _) => {
+    state.remove_job(number)
+    http.empty(204)
+  })
 }
 
 fn list(caller: SignedIn<Text>, request: Request, shop: Str, wanted: Wanted) -> Page<JobResponse> {

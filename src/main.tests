@@ -155,6 +155,18 @@ test "a job can't hold a patient's name" with scenarios {
   })
 }
 
+test "the lab can remove a job until it's remade, and it then earns nothing" with scenarios {
+  with_ten_jobs((lab, ann) => {
+    expect ann.submit(1, new_prescription()).status() == 201
+    expect lab.delete("/jobs/1").text_at("error") == "has_remakes"
+    expect ann.client.delete("/jobs/2").status() == 403
+    expect lab.delete("/jobs/2").status() == 204
+    expect lab.delete("/jobs/2").status() == 404
+    expect ann.submit(2, lab_error()).status() == 404
+    expect ann.balance() == Balance { orders: 9, earned: 0, used: 1, remaining: 0 }
+  })
+}
+
 // ## Allowance
 
 test "an order earns allowance for its own shop, for 90 days" with scenarios {
@@ -331,6 +343,16 @@ test "when a pair is returned twice at once, it's remade once" with scenarios {
   })
 }
 
+test "when a job is removed as it's being remade, only one of those happens" with scenarios {
+  with_ten_jobs((lab, ann) => {
+    statuses = simulate(only: [], () => tasks.map_index(2, i => {
+      if i == 0 { lab.delete("/jobs/1").status() } else { ann.submit(1, lab_error()).status() }
+    }))
+
+    expect statuses == [204, 404] or statuses == [409, 201]
+  })
+}
+
 fn submit_with_key(shop: TestShop, number: Int) -> Reply {
   shop.client.with_header("idempotency-key", "key-{number}")
     .post("/jobs/{number}/remakes", new_prescription())
@@ -369,7 +391,7 @@ fn set_up_customer(name: Str) -> Customer {
   Customer {
     people: [shop.client],
     staff: [lab],
-    staff_only: ["GET POST /shops", "PUT /terms", "POST /jobs"],
+    staff_only: ["GET POST /shops", "PUT /terms", "POST /jobs", "DELETE /jobs/:number"],
     leavers: [(spare, spare.new_request("POST", "/logout", ""))],
   }
 }

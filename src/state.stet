@@ -93,8 +93,10 @@ pub State is saved_state.Stored {
         and jobs.all_changes(before.jobs, (_, _, _) => false))
     tx.guard_rule("only the lab changes terms, shops and jobs", only_lab)
 
-    is_history_fixed = jobs.all_old_rows(before.jobs, _ => false)
-      and remakes.all_old_rows(before.remakes, _ => false)
+    is_history_fixed = jobs.all_changes(
+      before.jobs,
+      (_, old_job, new_job) => old_job is none or new_job is none,
+    ) and remakes.all_old_rows(before.remakes, _ => false)
     kept_history = tx.keeps_rule("a job or a remake is never changed", is_history_fixed)
     proved require kept_history
 
@@ -108,6 +110,13 @@ pub State is saved_state.Stored {
 
     kept_one_job = tx.keeps_rule("a remake replaces a pair of the shop's own job", has_one_job)
     proved require kept_one_job
+
+    no_orphans = jobs.all_changes(
+      before.jobs,
+      (number, _, _) => remakes.count_under(number) == 0 or jobs.has(number),
+    )
+    kept_no_orphans = tx.keeps_rule("a job that has a remake is never removed", no_orphans)
+    proved require kept_no_orphans
 
     earns_nothing = jobs.size() == before.jobs.size() or remakes.size() == before.remakes.size()
     kept_earns_nothing = tx.keeps_rule("a remake never adds a job", earns_nothing)
@@ -171,6 +180,16 @@ pub fn State.add_job(edit self, number: JobNumber, take job: Job) {
   }
 
   @jobs.insert(number, job)
+}
+
+// For an order that was canceled, or entered by mistake.
+pub fn State.remove_job(edit self, number: JobNumber) {
+  if not @jobs.has(number) { fail error.not_found() }
+  if @remakes.count_under(number) > 0 {
+    fail error.conflict("That job has been remade.", code: "has_remakes")
+  }
+
+  @jobs.remove(number)
 }
 
 // Another shop's job gets 404, as if it didn't exist.

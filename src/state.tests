@@ -66,6 +66,12 @@ test "a remake replaces a pair of the shop's own job" {
     == rule
 }
 
+test "a job that has a remake is never removed" {
+  expect broken_rule("lab", state => state.jobs.remove(1)) is none
+  expect broken_rule("lab", state => state.jobs.remove(10))
+    == "a job that has a remake is never removed"
+}
+
 test "a remake never adds a job" {
   var before = sample_state(), tx = saved_state.fake_tx("ann", Moment.epoch(), lab_role)
   var after = copy before

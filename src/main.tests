@@ -104,6 +104,25 @@ test "only the lab opens a shop, and its account survives a crash" with scenario
   })
 }
 
+test "a shop changes its password, and the lab can reset it" with scenarios {
+  with_server(() => {
+    lab = log_in("lab")
+    ann = open_shop(lab, "ann")
+    expect ann.client.put("/password", `{"password":"a guess","new_password":"another one"}`)
+        .status()
+      == 403
+
+    changed =
+      ann.client.put("/password", `{"password":"ann password","new_password":"another one"}`)
+    expect anonymous().post("/login", credentials("ann")).status() == 401
+
+    expect lab.put("/shops/nobody/password", `{"password":"ann password"}`).status() == 404
+    expect lab.put("/shops/{ann.id}/password", `{"password":"ann password"}`).status() == 204
+    expect as_user("ann").with_login(changed).get("/terms").status() == 401
+    expect anonymous().post("/login", credentials("ann")).status() == 200
+  })
+}
+
 // ## Terms
 
 test "the lab sets the terms, and a shop can read them" with scenarios {
@@ -379,7 +398,14 @@ test "whatever fails, a decision stands and a retry costs nothing more" with sce
 // The tests below find each route by themselves, and copy the requests that this sends.
 fn set_up_customer(name: Str) -> Customer {
   lab = log_in("lab")
-  shop = open_shop(lab, name)
+  opened = open_shop(lab, name)
+  same_password =
+    `{"password":"NAME password","new_password":"NAME password"}`.replace("NAME", name)
+  shop = TestShop {
+    ..opened,
+    client: as_user(name).with_login(opened.client.put("/password", same_password)),
+  }
+
   spare = log_in(name)
   set_terms(lab)
 
@@ -391,7 +417,13 @@ fn set_up_customer(name: Str) -> Customer {
   Customer {
     people: [shop.client],
     staff: [lab],
-    staff_only: ["GET POST /shops", "PUT /terms", "POST /jobs", "DELETE /jobs/:number"],
+    staff_only: [
+      "GET POST /shops",
+      "PUT /shops/:shop/password",
+      "PUT /terms",
+      "POST /jobs",
+      "DELETE /jobs/:number",
+    ],
     leavers: [(spare, spare.new_request("POST", "/logout", ""))],
   }
 }

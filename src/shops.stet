@@ -12,7 +12,10 @@ import ./state { database, Shop }
 pub fn add_routes(edit router: http.Router<Text>) {
   router.read("GET /shops", list)
   router.read("GET /shops/:shop/allowance", show_allowance)
-  router.with(members.slow, group => group.write("POST /shops", open))
+  router.with(members.slow, group => {
+    group.write("POST /shops", open)
+    group.write("PUT /shops/:shop/password", reset_password)
+  })
 }
 
 data NewShop is Json { name: Text, password: Text }
@@ -24,6 +27,17 @@ fn open(caller: Staff<Text>, request: Request, new: NewShop) -> Response {
     member = members.add_account(edit tx, new.name, password, database)
     state.add_shop(member.id, Shop { name: member.name })
     Created(ShopResponse { id: member.id, name: member.name }).respond()
+  })
+}
+
+data NewPassword is Json { password: Text }
+
+// For a password that's lost or stolen. This ends the shop's sessions.
+fn reset_password(caller: Staff<Text>, request: Request, shop: Str, new: NewPassword) -> Response {
+  password = members.hash_password(new.password, database)
+  database.write(request, caller, (_, tx) => {
+    members.set_password(edit tx, shop, password, members.as_staff(caller), database)
+    http.empty(204)
   })
 }
 

@@ -1,4 +1,5 @@
-// A check of the built server, for what a simulation can't show: real sockets and files.
+// A check of the built server, for what a simulation can't show: real sockets and files, and the
+// largest values that it takes.
 //
 // It runs in an empty folder, with the program's path in PROGRAM, a free port in PORT, and its
 // address in URL.
@@ -11,6 +12,23 @@ import web
 data Login is Json { name: Text, password: Text }
 data Session is Json { id: Text, token: Text }
 data Shop is Json { id: Text }
+data Job is Json { number: Int }
+data Decision is Json { outcome: Text, price: Money }
+data Remake is Json { decision: Decision }
+data Remakes is Json { items: List<Remake> }
+data Balance is Json { orders: Int, used: Int, remaining: Int }
+
+type Money = Decimal(2)
+
+const last_job = 999_999_999_999_999
+const max_remakes = 1_000
+
+const dearest_terms = `{"allowance":{"percent":100,"days":3660},"prices":{"single_vision":1000000,"bifocal":1000000,"progressive":1000000,"standard":1000000,"polycarbonate":1000000,"high_index":1000000,"anti_reflective":1000000,"photochromic":1000000,"polarized":1000000}}`
+
+const strongest_lens =
+  `{"sphere":50,"cylinder":50,"axis":180,"addition":50,"pupil_distance":100,"height":100}`
+
+const dearest_product = `{"design":"progressive","material":"high_index","anti_reflective":true,"photochromic":true,"polarized":true}`
 
 const lab_login = Login { name: "lab", password: "the lab's password" }
 const shop_login = Login { name: "ann", password: "a long password" }
@@ -43,12 +61,43 @@ fn log_in(login: Login) -> web.Client {
 
 fn main() {
   var server = start()
-  _ = log_in(lab_login).post_json<Shop>("/shops", json.encode(shop_login))
+  lab = log_in(lab_login)
+  shop_id = lab.post_json<Shop>("/shops", json.encode(shop_login)).id
+  _ = lab.request("/terms", web.Request { method: "PUT", body: :json(dearest_terms) })
 
-  // The shop's account is really on the disk.
+  lenses = json.parse("\{\"right\":{strongest_lens},\"left\":{strongest_lens}}").root().tree()
+  specification =
+    json.object().put("lenses", lenses).put("product", json.parse(dearest_product).root().tree())
+  job = json.object()
+    .put("number", last_job)
+    .put("shop", shop_id)
+    .object("specification", specification)
+  _ = lab.post_json<Job>("/jobs", job.finish())
+
+  // The one order earns one free remake, and all the others cost the full price.
+  shop = log_in(shop_login)
+  for replaces in 0..max_remakes {
+    body = json.object()
+      .put("replaces", replaces)
+      .put("measured", lenses)
+      .object("specification", specification)
+    decision = shop.post_json<Remake>("/jobs/{last_job}/remakes", body.finish()).decision
+    expected = if replaces == 0 {
+      Decision { outcome: "allowance", price: 0 }
+    } else {
+      Decision { outcome: "price", price: 5_000_000 }
+    }
+
+    if decision != expected { panic("a remake has the wrong price") }
+  }
+
+  // It's all really on the disk.
   _ = exec.stop(server, :kill, 0s)
   server = start()
-  _ = log_in(shop_login)
+  balance = shop.get_json<Balance>("/shops/{shop_id}/allowance")
+  if balance != (Balance { orders: 1, used: 1, remaining: 0 }) { panic("the allowance is wrong") }
+  page = shop.get_json<Remakes>("/shops/{shop_id}/remakes?limit=200")
+  if page.items.size != 200 { panic("remakes are lost") }
 
   // On Windows, :term is a kill.
   stopped = exec.stop(server, :term, 10s)

@@ -16,3 +16,17 @@ SPEC.md is a short brief. These answers are ours, and the owner should confirm t
 4. Remakes never earn allowance.
 5. Each remake belongs to exactly one original job, and no returned pair is paid for twice.
 6. A shop never sees another shop's jobs, or spends its allowance.
+
+## Other rules
+- A pair is a lab error if either lens is outside tolerance in any way, and both lenses are then remade.
+- A pair is judged by the tolerances that were in force when its job or remake was entered.
+- An axis isn't compared if the ordered or the measured cylinder is 0.
+- A new specification that's within tolerance of the old one isn't a changed prescription.
+- An upgrade is a product that costs more than the returned pair's, with both at today's prices. A cheaper product earns no refund, and going back to the dearer one later is an upgrade.
+- One use of the allowance covers a whole pair, whatever it costs.
+- Days are in UTC, and today is one of the days that count. A use counts for that many days from its own date, even once the orders that earned it have dropped out.
+- A change to the allowance's percent or days applies at once, to past orders too. It never changes a decision that has been made.
+- A quote reserves nothing, so the allowance or the prices may have changed by the time that the remake is submitted.
+- A job number is unique across the lab, and has up to 15 digits. A job can't be dated in the future, or edited: the lab removes it and enters it again.
+- A remake can't be withdrawn, and a job can have at most 1,000.
+- A single vision lens can't be ordered with an addition.

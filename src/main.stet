@@ -1,5 +1,9 @@
 // A service that decides who pays for a remade pair of glasses, and meters each shop's free
-// remakes. NOTES.md lists the rules that must always hold.
+// remakes. NOTES.md lists the rules that must always hold, and these enforce them:
+// - optics.stet and tolerances.stet say whether a lens is within tolerance.
+// - decision.stet says who pays, and allowance.stet how many free remakes a shop has.
+// - `State.rules` in state.stet refuses a change that breaks a rule, whichever route makes it.
+// - access.stet says who may see a shop's rows.
 
 import cores
 import settings

@@ -84,7 +84,6 @@ pub State is saved_state.Stored {
   // This runs after every change, whichever route made it. If a rule is broken, nothing is saved.
   fn rules(before: State, after: State, edit tx: Tx) {
     // A new table won't compile until it's listed here.
-    // A new table won't compile until it's listed here.
     State { terms, shops, jobs, remakes } = after
 
     only_lab = tx.role >= lab_role
@@ -253,6 +252,10 @@ fn State.uses_since(self, shop: Str, since: Date) -> Size {
 // ## Remakes
 
 fn State.pair(self, number: Int, sequence: Int) -> Pair? {
+  // The rules and the code both call this, so only these claims would notice a mistake in it.
+  claim if sequence == 0 { result == @jobs.row(number)?.pair }
+  claim if sequence != 0 { result == @remakes.row((number, sequence))?.pair }
+
   if sequence == 0 { @jobs.get(number)?.pair } else { @remakes.get((number, sequence))?.pair }
 }
 
@@ -310,6 +313,7 @@ pub fn State.add_remake(
   claim if succeeds {
     result.decision == (old self).quote(viewer, number, replaces, submission, now)
       and result.measured == submission.measured
+      and result.pair.specification == submission.specification
       and @remakes.row((number, replaces + 1)) == result
   }
 

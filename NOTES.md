@@ -1,14 +1,5 @@
 # Notes
 
-## Open questions
-SPEC.md is a short brief. These answers are ours, and the owner should confirm them.
-- **Who records an original job?** The lab does, since orders earn allowance. A shop names the job by its number.
-- **Are a shop's measurements believed?** Yes. They're saved with the remake for the lab to see, but there's no way to dispute a decision.
-- **What does an upgrade cost?** The whole price of the new pair if the returned one was good, even if the prescription changed too. After a lab error, only the difference in price.
-- **What if nothing was wrong and nothing changed,** as with a scratched lens? It's paid for as a changed prescription is.
-- **How many free remakes, and how recent?** The lab sets both. Unless it says otherwise, it's 10% of the last 90 days' orders, rounded down.
-- **Can a job be too old to remake?** No, since the spec gives no deadline.
-
 ## Rules that must always hold
 1. A lens made outside tolerance never costs the shop any allowance.
 2. Angles wrap around, so 179 degrees and 1 degree are two degrees apart.
@@ -18,15 +9,21 @@ SPEC.md is a short brief. These answers are ours, and the owner should confirm t
 6. A shop never sees another shop's jobs, or spends its allowance.
 
 ## Other rules
+- The lab records each original job, since orders earn allowance. A shop names the job by its number.
+- A shop's measurements are believed. They're saved with the remake for the lab to see, but there's no way to dispute a decision.
 - A pair is a lab error if either lens is outside tolerance in any way, and both lenses are then remade.
 - A pair is judged by the tolerances that were in force when its job or remake was entered.
 - An axis isn't compared if the ordered or the measured cylinder is 0.
 - A new specification that's within tolerance of the old one isn't a changed prescription.
 - An upgrade is a product that costs more than the returned pair's, with both at today's prices. A cheaper product earns no refund, and going back to the dearer one later is an upgrade.
+- An upgrade of a good pair costs the whole price of the new pair, even if the prescription changed too. After a lab error, it costs only the difference in price.
+- If nothing was wrong and nothing changed, as with a scratched lens, the remake is paid for as a changed prescription is.
+- The lab sets how many free remakes there are, and how recent an order has to be. Unless it says otherwise, it's 10% of the last 90 days' orders, rounded down.
 - One use of the allowance covers a whole pair, whatever it costs.
 - Days are in UTC, and today is one of the days that count. A use counts for that many days from its own date, even once the orders that earned it have dropped out.
 - A change to the allowance's percent or days applies at once, to past orders too. It never changes a decision that has been made.
 - A quote reserves nothing, so the allowance or the prices may have changed by the time that the remake is submitted.
 - A job number is unique across the lab, and has up to 15 digits. A job can't be dated in the future, or edited: the lab removes it and enters it again.
+- A job is never too old to remake.
 - A remake can't be withdrawn, and a job can have at most 1,000.
 - A single vision lens can't be ordered with an addition.

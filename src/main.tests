@@ -262,6 +262,15 @@ test "a pair is judged by the tolerances that it was made under" with scenarios 
   })
 }
 
+test "a job is never too old to remake" with scenarios {
+  with_ten_jobs((lab, ann) => {
+    record_jobs(lab, ann, 11, 12, "1969-12-31")
+    expect verdict(ann.submit(11, lab_error())) == "lab_error free 0.00"
+    expect verdict(ann.submit(12, new_prescription())) == "changed_prescription allowance 0.00"
+    expect ann.balance() == Balance { orders: 10, earned: 1, used: 1, remaining: 0 }
+  })
+}
+
 test "a rise in prices doesn't make the same product an upgrade" with scenarios {
   with_ten_jobs((lab, ann) => {
     set_terms(lab, Terms { prices: PriceList { ..prices, single_vision: 50 } })

@@ -13,6 +13,7 @@
 - A shop's measurements are believed. They're saved with the remake for the lab to see, but there's no way to dispute a decision.
 - A pair is a lab error if either lens is outside tolerance in any way, and both lenses are then remade.
 - A pair is judged by the tolerances that were in force when its job or remake was entered.
+- Powers are compared in the minus form, even when the order is written in the plus form, and a percentage is of the minus form's power. So an order of -3.75 +1.75 x 89 that measures -3.63 +1.87 x 89 is a lab error, and one that measures -4.00 +1.88 x 89 is good.
 - An axis isn't compared if the ordered or the measured cylinder is 0.
 - A new specification that's within tolerance of the old one isn't a changed prescription.
 - An upgrade is a product that costs more than the returned pair's, with both at today's prices. A cheaper product earns no refund, and going back to the dearer one later is an upgrade.

@@ -6,9 +6,9 @@ import server/request_search
 import server/scenarios { Reply, TestClient, anonymous, as_user, day, kill, start, wait }
 import server/two_worlds
 import ./allowance { Balance, Policy }
-import ./optics { Lenses }
+import ./optics { Diopters, Lens, Lenses }
 import ./products { PriceList, Product, Specification }
-import ./samples { coated, lenses, off_axis, prices, product, specification, stronger }
+import ./samples { coated, lens, lenses, off_axis, prices, product, specification, stronger }
 import ./state { Terms }
 import ./tolerances { Tolerances }
 
@@ -258,6 +258,25 @@ test "a pair is judged by the tolerances that it was made under" with scenarios 
     set_terms(lab, Terms { prices, tolerances: Tolerances { ..tolerances.usual, axis: 90 } })
     expect verdict(ann.submit(1, lab_error())) == "lab_error free 0.00"
     expect verdict(ann.submit(1, remake_body(off_axis, lenses, replaces: 1)))
+      == "no_fault_found allowance 0.00"
+  })
+}
+
+fn plus_form(sphere: Diopters, cylinder: Diopters) -> Lenses {
+  Lenses { ..lenses, right: Lens { ..lens, sphere, cylinder, axis: 89 } }
+}
+
+test "an order in the plus form is judged in the minus form" with scenarios {
+  with_ten_jobs((lab, ann) => {
+    ordered = plus_form(-3.75, 1.75)
+    for number in 11..=12 {
+      body = job_body(ann, number).replace(json.encode(lenses), json.encode(ordered))
+      expect lab.post("/jobs", body).json_at("specification.lenses.right.cylinder") == "1.75"
+    }
+
+    expect verdict(ann.submit(11, remake_body(plus_form(-3.63, 1.87), ordered)))
+      == "lab_error free 0.00"
+    expect verdict(ann.submit(12, remake_body(plus_form(-4.00, 1.88), ordered)))
       == "no_fault_found allowance 0.00"
   })
 }

@@ -94,7 +94,7 @@ spec fn Tolerances.accepts(self, ordered: Lens, actual: Lens) -> Bool {
     and (ordered.height.units - actual.height.units).abs() <= @centering.units
 }
 
-// Powers are in hundredths of a diopter here.
+// Powers are in hundredths of a diopter here. A lens's highest is its sphere in the minus form.
 spec fn highest_power(lens: Lens) -> Int { lens.sphere.units + max(lens.cylinder.units, 0) }
 
 spec fn Tolerances.accepts_power(self, ordered: Int, actual: Int) -> Bool {
@@ -117,9 +117,10 @@ pub proof fn exact_lens_is_accepted(limits: Tolerances, ordered: Lens, actual: L
   claim limits.accepts(ordered, actual)
 }
 
-// Nor does any verdict depend on the form in which a measurement is written.
-pub proof fn form_is_ignored(limits: Tolerances, ordered: Lens, a: Lens, b: Lens) {
+// Nor does any verdict depend on the form in which a measurement or an order is written.
+pub proof fn form_is_ignored(limits: Tolerances, other: Lens, a: Lens, b: Lens) {
   require is_transposed(a, b)
 
-  claim limits.accepts(ordered, a) == limits.accepts(ordered, b)
+  claim limits.accepts(other, a) == limits.accepts(other, b)
+  claim limits.accepts(a, other) == limits.accepts(b, other)
 }

@@ -49,6 +49,22 @@ test "a measurement may be in the plus form, but a wrong sign alone is a fault" 
   expect faults(lens, Lens { ..lens, cylinder: 1.75 }) == [:sphere, :axis]
 }
 
+test "an order in the plus form is compared in the minus form" {
+  ordered = Lens { ..lens, sphere: -3.75, cylinder: 1.75, axis: 89 }
+
+  // Each number is within 0.13 as it's written, but the minus form's sphere is off by 0.24.
+  expect faults(ordered, Lens { ..ordered, sphere: -3.63, cylinder: 1.87 }) == [:sphere]
+
+  // The sphere is off by 0.25 as it's written, but only by 0.12 in the minus form.
+  expect faults(ordered, Lens { ..ordered, sphere: -4.00, cylinder: 1.88 }) == []
+}
+
+test "a percentage is of the minus form's sphere" {
+  ordered = Lens { ..lens, sphere: -14, cylinder: 4 }  // That's -10 in the minus form.
+  expect faults(ordered, Lens { ..ordered, sphere: -14.20 }) == []
+  expect faults(ordered, Lens { ..ordered, sphere: -14.21 }) == [:sphere]
+}
+
 test "each deviation names its eye" {
   actual = Lenses { right: Lens { ..lens, axis: 90 }, left: Lens { ..lens, height: 25 } }
   expect usual.deviations(lenses, actual)

@@ -77,7 +77,8 @@ The first is two degrees from 179, which is within tolerance, and one order has 
 
 **Proved, for every input:**
 - Two axes are compared the shorter way around. Lenses are found faulty exactly when a power, the axis or the centering is outside tolerance, whichever form the measured cylinder is written in.
-- Each decision follows the table above, and never costs more than a new pair. Adding up a pair's price is only tested.
+- Each decision follows the table above, and never costs more than a new pair.
+- A pair costs exactly the sum of its design, its material and its treatments, and leaving a treatment off never costs more.
 
 **Proved for every route, and checked again on every write:**
 - A pair that measures outside tolerance never uses allowance.

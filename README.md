@@ -76,7 +76,8 @@ The first is two degrees from 179, which is within tolerance, and one order has 
 ## What's checked
 
 **Proved, for every input:**
-- Two axes are compared the shorter way around. Lenses are found faulty exactly when a power, the axis or the centering is outside tolerance, whichever form the measured cylinder is written in.
+- Two axes are compared the shorter way around. Lenses are found faulty exactly when a power, the axis or the centering is outside tolerance, whichever form the ordered or the measured cylinder is written in.
+- A decision's `faults` and `changes` name each eye and property that's outside tolerance once, and name no other.
 - Each decision follows the table above, and never costs more than a new pair.
 - A pair costs exactly the sum of its design, its material and its treatments, and leaving a treatment off never costs more.
 

@@ -49,6 +49,10 @@ pub fn decide(
     result.price == if is_good { new_price } else { new_price - old_price }
   }
 
+  // The lab acts on the eye and the property that each of these names.
+  claim returned.is_report(result.faults, submission.measured)
+  claim returned.is_report(result.changes, submission.specification.lenses)
+
   // The harms: paying for the lab's mistake, paying twice over, and paying more than for a new
   // order.
   claim if not is_good { result.outcome != :allowance }
@@ -96,4 +100,9 @@ table outcome_for(reason: Reason, is_upgrade: Bool, has_allowance: Bool) -> Outc
 // Whether these lenses are within tolerance of what this pair was meant to be.
 pub spec fn Pair.accepts(self, lenses: Lenses) -> Bool {
   @tolerances.accepts_pair(@specification.lenses, lenses)
+}
+
+// Whether `report` lists just the ways in which they aren't.
+spec fn Pair.is_report(self, report: [Deviation], lenses: Lenses) -> Bool {
+  @tolerances.is_report(report, @specification.lenses, lenses)
 }

@@ -227,6 +227,22 @@ test "a remake is free, uses the allowance or has a price" with scenarios {
   })
 }
 
+test "a reply names each fault and each change, by its eye and its property" with scenarios {
+  with_ten_jobs((_, ann) => {
+    measured = Lenses {
+      right: Lens { ..lens, height: 25 },
+      left: Lens { ..lens, sphere: -3, axis: 10 },
+    }
+
+    reply = ann.submit(1, remake_body(measured, stronger))
+    expect reply.json_at("decision.faults")
+      == `[{"eye":"right","property":"height"},{"eye":"left","property":"sphere"},{"eye":"left","property":"axis"}]`
+    expect reply.json_at("decision.changes") == `[{"eye":"right","property":"sphere"}]`
+    expect reply.json_at("measured") == json.encode(measured)
+    expect reply.json_at("specification.lenses") == json.encode(stronger)
+  })
+}
+
 test "remakes never earn allowance" with scenarios {
   with_ten_jobs((_, ann) => {
     for replaces in 0..10 {

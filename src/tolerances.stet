@@ -41,6 +41,7 @@ pub data Deviation is Json { eye: Eye, property: Property }
 // Lists the ways in which `actual` is outside tolerance of `ordered`.
 pub fn Tolerances.deviations(self, ordered: Lenses, actual: Lenses) -> List<Deviation> {
   claim result.is_empty() == @accepts_pair(ordered, actual)
+  claim @is_report(result, ordered, actual)
 
   @lens_deviations(:right, ordered.right, actual.right)
     + @lens_deviations(:left, ordered.left, actual.left)
@@ -48,6 +49,14 @@ pub fn Tolerances.deviations(self, ordered: Lenses, actual: Lenses) -> List<Devi
 
 fn Tolerances.lens_deviations(self, eye: Eye, ordered: Lens, actual: Lens) -> List<Deviation> {
   claim result.is_empty() == @accepts(ordered, actual)
+  claim every deviation: Deviation {
+    result.count_of(deviation)
+      == if deviation.eye == eye and not @accepts_property(deviation.property, ordered, actual) {
+        1
+      } else {
+        0
+      }
+  }
 
   Property.all
     .filter(property => not @allows(property, ordered, actual))
@@ -55,6 +64,8 @@ fn Tolerances.lens_deviations(self, eye: Eye, ordered: Lens, actual: Lens) -> Li
 }
 
 fn Tolerances.allows(self, property: Property, ordered: Lens, actual: Lens) -> Bool {
+  claim result == @accepts_property(property, ordered, actual)
+
   match property {
     :sphere => @allows_power(ordered.minus_sphere(), actual.minus_sphere())
     :cylinder => @allows_power(ordered.cylinder_strength(), actual.cylinder_strength())
@@ -85,13 +96,37 @@ pub spec fn Tolerances.accepts_pair(self, ordered: Lenses, actual: Lenses) -> Bo
   @accepts(ordered.right, actual.right) and @accepts(ordered.left, actual.left)
 }
 
+// Whether `report` names each eye and property that's outside tolerance once, and names no other.
+pub spec fn Tolerances.is_report(
+  self,
+  report: [Deviation],
+  ordered: Lenses,
+  actual: Lenses,
+) -> Bool {
+  every deviation: Deviation {
+    is_good = match deviation.eye {
+      :right => @accepts_property(deviation.property, ordered.right, actual.right)
+      :left => @accepts_property(deviation.property, ordered.left, actual.left)
+    }
+
+    report.count_of(deviation) == if is_good { 0 } else { 1 }
+  }
+}
+
 spec fn Tolerances.accepts(self, ordered: Lens, actual: Lens) -> Bool {
-  @accepts_power(highest_power(ordered), highest_power(actual))
-    and @accepts_power(ordered.cylinder.units.abs(), actual.cylinder.units.abs())
-    and @accepts_power(ordered.addition.units, actual.addition.units)
-    and (ordered.cylinder == 0 or actual.cylinder == 0 or @accepts_axis(ordered, actual))
-    and (ordered.pupil_distance.units - actual.pupil_distance.units).abs() <= @centering.units
-    and (ordered.height.units - actual.height.units).abs() <= @centering.units
+  every property in Property.all { @accepts_property(property, ordered, actual) }
+}
+
+spec fn Tolerances.accepts_property(self, property: Property, ordered: Lens, actual: Lens) -> Bool {
+  match property {
+    :sphere => @accepts_power(highest_power(ordered), highest_power(actual))
+    :cylinder => @accepts_power(ordered.cylinder.units.abs(), actual.cylinder.units.abs())
+    :axis => ordered.cylinder == 0 or actual.cylinder == 0 or @accepts_axis(ordered, actual)
+    :addition => @accepts_power(ordered.addition.units, actual.addition.units)
+    :pupil_distance =>
+      (ordered.pupil_distance.units - actual.pupil_distance.units).abs() <= @centering.units
+    :height => (ordered.height.units - actual.height.units).abs() <= @centering.units
+  }
 }
 
 // Powers are in hundredths of a diopter here. A lens's highest is its sphere in the minus form.
@@ -120,6 +155,11 @@ pub proof fn exact_lens_is_accepted(limits: Tolerances, ordered: Lens, actual: L
 // Nor does any verdict depend on the form in which a measurement or an order is written.
 pub proof fn form_is_ignored(limits: Tolerances, other: Lens, a: Lens, b: Lens) {
   require is_transposed(a, b)
+
+  claim every property: Property {
+    limits.accepts_property(property, other, a) == limits.accepts_property(property, other, b)
+      and limits.accepts_property(property, a, other) == limits.accepts_property(property, b, other)
+  }
 
   claim limits.accepts(other, a) == limits.accepts(other, b)
   claim limits.accepts(a, other) == limits.accepts(b, other)

@@ -80,10 +80,11 @@ The first is two degrees from 179, which is within tolerance, and one order has 
 - A decision's `faults` and `changes` name each eye and property that's outside tolerance once, and name no other.
 - Each decision follows the table above, and never costs more than a new pair.
 - A pair costs exactly the sum of its design, its material and its treatments, and leaving a treatment off never costs more.
+- The orders that count are just the shop's own jobs of the last `days` days, and the uses are just its own remakes that used allowance in those days. The proof stops at the store's count of those rows, which is only tested.
 
 **Proved for every route, and checked again on every write:**
 - A pair that measures outside tolerance never uses allowance.
-- A remake uses allowance only if that keeps the shop within its share of the orders that were counted. Counting a shop's recent orders and uses is only tested.
+- A remake uses allowance only if that keeps the shop within its share of the orders that were counted.
 - A remake never adds a job, and so never adds an order to be counted.
 - A remake replaces one pair of one job, which is its shop's own. It's never changed, no pair is replaced twice, and its job can't be removed.
 

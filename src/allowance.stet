@@ -12,7 +12,15 @@ pub const usual = Policy { percent: 10, days: 90 }
 
 // The earliest day whose orders and remakes still count. Today is one of the `days`.
 pub fn Policy.first_day(self, today: Date) -> Date {
+  claim today.day_number() - result.day_number() + 1 == @days
+
   today.plus_days(1 - @days) else panic("the clock is set to a real date")
+}
+
+// Whether an order or a remake of that day counts today. One that's dated after today does, since
+// that only happens if the clock is set back, which mustn't give a shop its allowance again.
+pub spec fn Policy.counts(self, day: Date, today: Date) -> Bool {
+  today.day_number() - day.day_number() < @days
 }
 
 pub data Balance is Json { orders: Size, earned: Size, used: Size, remaining: Size }

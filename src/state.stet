@@ -29,10 +29,15 @@ pub type JobNumber = Int where 1 <= it <= 999_999_999_999_999
 // An original order.
 pub data Job { shop: Text, ordered_on: Date, pair: Pair }
 
-data JobIndexes { shop_and_day: store.Index<(Text, Date)> }
+// A shop's id and a day's number. A proof knows how an index orders numbers, but not Dates.
+type ShopAndDay = (Text, Int)
+
+data JobIndexes { shop_and_day: store.Index<ShopAndDay> }
 
 JobIndexes is store.Indexes<Int, Job> {
-  fn add_keys(edit self, _number: Int, job: Job) { @shop_and_day.add((job.shop, job.ordered_on)) }
+  fn add_keys(edit self, _number: Int, job: Job) {
+    @shop_and_day.add((job.shop, job.ordered_on.day_number()))
+  }
 }
 
 // This only bounds what one shop can store.
@@ -52,14 +57,14 @@ pub data Remake {
 
 data RemakeIndexes {
   shop_and_time: store.Index<(Text, Moment)>,
-  allowance_used: store.Index<(Text, Date)>,
+  allowance_used: store.Index<ShopAndDay>,
 }
 
 RemakeIndexes is store.Indexes<(Int, Int), Remake> {
   fn add_keys(edit self, _key: (Int, Int), remake: Remake) {
     @shop_and_time.add((remake.shop, remake.submitted_at))
     if remake.decision.outcome == :allowance {
-      @allowance_used.add((remake.shop, time.date(remake.submitted_at)))
+      @allowance_used.add((remake.shop, time.date(remake.submitted_at).day_number()))
     }
   }
 }
@@ -218,35 +223,90 @@ pub fn State.jobs_of_shop(
 
 pub fn State.balance(self, viewer: Viewer, shop: Str, today: Date) -> Balance {
   claim if succeeds { viewer.is_lab or viewer.id == shop }
+  claim if succeeds {
+    @terms?.allowance is some(current)
+      and result
+        == current.balance(@count_orders(shop, current, today), @count_uses(shop, current, today))
+  }
 
   @check_visible(viewer, shop)
   policy = @current_terms().allowance
-  since = policy.first_day(today)
-  policy.balance(@orders_since(shop, since), @uses_since(shop, since))
+  policy.balance(@count_orders(shop, policy, today), @count_uses(shop, policy, today))
 }
 
 // Whether one more free remake would keep the shop within its share. The rules ask this, and not
 // `balance`, so that a slip there can't get past them.
 fn State.has_room(self, shop: Str, today: Date) -> Bool {
   policy = @terms?.allowance else return false
-  since = policy.first_day(today)
-  100 * (@uses_since(shop, since) + 1) <= @orders_since(shop, since) * policy.percent
+  100 * (@count_uses(shop, policy, today) + 1)
+    <= @count_orders(shop, policy, today) * policy.percent
 }
 
-fn State.orders_since(self, shop: Str, since: Date) -> Size {
+// The rules and the code share the functions below, so their claims say which rows count, without
+// using an index or `first_day`. It's proved that each walk has just those rows. That the store
+// counts a walk by an index correctly is only tested, since it makes no claim about that. Listing
+// the rows, or counting a day at a time, is about 100 times slower for a shop with 10,000 orders.
+
+fn State.count_orders(self, shop: Str, policy: Policy, today: Date) -> Size {
+  claim result == @recent_orders(shop, policy, today).count()
+  tested claim result == @jobs.sum(job => if job.earns(shop, policy, today) { 1 } else { 0 })
+
+  @recent_orders(shop, policy, today).count()
+}
+
+fn State.count_uses(self, shop: Str, policy: Policy, today: Date) -> Size {
+  claim result == @recent_uses(shop, policy, today).count()
   tested claim result
-    == @jobs.sum(job => if job.shop == shop and job.ordered_on >= since { 1 } else { 0 })
+    == @remakes.sum(remake => if remake.spends(shop, policy, today) { 1 } else { 0 })
 
-  @jobs.all_by(it => it.shop_and_day).under(shop).from((shop, since)).count()
+  @recent_uses(shop, policy, today).count()
 }
 
-fn State.uses_since(self, shop: Str, since: Date) -> Size {
-  tested claim result == @remakes.sum(remake => {
-    is_use = remake.shop == shop and remake.decision.outcome == :allowance
-    if is_use and time.date(remake.submitted_at) >= since { 1 } else { 0 }
-  })
+type JobWalk = store.Iter<Int, Job, store.InMemory, store.ByIndex<ShopAndDay>>
+type RemakeWalk = store.Iter<(Int, Int), Remake, store.InMemory, store.ByIndex<ShopAndDay>>
 
-  @remakes.all_by(it => it.allowance_used).under(shop).from((shop, since)).count()
+fn State.recent_orders(self, shop: Str, policy: Policy, today: Date) -> JobWalk {
+  claim not result.has_started
+  claim every number in result.keys() {
+    @jobs.row(number) is some(job) and job.earns(shop, policy, today)
+  }
+
+  claim every number: Int {
+    if @jobs.row(number) is some(job) and job.earns(shop, policy, today) {
+      result.keys().has(number)
+    }
+  }
+
+  since = policy.first_day(today).day_number()
+  @jobs.all_by(it => it.shop_and_day).under(shop).from((shop, since))
+}
+
+fn State.recent_uses(self, shop: Str, policy: Policy, today: Date) -> RemakeWalk {
+  claim not result.has_started
+  claim every key in result.keys() {
+    @remakes.row(key) is some(remake) and remake.spends(shop, policy, today)
+  }
+
+  claim every key: (Int, Int) {
+    if @remakes.row(key) is some(remake) and remake.spends(shop, policy, today) {
+      result.keys().has(key)
+    }
+  }
+
+  since = policy.first_day(today).day_number()
+  @remakes.all_by(it => it.allowance_used).under(shop).from((shop, since))
+}
+
+// Whether this job counts toward that shop's allowance today.
+spec fn Job.earns(self, shop: Str, policy: Policy, today: Date) -> Bool {
+  @shop == shop and policy.counts(@ordered_on, today)
+}
+
+// Whether this remake counts against it.
+spec fn Remake.spends(self, shop: Str, policy: Policy, today: Date) -> Bool {
+  @shop == shop
+    and @decision.outcome == :allowance
+    and policy.counts(time.date(@submitted_at), today)
 }
 
 // ## Remakes

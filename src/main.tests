@@ -3,7 +3,9 @@ import json
 import tasks
 import server/access_test { Customer }
 import server/request_search
-import server/scenarios { Reply, TestClient, anonymous, as_user, day, kill, start, wait }
+import server/scenarios {
+  Reply, TestClient, anonymous, as_user, day, kill, move_clock, start, wait,
+}
 import server/two_worlds
 import ./allowance { Balance, Policy }
 import ./optics { Diopters, Lens, Lenses }
@@ -324,6 +326,28 @@ test "a use of the allowance counts for 90 days, and only against its own shop" 
     expect later.balance().used == 1
     wait(day)
     expect later.balance().used == 0
+  })
+}
+
+test "setting the clock back doesn't give a shop its allowance again" with scenarios {
+  with_ten_jobs((_, ann) => {
+    expect ann.submit(1, new_prescription()).text_at("decision.outcome") == "allowance"
+    move_clock(day * -3)
+    expect ann.balance() == Balance { orders: 10, earned: 1, used: 1, remaining: 0 }
+    expect ann.submit(2, new_prescription()).text_at("decision.outcome") == "price"
+  })
+}
+
+test "a new share applies to past orders, and changes no decision" with scenarios {
+  with_ten_jobs((lab, ann) => {
+    made = ann.submit(1, new_prescription())
+    set_terms(lab, Terms { prices, allowance: Policy { percent: 0, days: 90 } })
+    expect ann.balance() == Balance { orders: 10, earned: 0, used: 1, remaining: 0 }
+    expect ann.client.get("/jobs/1/remakes").json_at("items.0") == made.body
+
+    set_terms(lab, Terms { prices, allowance: Policy { percent: 20, days: 90 } })
+    expect ann.submit(2, new_prescription()).text_at("decision.outcome") == "allowance"
+    expect ann.submit(3, new_prescription()).text_at("decision.outcome") == "price"
   })
 }
 

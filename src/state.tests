@@ -8,6 +8,8 @@ const today = time.date(Moment.epoch())
 const pair = Pair { specification, tolerances: tolerances.usual }
 const anns_job = Job { shop: "ann", ordered_on: today, pair }
 
+fn viewer_of(id: Str) -> Viewer { access.writer_for(saved_state.fake_tx(id, Moment.epoch())) }
+
 fn remake(measured: Lenses, outcome: decision.Outcome) -> Remake {
   verdict = Decision { reason: :no_fault_found, outcome, price: 0, faults: [], changes: [] }
   Remake { shop: "ann", submitted_at: Moment.epoch(), measured, pair, decision: verdict }
@@ -106,6 +108,13 @@ table ModelShop | id: Str {
   anna          | "anna"
 }
 
+fn model_state(policy: Policy) -> State {
+  var state = State {}
+  state.set_terms(Terms { prices, allowance: policy })
+  for shop in ModelShop.all { state.add_shop(shop.id, Shop { name: shop.id }) }
+  state
+}
+
 type Step = order(ModelShop) | return_good(ModelShop) | return_faulty(ModelShop) | next_day
 
 // An order or a free remake, and the day of it.
@@ -117,9 +126,7 @@ fn recent(events: [Event], shop: ModelShop, day: Int, policy: Policy) -> Int {
 
 test "the allowance matches a count of the recent orders and free remakes" (steps: List<Step>) {
   policy = Policy { percent: 50, days: 3 }
-  var state = State {}, orders = List<Event>(), uses = List<Event>(), day = 0
-  state.set_terms(Terms { prices, allowance: policy })
-  for shop in ModelShop.all { state.add_shop(shop.id, Shop { name: shop.id }) }
+  var state = model_state(policy), orders = List<Event>(), uses = List<Event>(), day = 0
 
   for step in steps {
     now = Moment.epoch() + 24h * day
@@ -133,7 +140,7 @@ test "the allowance matches a count of the recent orders and free remakes" (step
         number = (orders.find_where(order => order.shop == shop) else continue) + 1
         is_good = step is :return_good(_)
         submission = Submission { measured: if is_good { lenses } else { off_axis }, specification }
-        viewer = access.writer_for(saved_state.fake_tx(shop.id, now))
+        viewer = viewer_of(shop.id)
         made = state.add_remake(viewer, number, state.remakes.count_under(number), submission, now)
 
         has_one = recent(uses, shop, day, policy) < recent(orders, shop, day, policy) / 2
@@ -146,16 +153,55 @@ test "the allowance matches a count of the recent orders and free remakes" (step
 
   now = Moment.epoch() + 24h * day
   for shop in ModelShop.all {
-    balance =
-      state.balance(access.writer_for(saved_state.fake_tx(shop.id, now)), shop.id, time.date(now))
+    balance = state.balance(viewer_of(shop.id), shop.id, time.date(now))
     expect balance.orders == recent(orders, shop, day, policy)
     expect balance.used == recent(uses, shop, day, policy)
   }
 }
 
+// Ages are in days. A negative one is in the future, as it is after the clock has been set back.
+type Age = Int where -2 <= it <= 5
+type Window = Int where 1 <= it <= 4
+
+data OldOrder { shop: ModelShop, age: Age, is_removed: Bool }
+data OldRemake { shop: ModelShop, age: Age, outcome: decision.Outcome, is_at_day_end: Bool }
+
+// No proof covers the store's count of a range, so this tries rows of every age, in any order. The
+// days are chosen so that a window crosses 1970, a new year, and a leap day.
+test "the counts are right for rows of any age" (
+  orders: List<OldOrder>,
+  remakes: List<OldRemake>,
+  days: Window,
+) {
+  midnight = Moment.epoch() + 24h * each(1, 366, 21_245)
+  var state = model_state(Policy { percent: 50, days })
+  for number, order in orders {
+    ordered_on = time.date(midnight - 24h * order.age)
+    state.add_job(number + 1, Job { shop: order.shop.id, ordered_on, pair })
+    if order.is_removed { state.remove_job(number + 1) }
+  }
+
+  for sequence, made in remakes {
+    submitted_at = midnight - 24h * made.age + if made.is_at_day_end { 24h - 1ms } else { 0s }
+    state.remakes.insert((1, sequence), Remake {
+      ..remake(lenses, made.outcome),
+      shop: made.shop.id,
+      submitted_at,
+    })
+  }
+
+  for shop in ModelShop.all {
+    balance = state.balance(viewer_of(shop.id), shop.id, time.date(midnight))
+    expect balance.orders
+      == orders.count(order => order.shop == shop and order.age < days and not order.is_removed)
+    expect balance.used
+      == remakes.count(made => made.shop == shop and made.age < days and made.outcome == :allowance)
+  }
+}
+
 test "a job's remakes stop at the quota" {
   var state = sample_state()
-  viewer = access.writer_for(saved_state.fake_tx("ann", Moment.epoch()))
+  viewer = viewer_of("ann")
   submission = Submission { measured: off_axis, specification }
   for replaces in 0..1_000 {
     _ = state.add_remake(viewer, 1, replaces, submission, Moment.epoch())

@@ -6,6 +6,7 @@
 import exec
 import json { Json }
 import settings
+import time
 import unix
 import web
 
@@ -59,6 +60,33 @@ fn log_in(login: Login) -> web.Client {
   api
 }
 
+// No proof covers the store's count of a range of an index, so this has it count one of thousands
+// of rows, next to others that don't count. No date is near the start of the window, so that it
+// doesn't matter if midnight passes.
+const busy_login = Login { name: "bo", password: "a long password" }
+const recent_orders = 2_000
+const old_orders = 1_000
+
+fn record_many_orders(lab: web.Client, shop_id: Str, specification: json.Tree) {
+  today = time.date(Clock.now())
+  for i in 0..(recent_orders + old_orders) {
+    age = if i < recent_orders { i } else { 2_000 + i }
+    job = json.object()
+      .put("number", i + 1)
+      .put("shop", shop_id)
+      .put("ordered_on", today.plus_days(-age) else panic("the clock is set to a real date"))
+      .put("specification", specification)
+    _ = lab.post_json<Job>("/jobs", job.finish())
+  }
+}
+
+fn check_many_orders(lab: web.Client, shop_id: Str) {
+  balance = lab.get_json<Balance>("/shops/{shop_id}/allowance")
+  if balance != (Balance { orders: recent_orders, used: 0, remaining: recent_orders }) {
+    panic("a busy shop's orders are miscounted")
+  }
+}
+
 fn main() {
   var server = start()
   lab = log_in(lab_login)
@@ -91,11 +119,16 @@ fn main() {
     if decision != expected { panic("a remake has the wrong price") }
   }
 
+  busy_id = lab.post_json<Shop>("/shops", json.encode(busy_login)).id
+  record_many_orders(lab, busy_id, json.parse(specification.finish()).root().tree())
+  check_many_orders(lab, busy_id)
+
   // It's all really on the disk.
   _ = exec.stop(server, :kill, 0s)
   server = start()
   balance = shop.get_json<Balance>("/shops/{shop_id}/allowance")
   if balance != (Balance { orders: 1, used: 1, remaining: 0 }) { panic("the allowance is wrong") }
+  check_many_orders(lab, busy_id)
   page = shop.get_json<Remakes>("/shops/{shop_id}/remakes?limit=200")
   if page.items.size != 200 { panic("remakes are lost") }
 

@@ -122,8 +122,11 @@ pub State is saved_state.Stored {
     kept_no_orphans = tx.keeps_rule("a job that has a remake is never removed", no_orphans)
     proved require kept_no_orphans
 
-    earns_nothing = jobs.size() == before.jobs.size() or remakes.size() == before.remakes.size()
-    kept_earns_nothing = tx.keeps_rule("a remake never adds a job", earns_nothing)
+    // `remakes_earn_nothing` shows why this is enough.
+    earns_nothing = remakes.all_changes(before.remakes, (_, _, _) => false)
+      or (terms == before.terms and jobs.all_changes(before.jobs, (_, _, _) => false))
+    kept_earns_nothing =
+      tx.keeps_rule("a remake leaves the jobs and the terms as they were", earns_nothing)
     proved require kept_earns_nothing
 
     only_good_pairs = remakes.all_changes(before.remakes, ((number, sequence), _, new) => {
@@ -262,6 +265,16 @@ fn State.count_uses(self, shop: Str, policy: Policy, today: Date) -> Size {
   @recent_uses(shop, policy, today).count()
 }
 
+// Whatever remakes there are, the same jobs and terms give every shop the same orders and share.
+pub proof fn remakes_earn_nothing(a: State, b: State, viewer: Viewer, shop: Str, today: Date) {
+  require identical(a.jobs, b.jobs), a.terms == b.terms
+
+  claim if a.balance(viewer, shop, today) returns one
+      and b.balance(viewer, shop, today) returns other {
+    one.orders == other.orders and one.earned == other.earned
+  }
+}
+
 type JobWalk = store.Iter<Int, Job, store.InMemory, store.ByIndex<ShopAndDay>>
 type RemakeWalk = store.Iter<(Int, Int), Remake, store.InMemory, store.ByIndex<ShopAndDay>>
 
@@ -379,7 +392,7 @@ pub fn State.add_remake(
 
   // No pair is remade twice, and no remake is an order.
   claim if (old @remakes).has((number, replaces + 1)) { fails }
-  claim identical(@jobs, old @jobs)
+  claim identical(@jobs, old @jobs) and identical(@terms, old @terms)
 
   quoted = @quote(viewer, number, replaces, submission, now)
   remake = Remake {

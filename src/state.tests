@@ -74,13 +74,30 @@ test "a job that has a remake is never removed" {
     == "a job that has a remake is never removed"
 }
 
-test "a remake never adds a job" {
-  var before = sample_state(), tx = saved_state.fake_tx("ann", Moment.epoch(), lab_role)
-  var after = copy before
+// Ann has the lab's role here, so that no other rule stops her.
+fn broken_rule_with_remake(make_edit: fn(edit State)) -> Text? {
+  before = sample_state()
+  var after = copy before, tx = saved_state.fake_tx("ann", Moment.epoch(), lab_role)
   after.remakes.insert((1, 1), remake(off_axis, :free))
-  after.jobs.insert(11, anns_job)
+  make_edit(edit after)
   saved_state.run_rules(before, after, edit tx)
-  expect tx.broken_rule?.text() == "a remake never adds a job"
+  tx.broken_rule.map(failure => "{failure.text()}")
+}
+
+test "a remake leaves the jobs and the terms as they were" {
+  rule = "a remake leaves the jobs and the terms as they were"
+  expect broken_rule_with_remake(_ => {}) is none
+  expect broken_rule_with_remake(state => state.jobs.insert(11, anns_job)) == rule
+  expect broken_rule_with_remake(state => state.jobs.remove(2)) == rule
+
+  // This leaves as many jobs as there were, but one more of them is Ann's.
+  expect broken_rule_with_remake(state => {
+    state.jobs.remove(20)
+    state.jobs.insert(11, anns_job)
+  }) == rule
+
+  generous = Terms { prices, allowance: Policy { percent: 100, days: 90 } }
+  expect broken_rule_with_remake(state => state.set_terms(generous)) == rule
 }
 
 test "a lab error never uses allowance" {

@@ -7,6 +7,7 @@
 4. Remakes never earn allowance.
 5. Each remake belongs to exactly one original job, and no returned pair is paid for twice.
 6. A shop never sees another shop's jobs, or spends its allowance.
+7. Only the lab changes terms, shops and jobs.
 
 ## Other rules
 - The lab records each original job, since orders earn allowance. A shop names the job by its number.

@@ -87,7 +87,6 @@ The first is two degrees from 179, which is within tolerance, and one order has 
 - A remake uses allowance only if that keeps the shop within its share of the orders that were counted.
 - A remake leaves every job and the lab's terms as they were, so it doesn't change what any shop has earned.
 - A remake replaces one pair of one job, which is its shop's own. It's never changed, no pair is replaced twice, and its job can't be removed.
-
-**Checked on every write, but not proved:** only the lab changes terms, shops and jobs.
+- Only an account with the lab's role changes terms, shops and jobs. That a shop's account never has that role is only tested.
 
 **Only tested:** that no route shows one shop another's data; passwords, JSON and lists; and that races, crashes and retries don't lose or repeat a decision. The proofs trust the library's store and sign-in, and the measurements that a shop sends.

@@ -48,6 +48,7 @@ fn job_response(number: Int, job: Job) -> JobResponse {
 
 fn record(caller: Staff<Text>, request: Request, new: NewJob) -> Response {
   database.write(request, caller, (state, tx) => {
+    access.check_lab(tx)
     today = time.date(tx.now)
     ordered_on = new.ordered_on else today
     error.check(ordered_on <= today, "An order can't be dated in the future.", code: "future_order")
@@ -67,7 +68,8 @@ fn show(caller: SignedIn<Text>, request: Request, number: JobNumber) -> JobRespo
 }
 
 fn remove(caller: Staff<Text>, request: Request, number: JobNumber) -> Response {
-  database.write(request, caller, (state, _) => {
+  database.write(request, caller, (state, tx) => {
+    access.check_lab(tx)
     state.remove_job(number)
     http.empty(204)
   })

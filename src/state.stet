@@ -95,7 +95,8 @@ pub State is saved_state.Stored {
       or (terms == before.terms
         and shops.all_changes(before.shops, (_, _, _) => false)
         and jobs.all_changes(before.jobs, (_, _, _) => false))
-    tx.guard_rule("only the lab changes terms, shops and jobs", only_lab)
+    kept_only_lab = tx.keeps_rule("only the lab changes terms, shops and jobs", only_lab)
+    proved require kept_only_lab
 
     is_history_fixed = jobs.all_changes(
       before.jobs,

@@ -48,6 +48,8 @@ test "only the lab changes terms, shops and jobs" {
   expect broken_rule(user_id, state => state.set_terms(cheaper)) == expected
   expect broken_rule(user_id, state => state.add_shop("cy", Shop { name: "cy" })) == expected
   expect broken_rule(user_id, state => state.jobs.insert(11, anns_job)) == expected
+  expect broken_rule(user_id, state => state.jobs.remove(20)) == expected
+  expect broken_rule(user_id, state => state.shops.remove("bo")) == expected
 }
 
 test "a job or a remake is never changed" {

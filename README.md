@@ -85,6 +85,7 @@ The first is two degrees from 179, which is within tolerance, and one order has 
 **Proved for every route, and checked again on every write:**
 - A pair that measures outside tolerance never uses allowance.
 - A remake uses allowance only if that keeps the shop within its share of the orders that were counted.
+- A good pair is remade only out of the allowance, or for the full price of the new pair.
 - A remake leaves every job and the lab's terms as they were, so it doesn't change what any shop has earned.
 - A remake replaces one pair of one job, which is its shop's own. It's never changed, no pair is replaced twice, and its job can't be removed.
 - Only an account with the lab's role changes terms, shops and jobs. That a shop's account never has that role is only tested.

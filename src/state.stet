@@ -153,6 +153,23 @@ pub State is saved_state.Stored {
     kept_within_share =
       tx.keeps_rule("a shop uses no more allowance than it has earned", is_within_share)
     proved require kept_within_share
+
+    // Otherwise a route could get around the allowance by calling a remake free, or by pricing it
+    // at 0.
+    is_paid_for = remakes.all_changes(before.remakes, ((number, sequence), _, new) => {
+      remake = new else return true
+      Decision { outcome, price, .. } = remake.decision
+      outcome == :allowance
+        or (outcome == :price
+          and price == before.terms?.prices.price_of(remake.pair.specification.product))
+        or (sequence > 0
+          and before.pair(number, sequence - 1) is some(returned)
+          and not returned.tolerances.deviations(returned.specification.lenses, remake.measured)
+            .is_empty())
+    })
+
+    kept_paid_for = tx.keeps_rule("a good pair uses allowance or costs the full price", is_paid_for)
+    proved require kept_paid_for
   }
 }
 

@@ -1,3 +1,4 @@
+import ./products { Money }
 import ./samples { lenses, off_axis, prices, specification }
 
 // ## The rules
@@ -117,6 +118,21 @@ test "a shop uses no more allowance than it has earned" {
     == rule
   backdated = Remake { ..use, submitted_at: Moment.epoch() - 24h }
   expect broken_rule("ann", state => state.remakes.insert((1, 1), backdated)) == rule
+}
+
+test "a good pair uses allowance or costs the full price" {
+  (outcome, price, is_allowed): (decision.Outcome, Money, Bool) = each(
+    (:price, 60, true),
+    (:price, 59.99, false),
+    (:price, 0, false),
+    (:free, 0, false),
+    (:free, 60, false),
+  )
+
+  var made = remake(lenses, outcome)
+  made.decision.price = price
+  expect broken_rule("ann", state => state.remakes.insert((1, 1), made))
+    == if is_allowed { none } else { "a good pair uses allowance or costs the full price" }
 }
 
 // ## The allowance, against a plain model

@@ -88,6 +88,7 @@ The first is two degrees from 179, which is within tolerance, and one order has 
 - A good pair is remade only out of the allowance, or for the full price of the new pair.
 - A remake leaves every job and the lab's terms as they were, so it doesn't change what any shop has earned.
 - A remake replaces one pair of one job, which is its shop's own. It's never changed, no pair is replaced twice, and its job can't be removed.
+- A new job or remake has the tolerances that are in force, and a job isn't dated in the future.
 - Only an account with the lab's role changes terms, shops and jobs. That a shop's account never has that role is only tested.
 
 **Only tested:** that no route shows one shop another's data; passwords, JSON and lists; and that races, crashes and retries don't lose or repeat a decision. The proofs trust the library's store and sign-in, and the measurements that a shop sends.

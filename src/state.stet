@@ -170,6 +170,30 @@ pub State is saved_state.Stored {
 
     kept_paid_for = tx.keeps_rule("a good pair uses allowance or costs the full price", is_paid_for)
     proved require kept_paid_for
+
+    // An order in the future would count for longer than it should.
+    is_dated = jobs.all_changes(before.jobs, (_, _, new) => {
+      job = new else return true
+      job.ordered_on <= time.date(tx.now)
+    })
+
+    kept_dated = tx.keeps_rule("a job isn't dated in the future", is_dated)
+    proved require kept_dated
+
+    // With wider ones, a lab error could pass as a good pair.
+    in_force = before.terms?.tolerances
+    has_tolerances = jobs.all_new_values(
+      before.jobs,
+      job => job.pair.tolerances,
+      limits => limits == in_force,
+    )
+      and remakes.all_new_values(
+        before.remakes,
+        remake => remake.pair.tolerances,
+        limits => limits == in_force,
+      )
+    kept_tolerances = tx.keeps_rule("a new pair has the tolerances in force", has_tolerances)
+    proved require kept_tolerances
   }
 }
 

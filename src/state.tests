@@ -135,6 +135,20 @@ test "a good pair uses allowance or costs the full price" {
     == if is_allowed { none } else { "a good pair uses allowance or costs the full price" }
 }
 
+test "a job isn't dated in the future" {
+  tomorrow = Job { ..anns_job, ordered_on: time.date(Moment.epoch() + 24h) }
+  expect broken_rule("lab", state => state.jobs.insert(11, tomorrow))
+    == "a job isn't dated in the future"
+}
+
+test "a new pair has the tolerances in force" {
+  rule = "a new pair has the tolerances in force"
+  lax = Pair { specification, tolerances: Tolerances { ..tolerances.usual, axis: 90 } }
+  expect broken_rule("lab", state => state.jobs.insert(11, Job { ..anns_job, pair: lax })) == rule
+  lax_remake = Remake { ..remake(off_axis, :free), pair: lax }
+  expect broken_rule("ann", state => state.remakes.insert((1, 1), lax_remake)) == rule
+}
+
 // ## The allowance, against a plain model
 
 // One id begins with the other, which mustn't mix their counts.

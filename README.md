@@ -81,6 +81,7 @@ The first is two degrees from 179, which is within tolerance, and one order has 
 - Each decision follows the table above, and never costs more than a new pair.
 - A pair costs exactly the sum of its design, its material and its treatments, and leaving a treatment off never costs more.
 - The orders that count are just the shop's own jobs of the last `days` days, and the uses are just its own remakes that used allowance in those days. The proof stops at the store's count of those rows, which is only tested.
+- A quote or a remake is accepted just when it's for the latest pair of the shop's own job, the lab has set its terms, and the job has fewer than 1,000 remakes. What's saved is what a quote would have said.
 
 **Proved for every route, and checked again on every write:**
 - A pair that measures outside tolerance never uses allowance.

@@ -223,6 +223,11 @@ fn State.check_visible(self, viewer: Viewer, shop: Str) {
 // ## Jobs
 
 pub fn State.add_job(edit self, number: JobNumber, take job: Job) {
+  claim succeeds == (@shops.has((old job).shop) and not (old @jobs).has(number))
+  claim if succeeds {
+    @jobs.row(number) == old job and @jobs.differs_only_at(old @jobs, number)
+  }
+
   error.check(@shops.has(job.shop), "There's no such shop.", code: "unknown_shop")
   if @jobs.has(number) {
     fail error.conflict("That job number is in use.", code: "job_exists")
@@ -233,6 +238,11 @@ pub fn State.add_job(edit self, number: JobNumber, take job: Job) {
 
 // For an order that was canceled, or entered by mistake.
 pub fn State.remove_job(edit self, number: JobNumber) {
+  claim succeeds == ((old @jobs).has(number) and @remakes.count_under(number) == 0)
+  claim if succeeds {
+    not @jobs.has(number) and @jobs.differs_only_at(old @jobs, number)
+  }
+
   if not @jobs.has(number) { fail error.not_found() }
   if @remakes.count_under(number) > 0 {
     fail error.conflict("That job has been remade.", code: "has_remakes")
@@ -389,6 +399,16 @@ fn State.returnable_pair(self, number: JobNumber, sequence: Sequence) -> Pair {
   pair
 }
 
+// Whether this is the latest pair of one of that shop's jobs, and the lab has set its terms.
+spec fn State.may_return(self, shop: Str, number: Int, sequence: Int) -> Bool {
+  @terms is not none
+    and @shops.row(shop) is not none
+    and @jobs.row(number)?.shop == shop
+    and (sequence == 0 or @remakes.row((number, sequence)) is not none)
+    and @remakes.row((number, sequence + 1)) is none
+    and sequence < 1_000
+}
+
 // What a remake would cost if it were submitted now.
 pub fn State.quote(
   self,
@@ -398,6 +418,8 @@ pub fn State.quote(
   submission: Submission,
   now: Moment,
 ) -> Decision {
+  claim succeeds == @may_return(viewer.id, number, replaces)
+
   // It's the decision for the pair that came back, at today's prices and allowance.
   claim if succeeds {
     @pair(number, replaces) is some(pair)
@@ -424,6 +446,9 @@ pub fn State.add_remake(
   submission: Submission,
   now: Moment,
 ) -> Remake {
+  // A server that refused every remake would keep all the rules, so this says that it doesn't.
+  claim succeeds == (old self).may_return(viewer.id, number, replaces)
+
   // What's saved is what a quote would have said.
   claim if succeeds {
     result.decision == (old self).quote(viewer, number, replaces, submission, now)

@@ -69,6 +69,11 @@ RemakeIndexes is store.Indexes<(Int, Int), Remake> {
   }
 }
 
+type JobWalk = store.Iter<Int, Job, store.InMemory, store.ByIndex<ShopAndDay>>
+
+type RemakeWalk<Key: store.SavedKey> =
+  store.Iter<(Int, Int), Remake, store.InMemory, store.ByIndex<Key>>
+
 // The tables are private, so other modules reach a row only through the methods below.
 pub type State {
   terms: Terms? = none,
@@ -213,9 +218,13 @@ pub fn State.list_shops(self, _lab: http.Staff<Text>, wanted: Wanted) -> store.P
   @shops.all().page(wanted.from, wanted.limit, (id, shop) => (id, shop))
 }
 
+spec fn State.shows_shop(self, viewer: Viewer, shop: Str) -> Bool {
+  @shops.row(shop) is not none and (viewer.is_lab or viewer.id == shop)
+}
+
 // Another shop gets 404, as if it didn't exist.
 fn State.check_visible(self, viewer: Viewer, shop: Str) {
-  claim succeeds == (@shops.has(shop) and (viewer.is_lab or viewer.id == shop))
+  claim succeeds == @shows_shop(viewer, shop)
 
   if not (viewer.may_see(shop) and @shops.has(shop)) { fail error.not_found() }
 }
@@ -251,8 +260,13 @@ pub fn State.remove_job(edit self, number: JobNumber) {
   @jobs.remove(number)
 }
 
+spec fn State.shows_job(self, viewer: Viewer, number: Int) -> Bool {
+  @jobs.row(number) is some(job) and (viewer.is_lab or job.shop == viewer.id)
+}
+
 // Another shop's job gets 404, as if it didn't exist.
 pub fn State.job(self, viewer: Viewer, number: JobNumber) -> Job {
+  claim succeeds == @shows_job(viewer, number)
   claim if succeeds {
     @jobs.row(number) == result and (viewer.is_lab or result.shop == viewer.id)
   }
@@ -269,15 +283,44 @@ pub fn State.jobs_of_shop(
   shop: Str,
   wanted: Wanted,
 ) -> store.Page<(Int, Job)> {
+  claim succeeds == @shows_shop(viewer, shop)
+
+  // A proof only learns which rows an index has from `keys`, so this supposes that they can be
+  // listed.
+  claim if succeeds and @shops_jobs(shop).keys() returns _ {
+    every (number, job) in result.items { @jobs.row(number) == job and job.shop == shop }
+  }
+
   @check_visible(viewer, shop)
+  @shops_jobs(shop).page(wanted.from, wanted.limit, (number, job) => (number, job))
+}
+
+fn State.shops_jobs(self, shop: Str) -> JobWalk {
+  claim not result.has_started
+  claim if result.keys() returns _ {
+    every number: Int {
+      if result.plan.rows.get(number) is some(job) { @jobs.row(number) == job and job.shop == shop }
+    }
+  }
+
   rows = @jobs.all_by(it => it.shop_and_day).under(shop).reversed()
-  rows.page(wanted.from, wanted.limit, (number, job) => (number, job))
+  prove if rows.keys() returns numbers {
+    every number: Int {
+      if rows.plan.rows.has(number) { numbers.has(number) }
+    }
+  }
+
+  prove if rows.keys() returns numbers {
+    every number in numbers { @jobs.row(number) is some(job) and job.shop == shop }
+  }
+
+  rows
 }
 
 // ## Allowance
 
 pub fn State.balance(self, viewer: Viewer, shop: Str, today: Date) -> Balance {
-  claim if succeeds { viewer.is_lab or viewer.id == shop }
+  claim succeeds == (@shows_shop(viewer, shop) and @terms is not none)
   claim if succeeds {
     @terms?.allowance is some(current)
       and result
@@ -327,9 +370,6 @@ pub proof fn remakes_earn_nothing(a: State, b: State, viewer: Viewer, shop: Str,
   }
 }
 
-type JobWalk = store.Iter<Int, Job, store.InMemory, store.ByIndex<ShopAndDay>>
-type RemakeWalk = store.Iter<(Int, Int), Remake, store.InMemory, store.ByIndex<ShopAndDay>>
-
 fn State.recent_orders(self, shop: Str, policy: Policy, today: Date) -> JobWalk {
   claim not result.has_started
   claim every number in result.keys() {
@@ -346,7 +386,7 @@ fn State.recent_orders(self, shop: Str, policy: Policy, today: Date) -> JobWalk 
   @jobs.all_by(it => it.shop_and_day).under(shop).from((shop, since))
 }
 
-fn State.recent_uses(self, shop: Str, policy: Policy, today: Date) -> RemakeWalk {
+fn State.recent_uses(self, shop: Str, policy: Policy, today: Date) -> RemakeWalk<ShopAndDay> {
   claim not result.has_started
   claim every key in result.keys() {
     @remakes.row(key) is some(remake) and remake.spends(shop, policy, today)
@@ -479,13 +519,46 @@ pub type RemakePage = store.Page<((Int, Int), Remake)>
 
 // The oldest come first.
 pub fn State.remakes_of_job(self, viewer: Viewer, number: JobNumber, wanted: Wanted) -> RemakePage {
+  claim succeeds == @shows_job(viewer, number)
+  claim if succeeds {
+    every (key, remake) in result.items { @remakes.row(key) == remake and key.0 == number }
+  }
+
   _ = @job(viewer, number)
   @remakes.all().under(number).page(wanted.from, wanted.limit, (key, remake) => (key, remake))
 }
 
 // The newest come first.
 pub fn State.remakes_of_shop(self, viewer: Viewer, shop: Str, wanted: Wanted) -> RemakePage {
+  claim succeeds == @shows_shop(viewer, shop)
+  claim if succeeds and @shops_remakes(shop).keys() returns _ {
+    every (key, remake) in result.items { @remakes.row(key) == remake and remake.shop == shop }
+  }
+
   @check_visible(viewer, shop)
+  @shops_remakes(shop).page(wanted.from, wanted.limit, (key, remake) => (key, remake))
+}
+
+fn State.shops_remakes(self, shop: Str) -> RemakeWalk<(Text, Moment)> {
+  claim not result.has_started
+  claim if result.keys() returns _ {
+    every key: (Int, Int) {
+      if result.plan.rows.get(key) is some(remake) {
+        @remakes.row(key) == remake and remake.shop == shop
+      }
+    }
+  }
+
   rows = @remakes.all_by(it => it.shop_and_time).under(shop).reversed()
-  rows.page(wanted.from, wanted.limit, (key, remake) => (key, remake))
+  prove if rows.keys() returns keys {
+    every key: (Int, Int) {
+      if rows.plan.rows.has(key) { keys.has(key) }
+    }
+  }
+
+  prove if rows.keys() returns keys {
+    every key in keys { @remakes.row(key) is some(remake) and remake.shop == shop }
+  }
+
+  rows
 }

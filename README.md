@@ -83,6 +83,7 @@ The first is two degrees from 179, which is within tolerance, and one order has 
 - The orders that count are just the shop's own jobs of the last `days` days, and the uses are just its own remakes that used allowance in those days. The proof stops at the store's count of those rows, which is only tested.
 - A quote or a remake is accepted just when it's for the latest pair of the shop's own job, the lab has set its terms, and the job has fewer than 1,000 remakes. What's saved is what a quote would have said.
 - A job, a list of jobs or remakes, or an allowance is given only to its own shop and the lab. Each row in a list is a stored row of the shop or the job that was asked for. That a list misses no row, its order and its cursor are only tested.
+- Whether a shop is refused any of those, a quote or a remake, and what the refusal says, doesn't depend on other shops or on their jobs and remakes. So it can't even tell that they exist.
 
 **Proved for every route, and checked again on every write:**
 - A pair that measures outside tolerance never uses allowance.

@@ -3,7 +3,7 @@
 // - optics.stet and tolerances.stet say whether a lens is within tolerance.
 // - decision.stet says who pays, and allowance.stet how many free remakes a shop has.
 // - `State.rules` in state.stet refuses a change that breaks a rule, whichever route makes it.
-// - access.stet says who may see a shop's rows.
+// - access.stet says who may see a shop's rows, and privacy.stet proves that refusals hide them.
 
 import cores
 import settings

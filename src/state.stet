@@ -1,5 +1,7 @@
 // The stored data, and the rules that it follows. Rows are kept in memory, and each change is
 // synced to a log on disk before its response is sent.
+part privacy
+
 import error
 import json { Json }
 import time { Date }
@@ -489,6 +491,10 @@ pub fn State.add_remake(
   // A server that refused every remake would keep all the rules, so this says that it doesn't.
   claim succeeds == (old self).may_return(viewer.id, number, replaces)
 
+  claim if (old self).quote(viewer, number, replaces, submission, now) fails expected {
+    fails failure and identical(failure, expected)
+  }
+
   // What's saved is what a quote would have said.
   claim if succeeds {
     result.decision == (old self).quote(viewer, number, replaces, submission, now)
@@ -520,6 +526,7 @@ pub type RemakePage = store.Page<((Int, Int), Remake)>
 // The oldest come first.
 pub fn State.remakes_of_job(self, viewer: Viewer, number: JobNumber, wanted: Wanted) -> RemakePage {
   claim succeeds == @shows_job(viewer, number)
+  claim if @job(viewer, number) fails expected { fails failure and identical(failure, expected) }
   claim if succeeds {
     every (key, remake) in result.items { @remakes.row(key) == remake and key.0 == number }
   }

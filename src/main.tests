@@ -205,6 +205,30 @@ test "an order earns allowance for its own shop, for 90 days" with scenarios {
   })
 }
 
+// The access test can't judge this route, since its reply is only numbers.
+test "an allowance is shown to its shop and the lab, and counts no other shop's rows"
+    with scenarios {
+  with_ten_jobs((lab, ann) => {
+    bo = open_shop(lab, "bo")
+    record_jobs(lab, bo, 11, 30)
+    for number in 11..=12 { expect bo.submit(number, new_prescription()).status() == 201 }
+
+    anns = Balance { orders: 10, earned: 1, used: 0, remaining: 1 }
+    bos = Balance { orders: 20, earned: 2, used: 2, remaining: 0 }
+    for (shop, other, expected) in [(ann, bo, anns), (bo, ann, bos)] {
+      path = "/shops/{shop.id}/allowance"
+      for client in [shop.client, lab] { expect client.get(path).body == json.encode(expected) }
+      expect anonymous().get(path).status() == 401
+      expect other.client.get(path).status() == 404
+      expect other.client.get(path).body == other.client.get("/shops/nobody/allowance").body
+    }
+
+    // Bo has none left, and doesn't get Ann's.
+    expect bo.submit(13, new_prescription()).text_at("decision.outcome") == "price"
+    expect ann.balance() == anns
+  })
+}
+
 test "the lab sets the share and the number of days" with scenarios {
   with_ten_jobs((lab, ann) => {
     record_jobs(lab, ann, 11, 12, "2027-02-28")
@@ -411,6 +435,30 @@ test "remakes are listed by job and by shop, as they were decided" with scenario
   })
 }
 
+test "a cursor from another shop's list shows none of that shop's rows" with scenarios {
+  with_ten_jobs((lab, ann) => {
+    bo = open_shop(lab, "bo")
+    record_jobs(lab, bo, 11, 12)
+    for (shop, number) in [(ann, 1), (bo, 11)] {
+      for replaces in 0..2 {
+        expect shop.submit(number, remake_body(off_axis, lenses, replaces: replaces)).status()
+          == 201
+      }
+    }
+
+    for (anns, bos) in [
+      ("/shops/{ann.id}/jobs", "/shops/{bo.id}/jobs"),
+      ("/shops/{ann.id}/remakes", "/shops/{bo.id}/remakes"),
+      ("/jobs/1/remakes", "/jobs/11/remakes"),
+    ] {
+      anns_cursor = ann.client.get("{anns}?limit=1").text_at("next")
+      bos_cursor = bo.client.get("{bos}?limit=1").text_at("next")
+      expect bo.client.get("{bos}?from={anns_cursor}").body == bo.client.get(bos).body
+      expect ann.client.get("{anns}?from={bos_cursor}").body == ann.client.get(anns).body
+    }
+  })
+}
+
 // ## Races and failures
 
 test "when three remakes want the last of the allowance, one gets it" with scenarios {
@@ -523,5 +571,36 @@ test "no other shop can tell that Ann had a remake" with scenarios {
       () => ann.submit(1, new_prescription()),
     )
     worlds.also_get(["/jobs/1", "/jobs/2"])
+  })
+}
+
+// Here the secret is an order, which moves a shop's allowance and the size of the table of jobs. Bo
+// has pages to turn, and asks for what depends on his own allowance and for what's refused.
+test "no other shop can tell that Ann placed an order" with scenarios {
+  two_worlds.run(with_server, worlds => {
+    lab = log_in("lab")
+    (ann, bo) = (open_shop(lab, "ann"), open_shop(lab, "bo"))
+    set_terms(lab, Terms { prices, allowance: Policy { percent: 50, days: 90 } })
+    record_jobs(lab, bo, 2, 4)
+    _ = worlds.secretly(
+      owner: ann.client,
+      outsiders: [bo.client, anonymous()],
+      () => lab.post("/jobs", job_body(ann, 1)),
+    )
+
+    for number in [1, 2, 2, 3] {
+      _ = bo.client.post("/jobs/{number}/quote", new_prescription())
+      _ = bo.submit(number, new_prescription())
+    }
+
+    for shop in [ann, bo] {
+      worlds.also_get([
+        "/shops/{shop.id}/allowance",
+        "/shops/{shop.id}/jobs?limit=1",
+        "/shops/{shop.id}/remakes?limit=1",
+      ])
+    }
+
+    worlds.also_get(["/jobs/1", "/jobs/1/remakes"])
   })
 }

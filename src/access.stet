@@ -1,5 +1,4 @@
 // Who may see what. The methods of State that return a shop's rows all take a Viewer.
-import error
 import server/http { SignedIn }
 import server/saved_state { Tx }
 
@@ -20,14 +19,6 @@ pub fn writer_for(tx: Tx) -> Viewer {
   claim result.id == tx.user_id and result.is_lab == (tx.role >= lab_role)
 
   Viewer { id: tx.user_id, is_lab: tx.role >= lab_role }
-}
-
-// Begin each of the lab's changes with this. A `Staff` route has already turned others away, but a
-// proof of the rules only knows what's tested inside the change.
-pub fn check_lab(tx: Tx) {
-  claim succeeds == (tx.role >= lab_role)
-
-  if tx.role < lab_role { fail error.forbidden() }
 }
 
 pub fn Viewer.may_see(self, shop: Str) -> Bool { @is_lab or @id == shop }

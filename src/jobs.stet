@@ -48,7 +48,6 @@ fn job_response(number: Int, job: Job) -> JobResponse {
 
 fn record(caller: Staff<Text>, request: Request, new: NewJob) -> Response {
   database.write(request, caller, (state, tx) => {
-    access.check_lab(tx)
     today = time.date(tx.now)
     ordered_on = new.ordered_on else today
     error.check(ordered_on <= today, "An order can't be dated in the future.", code: "future_order")
@@ -68,8 +67,7 @@ fn show(caller: SignedIn<Text>, request: Request, number: JobNumber) -> JobRespo
 }
 
 fn remove(caller: Staff<Text>, request: Request, number: JobNumber) -> Response {
-  database.write(request, caller, (state, tx) => {
-    access.check_lab(tx)
+  database.write(request, caller, (state, _) => {
     state.remove_job(number)
     http.empty(204)
   })

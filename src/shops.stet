@@ -24,7 +24,6 @@ data ShopResponse is Json { id: Text, name: Text }
 fn open(caller: Staff<Text>, request: Request, new: NewShop) -> Response {
   password = members.hash_password(new.password, database)
   database.write(request, caller, (state, tx) => {
-    access.check_lab(tx)
     member = members.add_account(edit tx, new.name, password, database)
     state.add_shop(member.id, Shop { name: member.name })
     Created(ShopResponse { id: member.id, name: member.name }).respond()
@@ -37,7 +36,6 @@ data NewPassword is Json { password: Text }
 fn reset_password(caller: Staff<Text>, request: Request, shop: Str, new: NewPassword) -> Response {
   password = members.hash_password(new.password, database)
   database.write(request, caller, (_, tx) => {
-    access.check_lab(tx)
     members.set_password(edit tx, shop, password, members.as_staff(caller), database)
     http.empty(204)
   })

@@ -1,7 +1,6 @@
 // The routes for the lab's terms, which the lab sets and every shop may read.
 import server/http { Request, Response, SignedIn, Staff }
 import server/verbs { Verbs }
-import ./access
 import ./state { database, Terms }
 
 pub fn add_routes(edit router: http.Router<Text>) {
@@ -16,8 +15,7 @@ fn show(_: SignedIn<Text>, request: Request) -> Terms {
 }
 
 fn set(caller: Staff<Text>, request: Request, terms: Terms) -> Response {
-  database.write(request, caller, (state, tx) => {
-    access.check_lab(tx)
+  database.write(request, caller, (state, _) => {
     state.set_terms(terms)
     http.json_of(200, terms)
   })

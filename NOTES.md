@@ -23,6 +23,7 @@
 - The lab sets how many free remakes there are, and how recent an order has to be. Unless it says otherwise, it's 10% of the last 90 days' orders, rounded down.
 - One use of the allowance covers a whole pair, whatever it costs.
 - Days are in UTC, and today is one of the days that count. A use counts for that many days from its own date, even once the orders that earned it have dropped out.
+- If the clock is set back, orders and uses that are then in the future still count.
 - A change to the allowance's percent or days applies at once, to past orders too. It never changes a decision that has been made.
 - A quote reserves nothing, so the allowance or the prices may have changed by the time that the remake is submitted.
 - A job number is unique across the lab, and has up to 15 digits. A job can't be dated in the future, or edited: the lab removes it and enters it again.

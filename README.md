@@ -80,18 +80,27 @@ The first is two degrees from 179, which is within tolerance, and one order has 
 - A decision's `faults` and `changes` name each eye and property that's outside tolerance once, and name no other.
 - Each decision follows the table above, and never costs more than a new pair.
 - A pair costs exactly the sum of its design, its material and its treatments, and leaving a treatment off never costs more.
-- The orders that count are just the shop's own jobs of the last `days` days, and the uses are just its own remakes that used allowance in those days. The proof stops at the store's count of those rows, which is only tested.
+- The orders that are picked out to be counted are just the shop's own jobs that are less than `days` days old, and the uses are just its own remakes of that age that used allowance. The proof stops at the store's count of those rows, which is only tested.
 - A quote or a remake is accepted just when it's for the latest pair of the shop's own job, the lab has set its terms, and the job has fewer than 1,000 remakes. What's saved is what a quote would have said.
-- A job, a list of jobs or remakes, or an allowance is given only to its own shop and the lab. Each row in a list is a stored row of the shop or the job that was asked for. That a list misses no row, its order and its cursor are only tested.
-- Whether a shop is refused any of those, a quote or a remake, and what the refusal says, doesn't depend on other shops or on their jobs and remakes. So it can't even tell that they exist.
+- A job, a list of jobs or remakes, or an allowance is given only to its own shop and the lab. Each row in a list is a stored row of the shop or the job that was asked for. For a shop's two lists, that supposes that the store can list its index.
+- Whether a shop is refused any of those, a quote or a remake, and what the refusal says, doesn't depend on other shops or on their jobs and remakes.
+
+Those are about the functions that the routes call. That a route passes on what was asked, and sends back what it was given, is only tested.
 
 **Proved for every route, and checked again on every write:**
 - A pair that measures outside tolerance never uses allowance.
-- A remake uses allowance only if that keeps the shop within its share of the orders that were counted.
+- A remake uses allowance only if that keeps the shop within its share, going by the counts above.
 - A good pair is remade only out of the allowance, or for the full price of the new pair.
 - A remake leaves every job and the lab's terms as they were, so it doesn't change what any shop has earned.
 - A remake replaces one pair of one job, which is its shop's own. It's never changed, no pair is replaced twice, and its job can't be removed.
-- A new job or remake has the tolerances that are in force, and a job isn't dated in the future.
-- Only an account with the lab's role changes terms, shops and jobs. That a shop's account never has that role is only tested.
+- A new job or remake has the tolerances that are in force, and a new job isn't dated in the future.
+- Only an account with the lab's role changes terms, shops and jobs.
 
-**Only tested:** that no route shows one shop another's data; passwords, JSON and lists; and that races, crashes and retries don't lose or repeat a decision. The proofs trust the library's store and sign-in, and the measurements that a shop sends.
+**Only tested:**
+- The store's count of a shop's recent orders and uses. It's compared with a plain count, and tried on thousands of orders in the built server.
+- That a list misses no row and is in order, and that its cursor gives nothing away.
+- That the whole of each reply, on every route, is the same whether or not another shop has an order or a remake. Timing isn't tested.
+- That a shop's account doesn't have the lab's role, and that only the lab lists shops and resets their passwords.
+- Passwords and JSON, and that races, crashes and retries don't lose or repeat a decision.
+
+The proofs trust the library's store and sign-in, the machine's clock, and the measurements that a shop sends.

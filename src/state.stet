@@ -189,16 +189,11 @@ pub State is saved_state.Stored {
 
     // With wider ones, a lab error could pass as a good pair.
     in_force = before.terms?.tolerances
-    has_tolerances = jobs.all_new_values(
-      before.jobs,
-      job => job.pair.tolerances,
-      limits => limits == in_force,
-    )
-      and remakes.all_new_values(
-        before.remakes,
-        remake => remake.pair.tolerances,
-        limits => limits == in_force,
-      )
+    jobs_have_them =
+      jobs.all_new_values(before.jobs, job => job.pair.tolerances, new => new == in_force)
+    remakes_have_them =
+      remakes.all_new_values(before.remakes, made => made.pair.tolerances, new => new == in_force)
+    has_tolerances = jobs_have_them and remakes_have_them
     kept_tolerances = tx.keeps_rule("a new pair has the tolerances in force", has_tolerances)
     proved require kept_tolerances
   }

@@ -215,11 +215,15 @@ type Window = Int where 1 <= it <= 4
 data OldOrder { shop: ModelShop, age: Age, is_removed: Bool }
 data OldRemake { shop: ModelShop, age: Age, outcome: decision.Outcome, is_at_day_end: Bool }
 
+// test/run.stet has the large tables.
+type OldOrders = List<OldOrder> where it.size <= 16
+type OldRemakes = List<OldRemake> where it.size <= 16
+
 // No proof covers the store's count of a range, so this tries rows of every age, in any order. The
 // days are chosen so that a window crosses 1970, a new year, and a leap day.
 test "the counts are right for rows of any age" (
-  orders: List<OldOrder>,
-  remakes: List<OldRemake>,
+  orders: OldOrders,
+  remakes: OldRemakes,
   days: Window,
 ) {
   midnight = Moment.epoch() + 24h * each(1, 366, 21_245)

@@ -435,6 +435,22 @@ test "remakes are listed by job and by shop, as they were decided" with scenario
   })
 }
 
+test "a shop's remakes are listed newest first, even if the clock stands still or goes back"
+    with scenarios {
+  with_ten_jobs((_, ann) => {
+    // The store's time stands still through a short step back, and follows a long one.
+    step = each(-30s, -1h)
+    var made = List<Text>()
+    for number in [5, 9, 3] {
+      made.push(ann.submit(number, new_prescription()).body)
+      move_clock(step)
+    }
+
+    expect ann.client.get("/shops/{ann.id}/remakes").json_at("items")
+      == "[{made.reversed().join(",")}]"
+  })
+}
+
 test "a cursor from another shop's list shows none of that shop's rows" with scenarios {
   with_ten_jobs((lab, ann) => {
     bo = open_shop(lab, "bo")

@@ -265,3 +265,52 @@ test "a job's remakes stop at the quota" {
     ..,
   }
 }
+
+// ## The order of a shop's remakes
+
+// How far the clock moves before a remake, in minutes. It may stand still, or be set back.
+type ClockStep = Int where -2 <= it <= 2
+type JobChoice = Int where 1 <= it <= 3
+type SmallPage = Int where 1 <= it <= 4
+
+data Return { shop: ModelShop, job: JobChoice, is_good: Bool, clock_step: ClockStep }
+type Returns = List<Return> where it.size <= 16
+
+fn ModelShop.job_number(self, job: JobChoice) -> JobNumber { 10 * Int(self) + job }
+
+// The job number and sequence of each remake in a shop's list, from its first page to its last.
+fn listed_remakes(state: State, shop: Str, limit: SmallPage) -> List<(Int, Int)> {
+  var keys = List<(Int, Int)>(), from = ""
+  loop {
+    page = state.remakes_of_shop(viewer_of(shop), shop, Wanted { from, limit })
+    keys.append(page.items.map(((key, _)) => key))
+    from = page.next else return keys
+  }
+}
+
+test "a shop's list has each of its remakes once, from the last made to the first" (
+  submitted: Returns,
+  limit: SmallPage,
+) {
+  var state = model_state(Policy { percent: 50, days: 3 }), now = Moment.epoch()
+  for shop in ModelShop.all {
+    for job in 1..=3 {
+      state.add_job(shop.job_number(job), Job { ..anns_job, shop: shop.id })
+    }
+  }
+
+  var made = List<(ModelShop, (Int, Int))>()
+  for Return { shop, job, is_good, clock_step } in submitted {
+    now += 1m * clock_step
+    number = shop.job_number(job)
+    replaces = state.remakes.count_under(number)
+    submission = Submission { measured: if is_good { lenses } else { off_axis }, specification }
+    _ = state.add_remake(viewer_of(shop.id), number, replaces, submission, now)
+    made.push((shop, (number, replaces + 1)))
+  }
+
+  for shop in ModelShop.all {
+    own = made.filter(((owner, _)) => owner == shop).map(((_, key)) => key)
+    expect listed_remakes(state, shop.id, limit) == own.reversed()
+  }
+}

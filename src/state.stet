@@ -55,16 +55,23 @@ pub data Remake {
   measured: Lenses,
   pair: Pair,
   decision: Decision,
+
+  // Its place among its shop's remakes, from 1. Times can't order them, since two may be the same
+  // and the clock may be set back. It's 0 in a remake that was saved before they had places.
+  place: Int = 0,
 }
 
+// The time only orders the remakes whose place is 0.
+type ShopAndPlace = (Text, Int, Moment)
+
 data RemakeIndexes {
-  shop_and_time: store.Index<(Text, Moment)>,
+  shop_and_place: store.Index<ShopAndPlace>,
   allowance_used: store.Index<ShopAndDay>,
 }
 
 RemakeIndexes is store.Indexes<(Int, Int), Remake> {
   fn add_keys(edit self, _key: (Int, Int), remake: Remake) {
-    @shop_and_time.add((remake.shop, remake.submitted_at))
+    @shop_and_place.add((remake.shop, remake.place, remake.submitted_at))
     if remake.decision.outcome == :allowance {
       @allowance_used.add((remake.shop, time.date(remake.submitted_at).day_number()))
     }
@@ -509,6 +516,7 @@ pub fn State.add_remake(
     measured: submission.measured,
     pair: Pair { specification: submission.specification, tolerances: @current_terms().tolerances },
     decision: quoted,
+    place: @shops_remakes(viewer.id).count() + 1,
   }
 
   @remakes.insert((number, replaces + 1), remake)
@@ -541,7 +549,7 @@ pub fn State.remakes_of_shop(self, viewer: Viewer, shop: Str, wanted: Wanted) ->
   @shops_remakes(shop).page(wanted.from, wanted.limit, (key, remake) => (key, remake))
 }
 
-fn State.shops_remakes(self, shop: Str) -> RemakeWalk<(Text, Moment)> {
+fn State.shops_remakes(self, shop: Str) -> RemakeWalk<ShopAndPlace> {
   claim not result.has_started
   claim if result.keys() returns _ {
     every key: (Int, Int) {
@@ -551,7 +559,7 @@ fn State.shops_remakes(self, shop: Str) -> RemakeWalk<(Text, Moment)> {
     }
   }
 
-  rows = @remakes.all_by(it => it.shop_and_time).under(shop).reversed()
+  rows = @remakes.all_by(it => it.shop_and_place).under(shop).reversed()
   prove if rows.keys() returns keys {
     every key: (Int, Int) {
       if rows.plan.rows.has(key) { keys.has(key) }

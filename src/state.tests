@@ -314,3 +314,15 @@ test "a shop's list has each of its remakes once, from the last made to the firs
     expect listed_remakes(state, shop.id, limit) == own.reversed()
   }
 }
+
+test "remakes that were saved without a place are listed by time, below any new one" {
+  var state = sample_state()
+  for (number, age) in [(2, 2h), (3, 1h), (1, 3h)] {
+    saved = Remake { ..remake(off_axis, :free), submitted_at: Moment.epoch() - age }
+    state.remakes.insert((number, 1), saved)
+  }
+
+  submission = Submission { measured: off_axis, specification }
+  _ = state.add_remake(viewer_of("ann"), 4, 0, submission, Moment.epoch() - 4h)
+  expect listed_remakes(state, "ann", 2) == [(4, 1), (10, 1), (3, 1), (2, 1), (1, 1)]
+}

@@ -62,7 +62,7 @@ The first is two degrees from 179, which is within tolerance, and one order has 
 | `POST /jobs/:number/remakes` | the job's shop | takes `measured`, `specification` and `replaces`, and answers with the remake and its `decision` |
 | `POST /jobs/:number/quote` | the job's shop | takes the same, answers with the decision, and saves nothing |
 | `GET /jobs/:number`, `…/remakes` | its shop, lab | a job, or its remakes |
-| `GET /shops/:shop/jobs`, `…/remakes` | that shop, lab | newest first |
+| `GET /shops/:shop/jobs`, `…/remakes` | that shop, lab | newest first; jobs go by `ordered_on`, and within a day by highest number |
 | `GET /shops/:shop/allowance` | that shop, lab | recent `orders`, and remakes `earned`, `used` and `remaining` |
 | `GET /healthz` | anyone | whether the server is up |
 
@@ -71,7 +71,7 @@ The first is two degrees from 179, which is within tolerance, and one order has 
 - A product has a `design` and a `material`, and may set `anti_reflective`, `photochromic` or `polarized`. A pair costs the sum of their prices.
 - By default a power may be off by 0.13 diopters or 2%, whichever is more, and centering by 1 mm. An axis may be off by 2 degrees, or up to 14 for a weak cylinder. A lens exactly at a limit is good. The allowance is 10% of the last 90 days' orders.
 - A list has `items` and `next`. Pass `next` as `?from=` for the following page, and `limit` for up to 200 items.
-- An error has an `error` code and a `message`. A write that repeats an `idempotency-key` header within a day gets the first reply.
+- An error has an `error` code and a `message`. A write that repeats an `idempotency-key` header within a day gets the first reply. If it opened a shop or reset a password, it gets 409 `already_done` instead.
 
 ## What's checked
 
@@ -80,7 +80,7 @@ The first is two degrees from 179, which is within tolerance, and one order has 
 - A decision's `faults` and `changes` name each eye and property that's outside tolerance once, and name no other.
 - Each decision follows the table above, and never costs more than a new pair.
 - A pair costs exactly the sum of its design, its material and its treatments, and leaving a treatment off never costs more.
-- The orders that are picked out to be counted are just the shop's own jobs that are less than `days` days old, and the uses are just its own remakes of that age that used allowance. The proof stops at the store's count of those rows, which is only tested.
+- The orders that are picked out to be counted are just the shop's own jobs that are less than `days` days old, and the uses are just its own remakes of that age that used allowance. That each of them is then counted, and counted once, is only tested.
 - A quote or a remake is accepted just when it's for the latest pair of the shop's own job, the lab has set its terms, and the job has fewer than 1,000 remakes. What's saved is what a quote would have said.
 - A job, a list of jobs or remakes, or an allowance is given only to its own shop and the lab. Each row in a list is a stored row of the shop or the job that was asked for. For a shop's two lists, that supposes that the store can list its index.
 - Whether a shop is refused any of those, a quote or a remake, and what the refusal says, doesn't depend on other shops or on their jobs and remakes.

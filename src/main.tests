@@ -125,6 +125,22 @@ test "a shop changes its password, and the lab can reset it" with scenarios {
   })
 }
 
+test "opening a shop or resetting its password isn't done again under the same key" with scenarios {
+  with_server(() => {
+    lab = log_in("lab")
+    opening = lab.with_header("idempotency-key", "open")
+    id = opening.post("/shops", credentials("ann")).text_at("id")
+    expect opening.post("/shops", credentials("ann")).text_at("error") == "already_done"
+
+    resetting = lab.with_header("idempotency-key", "reset")
+    (path, body) = ("/shops/{id}/password", `{"password":"ann password"}`)
+    expect resetting.put(path, body).status() == 204
+    ann = log_in("ann")
+    expect resetting.put(path, body).text_at("error") == "already_done"
+    expect ann.get("/shops/{id}/jobs").status() == 200
+  })
+}
+
 // ## Terms
 
 test "the lab sets the terms, and a shop can read them" with scenarios {
@@ -410,6 +426,14 @@ test "a shop's jobs are listed a page at a time, newest first" with scenarios {
     expect last.int_at("items.size") == 1 and last.int_at("items.0.number") == 12
     expect last.json_at("next") == "null"
     expect bo.client.get("/shops/{ann.id}/jobs").status() == 404
+  })
+}
+
+test "a day's jobs are listed by number, in whatever order they were entered" with scenarios {
+  with_ten_jobs((lab, ann) => {
+    for number in [900, 800] { record_jobs(lab, ann, number, number) }
+    page = ann.client.get("/shops/{ann.id}/jobs")
+    expect page.int_at("items.0.number") == 900 and page.int_at("items.1.number") == 800
   })
 }
 

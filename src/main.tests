@@ -12,7 +12,7 @@ import ./optics { Diopters, Lens, Lenses }
 import ./products { PriceList, Product, Specification }
 import ./samples { coated, lens, lenses, off_axis, prices, product, specification, stronger }
 import ./state { Terms }
-import ./tolerances { Tolerances }
+import ./tolerances { Degrees, Tolerances }
 
 const lab_settings: List<Text> = ["LAB_NAME=lab", "LAB_PASSWORD=lab password"]
 
@@ -155,6 +155,36 @@ test "the lab sets the terms, and a shop can read them" with scenarios {
     expect lab.put("/terms", body).status() == 200
     expect ann.get("/terms").json_at("prices.anti_reflective") == "30.50"
     expect ann.get("/terms").json_at("tolerances.power") == "0.13"
+  })
+}
+
+fn axis_limit(axis: Degrees) -> Tolerances { Tolerances { ..tolerances.usual, axis } }
+
+test "terms that are left out stay as they were" with scenarios {
+  with_server(() => {
+    lab = log_in("lab")
+    ann = open_shop(lab, "ann")
+    first = Terms { prices, tolerances: axis_limit(1), allowance: Policy { percent: 50, days: 30 } }
+    set_terms(lab, first)
+    record_jobs(lab, ann, 1, 10)
+
+    second = Terms { ..first, prices: PriceList { ..prices, single_vision: 45 } }
+    third = Terms { ..second, allowance: Policy { percent: 20, days: 90 } }
+    for (body, expected, remaining) in [
+      (json.object().put("prices", second.prices).finish(), second, 5),
+      (json.object().put("allowance", third.allowance).finish(), third, 2),
+      (json.object().finish(), third, 2),
+    ] {
+      reply = lab.put("/terms", body)
+      expect ann.balance().remaining == remaining
+      expect reply.status() == 200 and reply.body == json.encode(expected)
+      expect ann.client.get("/terms").body == reply.body
+
+      kill()
+      start([])
+      expect ann.client.get("/terms").body == reply.body
+      expect ann.balance().remaining == remaining
+    }
   })
 }
 

@@ -1,5 +1,5 @@
 // These tests run the real server on a simulated network, disk and clock.
-import json
+import json { Json }
 import tasks
 import server/access_test { Customer }
 import server/request_search
@@ -185,6 +185,25 @@ test "terms that are left out stay as they were" with scenarios {
       expect ann.client.get("/terms").body == reply.body
       expect ann.balance().remaining == remaining
     }
+  })
+}
+
+data SentTerms is Json { prices: PriceList?, tolerances: Tolerances?, allowance: Policy? }
+type SeveralSentTerms = List<SentTerms> where it.size <= 4
+
+test "each term in force is the last one that the lab sent" (first: Terms, later: SeveralSentTerms)
+    with scenarios {
+  with_server(() => {
+    lab = log_in("lab")
+    set_terms(lab, first)
+    statuses = later.map(sent => lab.put("/terms", json.encode(sent)).status())
+    expect json.decode<Terms>(lab.get("/terms").body) == Terms {
+      prices: later.filter_map(sent => sent.prices).last() else first.prices,
+      tolerances: later.filter_map(sent => sent.tolerances).last() else first.tolerances,
+      allowance: later.filter_map(sent => sent.allowance).last() else first.allowance,
+    }
+
+    expect statuses.all(status => status == 200)
   })
 }
 

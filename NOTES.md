@@ -4,7 +4,6 @@
 SPEC.md doesn't settle these. Each says what happens today, and then what could be done instead.
 - **Should a shop be able to set the most that it will pay?** If the allowance runs out or prices rise after a quote, the remake is charged anyway, and nobody can withdraw it, even for a typing mistake. A remake could take a highest price, or the lab could void one.
 - **Should a corrected job keep its first tolerances?** A job that's removed and entered again, or entered late, gets today's. If the lab has widened them, what was a lab error then uses allowance. The lab could give a job's tolerances, or they could go by `ordered_on`.
-- **Should terms that are left out stay as they were?** Sending only new prices puts the allowance and the tolerances back to their defaults, and shops are charged by those at once. They could be kept, or required.
 - **How much may one shop store?** Its only limit is 1,000 remakes for each job. About 5 million remakes fill a gigabyte, and once memory is full every shop's remakes are refused. None can be removed, and the lab can only stop the shop by resetting its password. There could be a daily limit for each shop.
 - **Who bears the cost of a clock that was slow?** A free remake that's given while the clock is set back gets that earlier date, so it stops counting before the orders that earned it do, and they earn another. That's an exception to rule 3. Orders in the future could stop counting, but a shop would then be charged while the clock was wrong.
 - **Is the wrong material or a missing treatment a lab error?** Only power, angle and centering are measured, so such a pair is "no fault found" and uses allowance. A shop could also say which product it got.
@@ -17,6 +16,7 @@ SPEC.md doesn't settle these. Each says what happens today, and then what could 
 5. Each remake belongs to exactly one original job, and no returned pair is paid for twice.
 6. A shop never sees another shop's jobs, or spends its allowance.
 7. Only the lab changes terms, shops and jobs.
+8. A term that the lab didn't send never changes.
 
 ## Other rules
 - The lab records each original job, since orders earn allowance. A shop names the job by its number.

@@ -54,7 +54,7 @@ The first is two degrees from 179, which is within tolerance, and one order has 
 | `POST /login`, `POST /logout` | anyone with an account | `name` and `password` get a bearer `token` and the account's `id` |
 | `PUT /password` | anyone signed in | takes `password` and `new_password` |
 | `GET /terms` | anyone signed in | the `prices`, `tolerances` and `allowance` |
-| `PUT /terms` | lab | replaces them all; `tolerances` or `allowance` go back to their defaults if left out |
+| `PUT /terms` | lab | replaces those that are given, each whole, and answers with all three. The first terms need `prices`, and take the defaults for what's left out |
 | `POST /shops`, `GET /shops` | lab | opens a shop with a `name` and a `password`, or lists them |
 | `PUT /shops/:shop/password` | lab | resets a shop's `password` |
 | `POST /jobs` | lab | takes `number`, `shop`, `specification` and, unless it's today, `ordered_on` |
@@ -81,6 +81,7 @@ The first is two degrees from 179, which is within tolerance, and one order has 
 - Each decision follows the table above, and never costs more than a new pair.
 - A pair costs exactly the sum of its design, its material and its treatments, and leaving a treatment off never costs more.
 - The orders that are picked out to be counted are just the shop's own jobs that are less than `days` days old, and the uses are just its own remakes of that age that used allowance. That each of them is then counted, and counted once, is only tested.
+- Once the lab has terms, a change to them sets each one that was sent, and leaves the others as they were.
 - A quote or a remake is accepted just when it's for the latest pair of the shop's own job, the lab has set its terms, and the job has fewer than 1,000 remakes. What's saved is what a quote would have said.
 - A job, a list of jobs or remakes, or an allowance is given only to its own shop and the lab. Each row in a list is a stored row of the shop or the job that was asked for. For a shop's two lists, that supposes that the store can list its index.
 - Whether a shop is refused any of those, a quote or a remake, and what the refusal says, doesn't depend on other shops or on their jobs and remakes.

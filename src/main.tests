@@ -1,5 +1,5 @@
 // These tests run the real server on a simulated network, disk and clock.
-import json { Json }
+import json
 import tasks
 import server/access_test { Customer }
 import server/request_search
@@ -11,7 +11,7 @@ import ./allowance { Balance, Policy }
 import ./optics { Diopters, Lens, Lenses }
 import ./products { PriceList, Product, Specification }
 import ./samples { coated, lens, lenses, off_axis, prices, product, specification, stronger }
-import ./state { Terms }
+import ./state { Terms, TermsChange }
 import ./tolerances { Degrees, Tolerances }
 
 const lab_settings: List<Text> = ["LAB_NAME=lab", "LAB_PASSWORD=lab password"]
@@ -78,6 +78,8 @@ fn verdict(reply: Reply) -> Text {
   (reason, outcome) = (reply.text_at("decision.reason"), reply.text_at("decision.outcome"))
   "{reason} {outcome} {reply.json_at("decision.price")}"
 }
+
+fn refusal(reply: Reply) -> Text { "{reply.status()} {reply.text_at("error")}" }
 
 // Runs a scene on 2027-03-01, in which the lab has set its terms, and Ann's shop has jobs 1 to 10.
 fn with_ten_jobs(scene: fn(TestClient, TestShop)) {
@@ -188,10 +190,50 @@ test "terms that are left out stay as they were" with scenarios {
   })
 }
 
-data SentTerms is Json { prices: PriceList?, tolerances: Tolerances?, allowance: Policy? }
-type SeveralSentTerms = List<SentTerms> where it.size <= 4
+test "the first terms need prices, and take the defaults for the rest" with scenarios {
+  with_server(() => {
+    lab = log_in("lab")
+    refused = lab.put("/terms", `{"allowance":{"percent":50,"days":30}}`)
+    expect refused.status() == 400 and refused.text_at("field") == "prices"
+    expect refusal(lab.get("/terms")) == "409 no_terms"
 
-test "each term in force is the last one that the lab sent" (first: Terms, later: SeveralSentTerms)
+    reply = lab.put("/terms", json.object().put("prices", prices).finish())
+    expect reply.status() == 200
+    expect reply.json_at("tolerances") == json.encode(tolerances.usual)
+    expect reply.json_at("allowance") == `{"percent":10,"days":90}`
+  })
+}
+
+test "a term that's given has to be whole" with scenarios {
+  with_ten_jobs((lab, _) => {
+    for body in [
+      `{"prices":{"single_vision":45}}`,
+      `{"tolerances":{"axis":1}}`,
+      `{"allowance":{"percent":50}}`,
+      `{"allowance":null}`,
+    ] {
+      expect lab.put("/terms", body).status() == 400
+    }
+
+    expect lab.get("/terms").body == json.encode(Terms { prices })
+  })
+}
+
+test "when two terms are changed at once, both changes stand" with scenarios {
+  with_ten_jobs((lab, _) => {
+    both = Terms { prices, tolerances: axis_limit(1), allowance: Policy { percent: 50, days: 30 } }
+    bodies = [
+      json.object().put("tolerances", both.tolerances).finish(),
+      json.object().put("allowance", both.allowance).finish(),
+    ]
+    _ = simulate(only: [], () => tasks.map_index(2, i => lab.put("/terms", bodies[i])))
+    expect lab.get("/terms").body == json.encode(both)
+  })
+}
+
+type TermsChanges = List<TermsChange> where it.size <= 4
+
+test "each term in force is the last one that the lab sent" (first: Terms, later: TermsChanges)
     with scenarios {
   with_server(() => {
     lab = log_in("lab")

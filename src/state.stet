@@ -23,6 +23,10 @@ pub data Terms is Json {
   allowance: Policy = allowance.usual,
 }
 
+// The terms that the lab sends. Each is whole or left out, and never null.
+pub data TermsChange { prices: PriceList?, tolerances: Tolerances?, allowance: Policy? }
+pub TermsChange is Json { null_is_none = false }
+
 pub data Shop { name: Text }
 
 // Up to 15 digits, which any client's JSON reader keeps exactly.
@@ -212,7 +216,21 @@ pub fn State.current_terms(self) -> Terms {
   @terms else fail error.conflict("The lab hasn't set its terms yet.", code: "no_terms")
 }
 
-pub fn State.set_terms(edit self, take terms: Terms) { @terms = terms }
+// What's left out stays as it was. In the first terms, it takes its default.
+pub fn State.change_terms(edit self, sent: TermsChange) {
+  claim succeeds == (old @terms is not none or sent.prices is not none)
+  claim if old @terms is some(earlier) {
+    @terms?.prices == (sent.prices else earlier.prices)
+      and @terms?.tolerances == (sent.tolerances else earlier.tolerances)
+      and @terms?.allowance == (sent.allowance else earlier.allowance)
+  }
+
+  var terms = @terms else Terms { prices: error.check_field("prices", sent.prices, "is needed") }
+  if sent.prices is some(prices) { terms.prices = prices }
+  if sent.tolerances is some(limits) { terms.tolerances = limits }
+  if sent.allowance is some(policy) { terms.allowance = policy }
+  @terms = terms
+}
 
 // ## Shops
 

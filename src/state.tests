@@ -18,8 +18,7 @@ fn remake(measured: Lenses, outcome: decision.Outcome) -> Remake {
 
 // Ann's ten jobs have earned her one free remake, and job 10 has had a lab error. Bo has job 20.
 fn sample_state() -> State {
-  var state = State {}
-  state.set_terms(Terms { prices })
+  var state = State { terms: Terms { prices } }
   for id in ["ann", "bo"] { state.add_shop(id, Shop { name: id }) }
   for number in 1..=10 { state.jobs.insert(number, anns_job) }
   state.jobs.insert(20, Job { ..anns_job, shop: "bo" })
@@ -46,7 +45,7 @@ test "only the lab changes terms, shops and jobs" {
   }
 
   cheaper = Terms { prices: PriceList { ..prices, bifocal: 1 } }
-  expect broken_rule(user_id, state => state.set_terms(cheaper)) == expected
+  expect broken_rule(user_id, state => state.terms = cheaper) == expected
   expect broken_rule(user_id, state => state.add_shop("cy", Shop { name: "cy" })) == expected
   expect broken_rule(user_id, state => state.jobs.insert(11, anns_job)) == expected
   expect broken_rule(user_id, state => state.jobs.remove(20)) == expected
@@ -100,7 +99,7 @@ test "a remake leaves the jobs and the terms as they were" {
   }) == rule
 
   generous = Terms { prices, allowance: Policy { percent: 100, days: 90 } }
-  expect broken_rule_with_remake(state => state.set_terms(generous)) == rule
+  expect broken_rule_with_remake(state => state.terms = generous) == rule
 }
 
 test "a lab error never uses allowance" {
@@ -158,8 +157,7 @@ table ModelShop | id: Str {
 }
 
 fn model_state(policy: Policy) -> State {
-  var state = State {}
-  state.set_terms(Terms { prices, allowance: policy })
+  var state = State { terms: Terms { prices, allowance: policy } }
   for shop in ModelShop.all { state.add_shop(shop.id, Shop { name: shop.id }) }
   state
 }

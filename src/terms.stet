@@ -1,12 +1,10 @@
 // The routes for the lab's terms, which the lab sets and every shop may read.
 import server/http { Request, Response, SignedIn, Staff }
 import server/verbs { Verbs }
-import ./state { database, Terms }
+import ./state { database, Terms, TermsChange }
 
 pub fn add_routes(edit router: http.Router<Text>) {
   router.read("GET /terms", show)
-
-  // allow(mass-assignment): the lab sets every field of its terms.
   router.write("PUT /terms", set)
 }
 
@@ -14,9 +12,9 @@ fn show(_: SignedIn<Text>, request: Request) -> Terms {
   database.read(request, state => state.current_terms())
 }
 
-fn set(caller: Staff<Text>, request: Request, terms: Terms) -> Response {
+fn set(caller: Staff<Text>, request: Request, sent: TermsChange) -> Response {
   database.write(request, caller, (state, _) => {
-    state.set_terms(terms)
-    http.json_of(200, terms)
+    state.change_terms(sent)
+    http.json_of(200, state.current_terms())
   })
 }

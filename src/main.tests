@@ -10,7 +10,9 @@ import server/two_worlds
 import ./allowance { Balance, Policy }
 import ./optics { Diopters, Lens, Lenses }
 import ./products { PriceList, Product, Specification }
-import ./samples { coated, lens, lenses, off_axis, prices, product, specification, stronger }
+import ./samples {
+  coated, lens, lenses, off_axis, prices, product, right_axis, specification, stronger,
+}
 import ./state { Terms, TermsChange }
 import ./tolerances { Degrees, Tolerances }
 
@@ -71,6 +73,10 @@ fn new_prescription() -> Text { remake_body(lenses, stronger) }
 
 fn TestShop.submit(self, number: Int, body: Str) -> Reply {
   @client.post("/jobs/{number}/remakes", body)
+}
+
+fn TestShop.quote(self, number: Int, body: Str) -> Reply {
+  @client.post("/jobs/{number}/quote", body)
 }
 
 // A reply's reason, outcome and price.
@@ -499,6 +505,52 @@ test "a quote gives the same decision as a remake, and uses nothing" with scenar
       expect ann.balance() == before
       expect ann.submit(number, new_prescription()).json_at("decision") == quote.body
     }
+  })
+}
+
+// ## The most that a shop will pay
+
+fn with_max_price(body: Str, amount: Str) -> Text {
+  body.replace(`"measured"`, `"max_price":` + amount + `,"measured"`)
+}
+
+test "a remake that was quoted as free isn't charged above its max_price" with scenarios {
+  with_ten_jobs((_, ann) => {
+    good = remake_body(lenses, lenses)
+    if_free = with_max_price(good, "0")
+    quote = ann.quote(1, if_free)
+    expect quote.status() == 200
+    expect quote.text_at("outcome") == "allowance"
+    expect verdict(ann.submit(2, if_free)) == "no_fault_found allowance 0.00"
+
+    for body in [if_free, with_max_price(good, "59.99")] {
+      for reply in [ann.quote(1, body), ann.submit(1, body)] {
+        expect refusal(reply) == "409 price_too_high"
+        expect reply.text_at("message").contains("60.00")
+      }
+    }
+
+    expect ann.client.get("/jobs/1/remakes").int_at("items.size") == 0
+
+    made = ann.submit(1, with_max_price(good, "60.00"))
+    expect made.status() == 201 and made.int_at("sequence") == 1
+    expect verdict(made) == "no_fault_found price 60.00"
+    expect refusal(ann.submit(1, if_free)) == "409 already_remade"
+  })
+}
+
+test "max_price covers an upgrade after a lab error, and is the last refusal" with scenarios {
+  with_ten_jobs((lab, ann) => {
+    upgrade = remake_body(right_axis(5), lenses, coated)
+    if_free = with_max_price(upgrade, "0")
+    expect ann.submit(1, with_max_price(upgrade, "-1")).status() == 400
+    expect refusal(ann.submit(1, if_free)) == "409 price_too_high"
+    expect open_shop(lab, "bo").submit(1, if_free).status() == 404
+    expect lab.post("/jobs/1/remakes", if_free).status() == 403
+
+    made = ann.submit(1, with_max_price(upgrade, "30.50"))
+    expect made.status() == 201 and verdict(made) == "lab_error price 30.50"
+    expect ann.balance().used == 0
   })
 }
 

@@ -1,5 +1,5 @@
 // Sample values that the tests share.
-import ./optics { Lens, Lenses }
+import ./optics { Axis, Lens, Lenses }
 import ./products { PriceList, Product, Specification }
 
 pub const lens = Lens {
@@ -16,6 +16,8 @@ pub const lenses = Lenses { right: lens, left: lens }
 // Each of these is well outside tolerance of `lenses`, and of the other.
 pub const off_axis = Lenses { ..lenses, left: Lens { ..lens, axis: 10 } }
 pub const stronger = Lenses { ..lenses, right: Lens { ..lens, sphere: -2.50 } }
+
+pub fn right_axis(axis: Axis) -> Lenses { Lenses { ..lenses, right: Lens { ..lens, axis } } }
 
 pub const prices = PriceList {
   single_vision: 40,

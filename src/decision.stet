@@ -8,8 +8,12 @@ import ./tolerances { Deviation, Tolerances }
 // can't turn a lab error into the shop's cost.
 pub data Pair { specification: Specification, tolerances: Tolerances }
 
-// What a shop sends with a returned pair: its measurements, and what to make in its place.
-pub data Submission { measured: Lenses, specification: Specification }
+// This isn't a Price, since a pair may cost the sum of several.
+pub type MaxPrice = Money where it >= 0
+
+// What a shop sends with a returned pair: its measurements, what to make in its place, and the most
+// that it will pay.
+pub data Submission { measured: Lenses, specification: Specification, max_price: MaxPrice? = none }
 
 pub type Reason = lab_error | upgrade | changed_prescription | no_fault_found
 pub type Outcome = free | allowance | price

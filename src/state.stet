@@ -523,6 +523,10 @@ pub fn State.add_remake(
       and @remakes.row((number, replaces + 1)) == result
   }
 
+  // A shop is never charged more than it said it would pay, and a refusal changes nothing.
+  claim if succeeds and submission.max_price is some(most) { result.decision.price <= most }
+  claim if fails { identical(self, old self) }
+
   // No pair is remade twice, and no remake is an order.
   claim if (old @remakes).has((number, replaces + 1)) { fails }
   claim identical(@jobs, old @jobs) and identical(@terms, old @terms)

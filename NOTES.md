@@ -2,7 +2,6 @@
 
 ## Open questions
 SPEC.md doesn't settle these. Each says what happens today, and then what could be done instead.
-- **Should a shop be able to set the most that it will pay?** If the allowance runs out or prices rise after a quote, the remake is charged anyway, and nobody can withdraw it, even for a typing mistake. A remake could take a highest price, or the lab could void one.
 - **Should a corrected job keep its first tolerances?** A job that's removed and entered again, or entered late, gets today's. If the lab has widened them, what was a lab error then uses allowance. The lab could give a job's tolerances, or they could go by `ordered_on`.
 - **How much may one shop store?** Its only limit is 1,000 remakes for each job. About 5 million remakes fill a gigabyte, and once memory is full every shop's remakes are refused. None can be removed, and the lab can only stop the shop by resetting its password. There could be a daily limit for each shop.
 - **Who bears the cost of a clock that was slow?** A free remake that's given while the clock is set back gets that earlier date, so it stops counting before the orders that earned it do, and they earn another. That's an exception to rule 3. Orders in the future could stop counting, but a shop would then be charged while the clock was wrong.
@@ -17,6 +16,7 @@ SPEC.md doesn't settle these. Each says what happens today, and then what could 
 6. A shop never sees another shop's jobs, or spends its allowance.
 7. Only the lab changes terms, shops and jobs.
 8. A term that the lab didn't send never changes.
+9. A shop is never charged more than the `max_price` that it sent, and a refused remake changes nothing.
 
 ## Other rules
 - The lab records each original job, since orders earn allowance. A shop names the job by its number.
@@ -35,6 +35,7 @@ SPEC.md doesn't settle these. Each says what happens today, and then what could 
 - If the clock is set back, orders and uses that are then in the future still count.
 - A change to the allowance's percent or days applies at once, to past orders too. It never changes a decision that has been made.
 - A quote reserves nothing, so the allowance or the prices may have changed by the time that the remake is submitted.
+- A `max_price` or a term that's null gets 400. It isn't taken as left out.
 - A job number is unique across the lab, and has up to 15 digits. A job can't be dated in the future, or edited: the lab removes it and enters it again.
 - A job is never too old to remake.
 - A remake can't be withdrawn, and a job can have at most 1,000.

@@ -59,7 +59,7 @@ The first is two degrees from 179, which is within tolerance, and one order has 
 | `PUT /shops/:shop/password` | lab | resets a shop's `password` |
 | `POST /jobs` | lab | takes `number`, `shop`, `specification` and, unless it's today, `ordered_on` |
 | `DELETE /jobs/:number` | lab | removes a job that has no remake |
-| `POST /jobs/:number/remakes` | the job's shop | takes `measured`, `specification` and `replaces`, and answers with the remake and its `decision` |
+| `POST /jobs/:number/remakes` | the job's shop | takes `measured`, `specification`, `replaces` and `max_price`, and answers with the remake and its `decision` |
 | `POST /jobs/:number/quote` | the job's shop | takes the same, answers with the decision, and saves nothing |
 | `GET /jobs/:number`, `…/remakes` | its shop, lab | a job, or its remakes |
 | `GET /shops/:shop/jobs`, `…/remakes` | that shop, lab | newest first; jobs go by `ordered_on`, and within a day by highest number |
@@ -67,6 +67,7 @@ The first is two degrees from 179, which is within tolerance, and one order has 
 | `GET /healthz` | anyone | whether the server is up |
 
 - `replaces` says which pair came back: 0, the default, for the original, or else a remake's `sequence`. The measurements are compared with that pair's specification, and a pair can come back only once.
+- `max_price` is optional, and is the most that the shop will pay, so 0 means only if it costs nothing. A higher price gets 409 `price_too_high`, with that price in the message, and nothing is saved. Every other refusal comes first.
 - Powers are in diopters, to two places, and a cylinder may be in plus or minus form. Centering is in millimeters, to one place.
 - A product has a `design` and a `material`, and may set `anti_reflective`, `photochromic` or `polarized`. A pair costs the sum of their prices.
 - By default a power may be off by 0.13 diopters or 2%, whichever is more, and centering by 1 mm. An axis may be off by 2 degrees, or up to 14 for a weak cylinder. A lens exactly at a limit is good. The allowance is 10% of the last 90 days' orders.
@@ -82,9 +83,10 @@ The first is two degrees from 179, which is within tolerance, and one order has 
 - A pair costs exactly the sum of its design, its material and its treatments, and leaving a treatment off never costs more.
 - The orders that are picked out to be counted are just the shop's own jobs that are less than `days` days old, and the uses are just its own remakes of that age that used allowance. That each of them is then counted, and counted once, is only tested.
 - Once the lab has terms, a change to them sets each one that was sent, and leaves the others as they were.
-- A quote or a remake is accepted just when it's for the latest pair of the shop's own job, the lab has set its terms, and the job has fewer than 1,000 remakes. What's saved is what a quote would have said.
+- A quote or a remake is accepted just when it's for the latest pair of the shop's own job, the lab has set its terms, the job has fewer than 1,000 remakes, and the price isn't above a `max_price` that was sent. What's saved is what a quote would have said.
+- A remake never costs more than its `max_price`, and one that's refused changes nothing.
 - A job, a list of jobs or remakes, or an allowance is given only to its own shop and the lab. Each row in a list is a stored row of the shop or the job that was asked for. For a shop's two lists, that supposes that the store can list its index.
-- Whether a shop is refused any of those, a quote or a remake, and what the refusal says, doesn't depend on other shops or on their jobs and remakes.
+- Whether a shop is refused any of those, a quote or a remake, and what the refusal says, doesn't depend on other shops or on their jobs and remakes. For `price_too_high`, that supposes that they don't change the count of its own orders and uses, which is only tested.
 
 Those are about the functions that the routes call. That a route passes on what was asked, and sends back what it was given, is only tested.
 

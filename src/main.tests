@@ -554,6 +554,16 @@ test "max_price covers an upgrade after a lab error, and is the last refusal" wi
   })
 }
 
+test "max_price has to be an amount, which may be above any price" with scenarios {
+  with_ten_jobs((_, ann) => {
+    for amount in ["null", "-0.01", "0.001", `"free"`] {
+      expect ann.submit(1, with_max_price(lab_error(), amount)).status() == 400
+    }
+
+    expect ann.submit(1, with_max_price(lab_error(), "999999999999")).status() == 201
+  })
+}
+
 // ## Lists
 
 test "a shop's jobs are listed a page at a time, newest first" with scenarios {
@@ -651,6 +661,19 @@ test "when three remakes want the last of the allowance, one gets it" with scena
     expect replies.map(reply => reply.text_at("decision.outcome")).sorted()
       == ["allowance", "price", "price"]
     expect ann.balance().used == 1
+  })
+}
+
+test "when three remakes want the last of the allowance and won't pay, two are refused"
+    with scenarios {
+  with_ten_jobs((_, ann) => {
+    if_free = with_max_price(new_prescription(), "0")
+    replies = simulate(only: [], () => tasks.map_index(3, i => ann.submit(i + 1, if_free)))
+    expect replies
+        .map(reply => if reply.status() == 201 { verdict(reply) } else { refusal(reply) })
+        .sorted()
+      == ["409 price_too_high", "409 price_too_high", "changed_prescription allowance 0.00"]
+    expect ann.client.get("/shops/{ann.id}/remakes").int_at("items.size") == 1
   })
 }
 
@@ -772,6 +795,7 @@ test "no other shop can tell that Ann placed an order" with scenarios {
     )
 
     for number in [1, 2, 2, 3] {
+      _ = bo.quote(number, with_max_price(new_prescription(), "0"))
       _ = bo.client.post("/jobs/{number}/quote", new_prescription())
       _ = bo.submit(number, new_prescription())
     }

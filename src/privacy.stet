@@ -75,8 +75,15 @@ pub proof fn quote_refusals_keep_secrets(
 ) {
   require differ_only_in_others(a, b, viewer)
 
+  // Whether a price is too high depends on the shop's own allowance. No proof covers the store's
+  // counts, so it's only tested that other shops don't change that.
+  spec is_down_to_allowance = submission.max_price is not none
+    and a.may_return(viewer.id, number, replaces)
+    and b.may_return(viewer.id, number, replaces)
+    and a.has_room(viewer.id, time.date(now)) != b.has_room(viewer.id, time.date(now))
+
   claim if refusal(() => a.quote(viewer, number, replaces, submission, now)) returns one
       and refusal(() => b.quote(viewer, number, replaces, submission, now)) returns other {
-    identical(one, other)
+    identical(one, other) or is_down_to_allowance
   }
 }

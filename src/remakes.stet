@@ -3,7 +3,7 @@ import json { Json }
 import server/http { Created, Reply, Request, Response, SignedIn }
 import server/verbs { Verbs }
 import ./access
-import ./decision { Decision, Submission }
+import ./decision { Decision, MaxPrice, Submission }
 import ./optics { Lenses }
 import ./paging { Page, Wanted }
 import ./products { Specification }
@@ -18,10 +18,18 @@ pub fn add_routes(edit router: http.Router<Text>) {
 }
 
 // `replaces` is the pair that came back: 0 for the original, or else a remake's sequence number.
-data NewRemake is Json { replaces: Sequence = 0, measured: Lenses, specification: Specification }
+data NewRemake {
+  replaces: Sequence = 0,
+  measured: Lenses,
+  specification: Specification,
+  max_price: MaxPrice?,
+}
+
+// A null `max_price` may be a client's slip, so it isn't taken as leave to charge anything.
+NewRemake is Json { null_is_none = false }
 
 fn NewRemake.submission(self) -> Submission {
-  Submission { measured: @measured, specification: @specification }
+  Submission { measured: @measured, specification: @specification, max_price: @max_price }
 }
 
 data RemakeResponse is Json {

@@ -471,6 +471,22 @@ spec fn State.may_return(self, shop: Str, number: Int, sequence: Int) -> Bool {
     and sequence < 1_000
 }
 
+// Whether the shop sent a `max_price`, and the decision's price is above it.
+spec fn State.is_too_dear(
+  self,
+  shop: Str,
+  number: JobNumber,
+  replaces: Sequence,
+  submission: Submission,
+  now: Moment,
+) -> Bool {
+  submission.max_price is some(most)
+    and @pair(number, replaces) is some(pair)
+    and @terms is some(current)
+    and decision.decide(pair, submission, current.prices, @has_room(shop, time.date(now))).price
+      > most
+}
+
 // What a remake would cost if it were submitted now.
 pub fn State.quote(
   self,
@@ -480,7 +496,9 @@ pub fn State.quote(
   submission: Submission,
   now: Moment,
 ) -> Decision {
-  claim succeeds == @may_return(viewer.id, number, replaces)
+  claim succeeds
+    == (@may_return(viewer.id, number, replaces)
+      and not @is_too_dear(viewer.id, number, replaces, submission, now))
 
   // It's the decision for the pair that came back, at today's prices and allowance.
   claim if succeeds {
@@ -497,7 +515,12 @@ pub fn State.quote(
 
   returned = @returnable_pair(number, replaces)
   has_allowance = @balance(viewer, shop, time.date(now)).remaining > 0
-  decision.decide(returned, submission, @current_terms().prices, has_allowance)
+  quoted = decision.decide(returned, submission, @current_terms().prices, has_allowance)
+  if submission.max_price is some(most) and quoted.price > most {
+    fail error.conflict("The remake would cost {quoted.price}.", code: "price_too_high")
+  }
+
+  quoted
 }
 
 pub fn State.add_remake(
@@ -509,7 +532,9 @@ pub fn State.add_remake(
   now: Moment,
 ) -> Remake {
   // A server that refused every remake would keep all the rules, so this says that it doesn't.
-  claim succeeds == (old self).may_return(viewer.id, number, replaces)
+  claim succeeds
+    == ((old self).may_return(viewer.id, number, replaces)
+      and not (old self).is_too_dear(viewer.id, number, replaces, submission, now))
 
   claim if (old self).quote(viewer, number, replaces, submission, now) fails expected {
     fails failure and identical(failure, expected)

@@ -301,6 +301,28 @@ test "the lab can remove a job until it's remade, and it then earns nothing" wit
   })
 }
 
+test "a job that's entered again keeps the tolerances that are sent with it" with scenarios {
+  with_ten_jobs((lab, ann) => {
+    set_terms(lab, Terms { prices, tolerances: axis_limit(5) })
+    original = lab.get("/jobs/1")
+    for number in 1..=2 { expect lab.delete("/jobs/{number}").status() == 204 }
+
+    kept = lab.post("/jobs", original.body)
+    expect kept.status() == 201
+    expect kept.int_at("tolerances.axis") == 2
+    widened = lab.post("/jobs", job_body(ann, 2, "2027-03-01"))
+    expect widened.status() == 201 and widened.int_at("tolerances.axis") == 5
+
+    four_degrees_off = remake_body(right_axis(3), lenses)
+    quote = ann.quote(2, four_degrees_off)
+    expect quote.text_at("reason") == "no_fault_found" and quote.text_at("outcome") == "allowance"
+    made = ann.submit(1, four_degrees_off)
+    expect verdict(made) == "lab_error free 0.00"
+    expect made.int_at("tolerances.axis") == 5
+    expect lab.get("/terms").int_at("tolerances.axis") == 5
+  })
+}
+
 // ## Allowance
 
 test "an order earns allowance for its own shop, for 90 days" with scenarios {

@@ -323,6 +323,29 @@ test "a job that's entered again keeps the tolerances that are sent with it" wit
   })
 }
 
+test "sending a job back as it was read changes nothing, whatever the tolerances have become" (
+  first: Tolerances,
+  later: Tolerances,
+  measured: Lenses,
+) with scenarios {
+  with_server(() => {
+    lab = log_in("lab")
+    ann = open_shop(lab, "ann")
+    set_terms(lab, Terms { prices, tolerances: first })
+    record_jobs(lab, ann, 1, 1, "2027-02-01")
+    set_terms(lab, Terms { prices, tolerances: later })
+    returned = remake_body(measured, lenses)
+    (job, quote) = (lab.get("/jobs/1"), ann.quote(1, returned))
+    expect quote.status() == 200
+
+    expect lab.delete("/jobs/1").status() == 204
+    expect lab.post("/jobs", job.body).status() == 201
+    expect lab.get("/jobs/1").body == job.body
+    expect ann.quote(1, returned).body == quote.body
+    expect lab.get("/terms").json_at("tolerances") == json.encode(later)
+  })
+}
+
 // ## Allowance
 
 test "an order earns allowance for its own shop, for 90 days" with scenarios {

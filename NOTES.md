@@ -2,7 +2,6 @@
 
 ## Open questions
 SPEC.md doesn't settle these. Each says what happens today, and then what could be done instead.
-- **Should a corrected job keep its first tolerances?** A job that's removed and entered again, or entered late, gets today's. If the lab has widened them, what was a lab error then uses allowance. The lab could give a job's tolerances, or they could go by `ordered_on`.
 - **How much may one shop store?** Its only limit is 1,000 remakes for each job. About 5 million remakes fill a gigabyte, and once memory is full every shop's remakes are refused. None can be removed, and the lab can only stop the shop by resetting its password. There could be a daily limit for each shop.
 - **Who bears the cost of a clock that was slow?** A free remake that's given while the clock is set back gets that earlier date, so it stops counting before the orders that earned it do, and they earn another. That's an exception to rule 3. Orders in the future could stop counting, but a shop would then be charged while the clock was wrong.
 - **Is the wrong material or a missing treatment a lab error?** Only power, angle and centering are measured, so such a pair is "no fault found" and uses allowance. A shop could also say which product it got.
@@ -22,7 +21,8 @@ SPEC.md doesn't settle these. Each says what happens today, and then what could 
 - The lab records each original job, since orders earn allowance. A shop names the job by its number.
 - A shop's measurements are believed. They're saved with the remake for the lab to see, but there's no way to dispute a decision.
 - A pair is a lab error if either lens is outside tolerance in any way, and both lenses are then remade.
-- A pair is judged by the tolerances that were in force when its job or remake was entered.
+- A pair is judged by the tolerances that were in force when its job or remake was entered, unless the lab gave the job others. Those may be narrower or wider, and needn't ever have been in force.
+- A job can't be entered until the lab has set its terms, even with tolerances of its own.
 - Powers are compared in the minus form, even when the order is written in the plus form, and a percentage is of the minus form's power. So an order of -3.75 +1.75 x 89 that measures -3.63 +1.87 x 89 is a lab error, and one that measures -4.00 +1.88 x 89 is good.
 - An axis isn't compared if the ordered or the measured cylinder is 0.
 - A new specification that's within tolerance of the old one isn't a changed prescription.

@@ -19,12 +19,14 @@ pub fn add_routes(edit router: http.Router<Text>) {
   router.read("GET /shops/:shop/jobs", list)
 }
 
-// `ordered_on` is today unless it's given, as it is when the lab enters its earlier orders.
+// `ordered_on` is today unless it's given, as it is when the lab enters its earlier orders. This
+// has each field of a JobResponse, so that a job can be corrected without changing its tolerances.
 data NewJob is Json {
   number: JobNumber,
   shop: Text,
   ordered_on: Date?,
   specification: Specification,
+  tolerances: Tolerances?,
 }
 
 data JobResponse is Json {
@@ -52,7 +54,11 @@ fn record(caller: Staff<Text>, request: Request, new: NewJob) -> Response {
     ordered_on = new.ordered_on else today
     error.check(ordered_on <= today, "An order can't be dated in the future.", code: "future_order")
 
-    pair = Pair { specification: new.specification, tolerances: state.current_terms().tolerances }
+    pair = Pair {
+      specification: new.specification,
+      tolerances: state.job_tolerances(new.tolerances),
+    }
+
     job = Job { shop: new.shop, ordered_on, pair }
     state.add_job(new.number, job)
     Created(job_response(new.number, job)).respond()

@@ -346,6 +346,19 @@ test "sending a job back as it was read changes nothing, whatever the tolerances
   })
 }
 
+test "a job with its own tolerances needs them whole, and needs the lab's terms" with scenarios {
+  with_server(() => {
+    lab = log_in("lab")
+    body = job_body(open_shop(lab, "ann"), 1)
+      .replace(`"shop"`, `"tolerances":` + json.encode(axis_limit(1)) + `,"shop"`)
+    expect refusal(lab.post("/jobs", body)) == "409 no_terms"
+
+    set_terms(lab)
+    expect lab.post("/jobs", body.replace(`"power":0.13,`, "")).status() == 400
+    expect lab.post("/jobs", body).int_at("tolerances.axis") == 1
+  })
+}
+
 // ## Allowance
 
 test "an order earns allowance for its own shop, for 90 days" with scenarios {

@@ -198,14 +198,16 @@ pub State is saved_state.Stored {
     kept_dated = tx.keeps_rule("a job isn't dated in the future", is_dated)
     proved require kept_dated
 
+    has_terms =
+      before.terms is not none or jobs.all_changes(before.jobs, (_, _, new) => new is none)
+    kept_has_terms = tx.keeps_rule("a job is entered only once the lab has terms", has_terms)
+    proved require kept_has_terms
+
     // With wider ones, a lab error could pass as a good pair.
     in_force = before.terms?.tolerances
-    jobs_have_them =
-      jobs.all_new_values(before.jobs, job => job.pair.tolerances, new => new == in_force)
-    remakes_have_them =
+    has_tolerances =
       remakes.all_new_values(before.remakes, made => made.pair.tolerances, new => new == in_force)
-    has_tolerances = jobs_have_them and remakes_have_them
-    kept_tolerances = tx.keeps_rule("a new pair has the tolerances in force", has_tolerances)
+    kept_tolerances = tx.keeps_rule("a remake has the tolerances in force", has_tolerances)
     proved require kept_tolerances
   }
 }
@@ -252,6 +254,15 @@ fn State.check_visible(self, viewer: Viewer, shop: Str) {
 }
 
 // ## Jobs
+
+// A job needs the lab's terms, even if it's given tolerances of its own.
+pub fn State.job_tolerances(self, given: Tolerances?) -> Tolerances {
+  claim succeeds == (@terms is not none)
+  claim if succeeds and @terms is some(current) { result == (given else current.tolerances) }
+
+  in_force = @current_terms().tolerances
+  given else in_force
+}
 
 pub fn State.add_job(edit self, number: JobNumber, take job: Job) {
   claim succeeds == (@shops.has((old job).shop) and not (old @jobs).has(number))

@@ -140,10 +140,18 @@ test "a job isn't dated in the future" {
     == "a job isn't dated in the future"
 }
 
-test "a new pair has the tolerances in force" {
-  rule = "a new pair has the tolerances in force"
+test "a job is entered only once the lab has terms" {
+  var after = State {}, tx = saved_state.fake_tx("lab", Moment.epoch(), lab_role)
+  after.jobs.insert(1, anns_job)
+  saved_state.run_rules(State {}, after, edit tx)
+  broken: Text? = tx.broken_rule.map(failure => "{failure.text()}")
+  expect broken == "a job is entered only once the lab has terms"
+}
+
+test "a remake has the tolerances in force, though a job may have others" {
+  rule = "a remake has the tolerances in force"
   lax = Pair { specification, tolerances: Tolerances { ..tolerances.usual, axis: 90 } }
-  expect broken_rule("lab", state => state.jobs.insert(11, Job { ..anns_job, pair: lax })) == rule
+  expect broken_rule("lab", state => state.jobs.insert(11, Job { ..anns_job, pair: lax })) is none
   lax_remake = Remake { ..remake(off_axis, :free), pair: lax }
   expect broken_rule("ann", state => state.remakes.insert((1, 1), lax_remake)) == rule
 }

@@ -503,6 +503,29 @@ test "a job is never too old to remake" with scenarios {
   })
 }
 
+test "a job can be remade 20 times" with scenarios {
+  with_ten_jobs((_, ann) => {
+    for replaces in 0..20 {
+      expect ann.submit(1, remake_body(lenses, lenses, replaces: replaces)).status() == 201
+    }
+
+    next = remake_body(lenses, lenses, replaces: 20)
+    for body in [next, with_max_price(next, "0")] {
+      for reply in [ann.quote(1, body), ann.submit(1, body)] {
+        expect reply.status() == 409
+        expect reply.text_at("error") == "too_many_remakes"
+      }
+    }
+
+    expect ann.client.get("/jobs/1/remakes").int_at("items.size") == 20
+    expect ann.submit(2, lab_error()).status() == 201
+
+    // Older data may have such a pair, so naming it isn't a malformed request.
+    expect refusal(ann.submit(1, remake_body(lenses, lenses, replaces: 1_000)))
+      == "409 unknown_pair"
+  })
+}
+
 test "a rise in prices doesn't make the same product an upgrade" with scenarios {
   with_ten_jobs((lab, ann) => {
     set_terms(lab, Terms { prices: PriceList { ..prices, single_vision: 50 } })

@@ -134,6 +134,11 @@ pub State is saved_state.Stored {
     kept_one_job = tx.keeps_rule("a remake replaces a pair of the shop's own job", has_one_job)
     proved require kept_one_job
 
+    // Only the lab adds jobs, so this bounds what a shop can store.
+    is_within_quota = remakes.all_changes(before.remakes, ((_, sequence), _, _) => sequence <= 20)
+    kept_quota = tx.keeps_rule("a job gets no remake after its 20th", is_within_quota)
+    proved require kept_quota
+
     no_orphans = jobs.all_changes(
       before.jobs,
       (number, _, _) => remakes.count_under(number) == 0 or jobs.has(number),

@@ -28,7 +28,10 @@ fn sample_state() -> State {
 
 // Returns the name of the rule that `user_id` would break by this edit of the sample state.
 fn broken_rule(user_id: Str, make_edit: fn(edit State)) -> Text? {
-  before = sample_state()
+  broken_rule_from(sample_state(), user_id, make_edit)
+}
+
+fn broken_rule_from(before: State, user_id: Str, make_edit: fn(edit State)) -> Text? {
   role = if user_id == "lab" { lab_role } else { 0 }
   var after = copy before, tx = saved_state.fake_tx(user_id, Moment.epoch(), role)
   make_edit(edit after)
@@ -68,6 +71,23 @@ test "a remake replaces a pair of the shop's own job" {
   expect broken_rule("bo", state => state.remakes.insert((1, 1), free)) == rule
   expect broken_rule("ann", state => state.remakes.insert((1, 1), Remake { ..free, shop: "bo" }))
     == rule
+}
+
+// The sample state, after job 1 has had this many remakes.
+fn state_with_remakes(count: Int, made: Remake) -> State {
+  var state = sample_state()
+  for sequence in 1..=count { state.remakes.insert((1, sequence), made) }
+  state
+}
+
+test "a job gets no remake after its 20th" {
+  count = each(19, 20, 25)
+  free = remake(off_axis, :free)
+  expect broken_rule_from(
+    state_with_remakes(count, free),
+    "ann",
+    state => state.remakes.insert((1, count + 1), free),
+  ) == if count == 19 { none } else { "a job gets no remake after its 20th" }
 }
 
 test "a job that has a remake is never removed" {
@@ -141,11 +161,8 @@ test "a job isn't dated in the future" {
 }
 
 test "a job is entered only once the lab has terms" {
-  var after = State {}, tx = saved_state.fake_tx("lab", Moment.epoch(), lab_role)
-  after.jobs.insert(1, anns_job)
-  saved_state.run_rules(State {}, after, edit tx)
-  broken: Text? = tx.broken_rule.map(failure => "{failure.text()}")
-  expect broken == "a job is entered only once the lab has terms"
+  expect broken_rule_from(State {}, "lab", state => state.jobs.insert(1, anns_job))
+    == "a job is entered only once the lab has terms"
 }
 
 test "a remake has the tolerances in force, though a job may have others" {

@@ -2,7 +2,6 @@
 
 ## Open questions
 SPEC.md doesn't settle these. Each says what happens today, and then what could be done instead.
-- **How much may one shop store?** Its only limit is 1,000 remakes for each job. About 5 million remakes fill a gigabyte, and once memory is full every shop's remakes are refused. None can be removed, and the lab can only stop the shop by resetting its password. There could be a daily limit for each shop.
 - **Who bears the cost of a clock that was slow?** A free remake that's given while the clock is set back gets that earlier date, so it stops counting before the orders that earned it do, and they earn another. That's an exception to rule 3. Orders in the future could stop counting, but a shop would then be charged while the clock was wrong.
 - **Is the wrong material or a missing treatment a lab error?** Only power, angle and centering are measured, so such a pair is "no fault found" and uses allowance. A shop could also say which product it got.
 
@@ -16,6 +15,7 @@ SPEC.md doesn't settle these. Each says what happens today, and then what could 
 7. Only the lab changes terms, shops and jobs.
 8. A term that the lab didn't send never changes.
 9. A shop is never charged more than the `max_price` that it sent, and a refused remake changes nothing.
+10. A job gets no remake after its 20th.
 
 ## Other rules
 - The lab records each original job, since orders earn allowance. A shop names the job by its number.
@@ -38,5 +38,5 @@ SPEC.md doesn't settle these. Each says what happens today, and then what could 
 - A `max_price` or a term that's null gets 400. It isn't taken as left out.
 - A job number is unique across the lab, and has up to 15 digits. A job can't be dated in the future, or edited: the lab removes it and enters it again.
 - A job is never too old to remake.
-- A remake can't be withdrawn, and a job can have at most 1,000.
+- A remake can't be withdrawn.
 - A single vision lens can't be ordered with an addition.

@@ -67,6 +67,7 @@ The first is two degrees from 179, which is within tolerance, and one order has 
 | `GET /healthz` | anyone | whether the server is up |
 
 - `replaces` says which pair came back: 0, the default, for the original, or else a remake's `sequence`. The measurements are compared with that pair's specification, and a pair can come back only once.
+- A job can be remade 20 times, and a quote or a remake then gets 409 `too_many_remakes`. A job that already has more keeps them all, and they're still listed and counted. There's no daily limit.
 - `max_price` is optional, and is the most that the shop will pay, so 0 means only if it costs nothing. A higher price gets 409 `price_too_high`, with that price in the message, and nothing is saved. Every other refusal comes first.
 - To correct a job that has no remake, read it with `GET /jobs/:number`, remove it, and send what you read, with the correction, to `POST /jobs`. Leave in its `ordered_on` and `tolerances`, or it gets today's. A job's tolerances apply to its original pair alone, and a remake always gets those in force.
 - Powers are in diopters, to two places, and a cylinder may be in plus or minus form. Centering is in millimeters, to one place.
@@ -85,7 +86,7 @@ The first is two degrees from 179, which is within tolerance, and one order has 
 - The orders that are picked out to be counted are just the shop's own jobs that are less than `days` days old, and the uses are just its own remakes of that age that used allowance. That each of them is then counted, and counted once, is only tested.
 - Once the lab has terms, a change to them sets each one that was sent, and leaves the others as they were.
 - The tolerances that are chosen for a new job are those that were sent, or else those in force.
-- A quote or a remake is accepted just when it's for the latest pair of the shop's own job, the lab has set its terms, the job has fewer than 1,000 remakes, and the price isn't above a `max_price` that was sent. What's saved is what a quote would have said.
+- A quote or a remake is accepted just when it's for the latest pair of the shop's own job, the lab has set its terms, the job has fewer than 20 remakes, and the price isn't above a `max_price` that was sent. What's saved is what a quote would have said.
 - A remake never costs more than its `max_price`, and one that's refused changes nothing.
 - A job, a list of jobs or remakes, or an allowance is given only to its own shop and the lab. Each row in a list is a stored row of the shop or the job that was asked for. For a shop's two lists, that supposes that the store can list its index.
 - Whether a shop is refused any of those, a quote or a remake, and what the refusal says, doesn't depend on other shops or on their jobs and remakes. For `price_too_high`, that supposes that they don't change the count of its own orders and uses, which is only tested.
@@ -98,6 +99,7 @@ Those are about the functions that the routes call. That a route passes on what 
 - A good pair is remade only out of the allowance, or for the full price of the new pair.
 - A remake leaves every job and the lab's terms as they were, so it doesn't change what any shop has earned.
 - A remake replaces one pair of one job, which is its shop's own. It's never changed, no pair is replaced twice, and its job can't be removed.
+- A job gets no remake after its 20th.
 - A new remake has the tolerances that are in force. A job is entered only once the lab has terms, and isn't dated in the future.
 - Only an account with the lab's role changes terms, shops and jobs.
 

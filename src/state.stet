@@ -47,10 +47,11 @@ JobIndexes is store.Indexes<Int, Job> {
 }
 
 // This only bounds what one shop can store.
-const max_remakes_per_job = 1_000
+const max_remakes_per_job = 20
 
-// A pair's place in its job. The original is 0, and remake n + 1 replaces pair n.
-pub type Sequence = Int where 0 <= it <= max_remakes_per_job
+// A pair's place in its job. The original is 0, and remake n + 1 replaces pair n. Older data
+// may have up to 1,000 remakes of a job.
+pub type Sequence = Int where 0 <= it <= 1_000
 
 // `measured` is of the pair that came back, and `pair` is the one that replaces it.
 pub data Remake {
@@ -470,21 +471,22 @@ fn State.returnable_pair(self, number: JobNumber, sequence: Sequence) -> Pair {
     fail error.conflict("That pair has already been remade.", code: "already_remade")
   }
 
-  if sequence == max_remakes_per_job {
+  if sequence >= max_remakes_per_job {
     fail error.conflict("The job has too many remakes.", code: "too_many_remakes")
   }
 
   pair
 }
 
-// Whether this is the latest pair of one of that shop's jobs, and the lab has set its terms.
+// Whether this is the latest pair of one of that shop's jobs, the job may have another remake, and
+// the lab has set its terms.
 spec fn State.may_return(self, shop: Str, number: Int, sequence: Int) -> Bool {
   @terms is not none
     and @shops.row(shop) is not none
     and @jobs.row(number)?.shop == shop
     and (sequence == 0 or @remakes.row((number, sequence)) is not none)
     and @remakes.row((number, sequence + 1)) is none
-    and sequence < 1_000
+    and sequence < 20
 }
 
 // Whether the shop sent a `max_price`, and the decision's price is above it.

@@ -199,6 +199,7 @@ fn recent(events: [Event], shop: ModelShop, day: Int, policy: Policy) -> Int {
 test "the allowance matches a count of the recent orders and free remakes" (steps: List<Step>) {
   policy = Policy { percent: 50, days: 3 }
   var state = model_state(policy), orders = List<Event>(), uses = List<Event>(), day = 0
+  var remade = List<Int>()  // a job's number, for each of its remakes
 
   for step in steps {
     now = Moment.epoch() + 24h * day
@@ -213,7 +214,18 @@ test "the allowance matches a count of the recent orders and free remakes" (step
         is_good = step is :return_good(_)
         submission = Submission { measured: if is_good { lenses } else { off_axis }, specification }
         viewer = viewer_of(shop.id)
-        made = state.add_remake(viewer, number, state.remakes.count_under(number), submission, now)
+        replaces = remade.count(job => job == number)
+        if replaces == 20 {
+          expect state.add_remake(viewer, number, replaces, submission, now) fails error.Error {
+            code: "too_many_remakes",
+            ..,
+          }
+
+          continue
+        }
+
+        made = state.add_remake(viewer, number, replaces, submission, now)
+        remade.push(number)
 
         has_one = recent(uses, shop, day, policy) < recent(orders, shop, day, policy) / 2
         expect made.decision.outcome
@@ -279,14 +291,37 @@ test "a job's remakes stop at the quota" {
   var state = sample_state()
   viewer = viewer_of("ann")
   submission = Submission { measured: off_axis, specification }
-  for replaces in 0..1_000 {
+  for replaces in 0..20 {
     _ = state.add_remake(viewer, 1, replaces, submission, Moment.epoch())
   }
 
-  expect state.add_remake(viewer, 1, 1_000, submission, Moment.epoch()) fails error.Error {
+  expect state.add_remake(viewer, 1, 20, submission, Moment.epoch()) fails error.Error {
     status: 409,
     ..,
   }
+}
+
+test "a job that's already past the quota keeps its remakes, and gets no more" {
+  count = each(25, 1_000)
+  var state = state_with_remakes(count, remake(lenses, :allowance))
+  viewer = viewer_of("ann")
+  submission = Submission { measured: off_axis, specification }
+  expect state.quote(viewer, 1, count, submission, Moment.epoch()) fails error.Error {
+    status: 409,
+    code: "too_many_remakes",
+    ..,
+  }
+
+  expect state.add_remake(viewer, 1, count, submission, Moment.epoch()) fails error.Error {
+    status: 409,
+    code: "too_many_remakes",
+    ..,
+  }
+
+  page = state.remakes_of_job(viewer, 1, Wanted { from: "", limit: 200 })
+  expect page.items.size == min(count, 200)
+  expect listed_remakes(state, "ann", 4).count(((number, _)) => number == 1) == count
+  expect state.balance(viewer, "ann", today).used == count
 }
 
 // ## The order of a shop's remakes

@@ -22,7 +22,8 @@ data Balance is Json { orders: Int, used: Int, remaining: Int }
 type Money = Decimal(2)
 
 const last_job = 999_999_999_999_999
-const max_remakes = 1_000
+const remade_jobs = 50
+const max_remakes = 20
 
 const dearest_terms = `{"allowance":{"percent":100,"days":3660},"prices":{"single_vision":1000000,"bifocal":1000000,"progressive":1000000,"standard":1000000,"polycarbonate":1000000,"high_index":1000000,"anti_reflective":1000000,"photochromic":1000000,"polarized":1000000}}`
 
@@ -96,27 +97,29 @@ fn main() {
   lenses = json.parse("\{\"right\":{strongest_lens},\"left\":{strongest_lens}}").root().tree()
   specification =
     json.object().put("lenses", lenses).put("product", json.parse(dearest_product).root().tree())
-  job = json.object()
-    .put("number", last_job)
-    .put("shop", shop_id)
-    .object("specification", specification)
-  _ = lab.post_json<Job>("/jobs", job.finish())
-
-  // The one order earns one free remake, and all the others cost the full price.
   shop = log_in(shop_login)
-  for replaces in 0..max_remakes {
-    body = json.object()
-      .put("replaces", replaces)
-      .put("measured", lenses)
+  for number in (last_job - remade_jobs + 1)..=last_job {
+    job = json.object()
+      .put("number", number)
+      .put("shop", shop_id)
       .object("specification", specification)
-    decision = shop.post_json<Remake>("/jobs/{last_job}/remakes", body.finish()).decision
-    expected = if replaces == 0 {
-      Decision { outcome: "allowance", price: 0 }
-    } else {
-      Decision { outcome: "price", price: 5_000_000 }
-    }
+    _ = lab.post_json<Job>("/jobs", job.finish())
 
-    if decision != expected { panic("a remake has the wrong price") }
+    // Each order earns one free remake, and its others cost the full price.
+    for replaces in 0..max_remakes {
+      body = json.object()
+        .put("replaces", replaces)
+        .put("measured", lenses)
+        .object("specification", specification)
+      decision = shop.post_json<Remake>("/jobs/{number}/remakes", body.finish()).decision
+      expected = if replaces == 0 {
+        Decision { outcome: "allowance", price: 0 }
+      } else {
+        Decision { outcome: "price", price: 5_000_000 }
+      }
+
+      if decision != expected { panic("a remake has the wrong price") }
+    }
   }
 
   busy_id = lab.post_json<Shop>("/shops", json.encode(busy_login)).id
@@ -127,7 +130,10 @@ fn main() {
   _ = exec.stop(server, :kill, 0s)
   server = start()
   balance = shop.get_json<Balance>("/shops/{shop_id}/allowance")
-  if balance != (Balance { orders: 1, used: 1, remaining: 0 }) { panic("the allowance is wrong") }
+  if balance != (Balance { orders: remade_jobs, used: remade_jobs, remaining: 0 }) {
+    panic("the allowance is wrong")
+  }
+
   check_many_orders(lab, busy_id)
   page = shop.get_json<Remakes>("/shops/{shop_id}/remakes?limit=200")
   if page.items.size != 200 { panic("remakes are lost") }

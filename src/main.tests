@@ -424,6 +424,16 @@ test "a remake is free, uses the allowance or has a price" with scenarios {
   })
 }
 
+test "a lab error costs only the difference, and a use of the allowance costs nothing"
+    with scenarios {
+  with_ten_jobs((_, ann) => {
+    faulty = right_axis(5)
+    expect verdict(ann.submit(1, remake_body(faulty, lenses))) == "lab_error free 0.00"
+    expect verdict(ann.submit(2, remake_body(faulty, lenses, coated))) == "lab_error price 30.50"
+    expect verdict(ann.submit(3, remake_body(lenses, lenses))) == "no_fault_found allowance 0.00"
+  })
+}
+
 test "a reply names each fault and each change, by its eye and its property" with scenarios {
   with_ten_jobs((_, ann) => {
     measured = Lenses {

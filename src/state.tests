@@ -1,5 +1,5 @@
-import ./products { Money }
-import ./samples { lenses, off_axis, prices, specification }
+import ./products { Money, Product, Specification }
+import ./samples { coated, lenses, off_axis, prices, product, right_axis, specification }
 
 // ## The rules
 // These tests break each rule in `State.rules` on purpose. The routes never do, so nothing else
@@ -152,6 +152,39 @@ test "a good pair uses allowance or costs the full price" {
   made.decision.price = price
   expect broken_rule("ann", state => state.remakes.insert((1, 1), made))
     == if is_allowed { none } else { "a good pair uses allowance or costs the full price" }
+}
+
+// The rule that Ann would break by saving this as job 1's remake.
+fn broken_rule_at_price(
+  measured: Lenses,
+  new_product: Product,
+  outcome: decision.Outcome,
+  price: Money,
+) -> Text? {
+  var made = remake(measured, outcome)
+  made.pair.specification = Specification { lenses, product: new_product }
+  made.decision.price = price
+  broken_rule("ann", state => state.remakes.insert((1, 1), made))
+}
+
+// These all give `no_fault_found` as the reason, so the rule has to go by the measurements.
+test "a lab error costs just the difference to a dearer product" {
+  cheaper = Product { ..product, material: :standard }
+  (new_product, difference): (Product, Money) = each((product, 0), (coated, 30.50), (cheaper, 0))
+  outcome: decision.Outcome = if difference == 0 { :free } else { :price }
+  expect broken_rule_at_price(right_axis(5), new_product, outcome, difference) is none
+
+  wrong = each(prices.price_of(new_product), difference + 0.01, difference - 0.01)
+  expect broken_rule_at_price(right_axis(5), new_product, :price, wrong)
+    == "a lab error costs just the difference to a dearer product"
+}
+
+test "a remake that's free or uses allowance costs nothing" {
+  rule = "a remake that's free or uses allowance costs nothing"
+  expect broken_rule_at_price(lenses, product, :allowance, 0) is none
+  price: Money = each(60, 0.01, -0.01)
+  expect broken_rule_at_price(lenses, product, :allowance, price) == rule
+  expect broken_rule_at_price(right_axis(5), coated, :free, 30.50) == rule
 }
 
 test "a job isn't dated in the future" {

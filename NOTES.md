@@ -16,6 +16,7 @@ SPEC.md doesn't settle these. Each says what happens today, and then what could 
 8. A term that the lab didn't send never changes.
 9. A shop is never charged more than the `max_price` that it sent, and a refused remake changes nothing.
 10. A job gets no remake after its 20th.
+11. A remake never costs both allowance and money, and a lab error never costs more than the difference to a dearer product.
 
 ## Other rules
 - The lab records each original job, since orders earn allowance. A shop names the job by its number.

@@ -96,6 +96,8 @@ Those are about the functions that the routes call. That a route passes on what 
 **Proved for every route, and checked again on every write:**
 - A pair that measures outside tolerance never uses allowance.
 - A remake uses allowance only if that keeps the shop within its share, going by the counts above.
+- A pair that measures outside tolerance costs just the difference to a dearer product, at today's prices, and otherwise nothing.
+- A remake that's free or uses allowance costs 0.
 - A good pair is remade only out of the allowance, or for the full price of the new pair.
 - A remake leaves every job and the lab's terms as they were, so it doesn't change what any shop has earned.
 - A remake replaces one pair of one job, which is its shop's own. It's never changed, no pair is replaced twice, and its job can't be removed.

@@ -195,6 +195,32 @@ pub State is saved_state.Stored {
     kept_paid_for = tx.keeps_rule("a good pair uses allowance or costs the full price", is_paid_for)
     proved require kept_paid_for
 
+    // This goes by the measurements, whatever reason the decision gives.
+    is_just_difference = remakes.all_changes(before.remakes, ((number, sequence), _, new) => {
+      remake = new else return true
+      if sequence <= 0 { return false }
+      Pair { specification: ordered, tolerances: limits } =
+        before.pair(number, sequence - 1) else return false
+      if limits.deviations(ordered.lenses, remake.measured).is_empty() { return true }
+
+      prices = before.terms?.prices else return false
+      extra = prices.price_of(remake.pair.specification.product) - prices.price_of(ordered.product)
+      remake.decision.price == max(extra, 0)
+    })
+
+    kept_just_difference =
+      tx.keeps_rule("a lab error costs just the difference to a dearer product", is_just_difference)
+    proved require kept_just_difference
+
+    is_paid_once = remakes.all_changes(before.remakes, (_, _, new) => {
+      remake = new else return true
+      remake.decision.outcome == :price or remake.decision.price == 0
+    })
+
+    kept_paid_once =
+      tx.keeps_rule("a remake that's free or uses allowance costs nothing", is_paid_once)
+    proved require kept_paid_once
+
     // An order in the future would count for longer than it should.
     is_dated = jobs.all_changes(before.jobs, (_, _, new) => {
       job = new else return true

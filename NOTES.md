@@ -1,14 +1,9 @@
 # Notes
 
-## Open questions
-SPEC.md doesn't settle these. Each says what happens today, and then what could be done instead.
-- **Who bears the cost of a clock that was slow?** A free remake that's given while the clock is set back gets that earlier date, so it stops counting before the orders that earned it do, and they earn another. That's an exception to rule 3. Orders in the future could stop counting, but a shop would then be charged while the clock was wrong.
-- **Is the wrong material or a missing treatment a lab error?** Only power, angle and centering are measured, so such a pair is "no fault found" and uses allowance. A shop could also say which product it got.
-
 ## Rules that must always hold
 1. A lens made outside tolerance never costs the shop any allowance.
 2. Angles wrap around, so 179 degrees and 1 degree are two degrees apart.
-3. A shop is never given more free remakes than its recent orders have earned.
+3. A shop is never given more free remakes than its recent orders have earned, going by the machine's clock.
 4. Remakes never earn allowance.
 5. Each remake belongs to exactly one original job, and no returned pair is paid for twice.
 6. A shop never sees another shop's jobs, or spends its allowance.

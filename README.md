@@ -76,6 +76,11 @@ The first is two degrees from 179, which is within tolerance, and one order has 
 - A list has `items` and `next`. Pass `next` as `?from=` for the following page, and `limit` for up to 200 items.
 - An error has an `error` code and a `message`. A write that repeats an `idempotency-key` header within a day gets the first reply. If it opened a shop or reset a password, it gets 409 `already_done` instead.
 
+## Limits
+
+- The machine's clock is trusted. A use of the allowance that's made while it's slow gets that earlier date, so it stops counting early, and the same orders can earn another.
+- Only power, angle and centering make a lab error. A pair in the wrong material, or with a treatment missing, is paid for as a good one.
+
 ## What's checked
 
 **Proved, for every input:**

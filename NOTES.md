@@ -31,7 +31,7 @@
 - If the clock is set back, orders and uses that are then in the future still count.
 - A change to the allowance's percent or days applies at once, to past orders too. It never changes a decision that has been made.
 - A quote reserves nothing, so the allowance or the prices may have changed by the time that the remake is submitted.
-- A `max_price` or a term that's null gets 400. It isn't taken as left out.
+- A null `max_price`, or a null in `PUT /terms`, gets 400. A job's null `ordered_on` or `tolerances` is taken as left out.
 - A job number is unique across the lab, and has up to 15 digits. A job can't be dated in the future, or edited: the lab removes it and enters it again.
 - A job is never too old to remake.
 - A remake can't be withdrawn.

@@ -1,37 +1,44 @@
 # Notes
 
 ## Rules that must always hold
-1. A lens made outside tolerance never costs the shop any allowance.
+1. A lens made outside tolerance never costs the shop any allowance. That goes by the lab's latest inspection, or until there's one, by the shop's measurements.
 2. Angles wrap around, so 179 degrees and 1 degree are two degrees apart.
-3. A shop is never given more free remakes than its recent orders have earned, going by the machine's clock.
+3. A shop is never given more free remakes than its recent orders have earned, even by an inspection, going by the machine's clock.
 4. Remakes never earn allowance.
 5. Each remake belongs to exactly one original job, and no returned pair is paid for twice.
 6. A shop never sees another shop's jobs, or spends its allowance.
-7. Only the lab changes terms, shops and jobs.
+7. Only the lab changes terms, shops and jobs, and inspects a pair.
 8. A term that the lab didn't send never changes.
-9. A shop is never charged more than the `max_price` that it sent, and a refused remake changes nothing.
+9. A shop is never charged more than the `max_price` that it last sent for a remake, even by an inspection, and a refused remake changes nothing.
 10. A job gets no remake after its 20th.
 11. A remake never costs both allowance and money, and a lab error never costs more than the difference to a dearer product.
+12. Only an inspection, or its shop's acceptance, changes a remake. Neither changes another remake, or alters the shop's measurements, the specification, the first decision or an earlier inspection.
+13. A job gets no remake while one of its remakes is held.
 
 ## Other rules
 - The lab records each original job, since orders earn allowance. A shop names the job by its number.
-- A shop's measurements are believed. They're saved with the remake for the lab to see, but there's no way to dispute a decision.
+- A shop's measurements stand until the lab inspects the pair. A shop can't dispute an inspection.
+- Any of a job's remakes can be inspected, however old it is, and even once its own pair has come back. Holding it doesn't hold the remakes that came after it.
+- An inspection that holds a remake, or changes nothing, still counts as one of its five.
+- Allowance that comes back, or is earned later, doesn't go to a remake that already has a price. A held remake gets it only if the lab inspects it again, and not by being accepted.
+- Accepting a closed remake gets 409 `not_held`.
+- The lab's list of remakes is in the order that they were submitted, whatever the clock did. Closed ones go by `submitted_at`.
 - A pair is a lab error if either lens is outside tolerance in any way, and both lenses are then remade.
 - A pair is judged by the tolerances that were in force when its job or remake was entered, unless the lab gave the job others. Those may be narrower or wider, and needn't ever have been in force.
 - A job can't be entered until the lab has set its terms, even with tolerances of its own.
 - Powers are compared in the minus form, even when the order is written in the plus form, and a percentage is of the minus form's power. So an order of -3.75 +1.75 x 89 that measures -3.63 +1.87 x 89 is a lab error, and one that measures -4.00 +1.88 x 89 is good.
 - An axis isn't compared if the ordered or the measured cylinder is 0.
 - A new specification that's within tolerance of the old one isn't a changed prescription.
-- An upgrade is a product that costs more than the returned pair's, with both at today's prices. A cheaper product earns no refund, and going back to the dearer one later is an upgrade.
+- An upgrade is a product that costs more than the returned pair's, with both at the prices in force when the remake is submitted. A cheaper product earns no refund, and going back to the dearer one later is an upgrade.
 - An upgrade of a good pair costs the whole price of the new pair, even if the prescription changed too. After a lab error, it costs only the difference in price.
 - If nothing was wrong and nothing changed, as with a scratched lens, the remake is paid for as a changed prescription is.
 - The lab sets how many free remakes there are, and how recent an order has to be. Unless it says otherwise, it's 10% of the last 90 days' orders, rounded down.
 - One use of the allowance covers a whole pair, whatever it costs.
 - Days are in UTC, and today is one of the days that count. A use counts for that many days from its own date, even once the orders that earned it have dropped out.
 - If the clock is set back, orders and uses that are then in the future still count.
-- A change to the allowance's percent or days applies at once, to past orders too. It never changes a decision that has been made.
+- A change to the allowance's percent or days applies at once, to past orders too. It doesn't itself change a decision that has been made.
 - A quote reserves nothing, so the allowance or the prices may have changed by the time that the remake is submitted.
-- A null `max_price`, or a null in `PUT /terms`, gets 400. A job's null `ordered_on` or `tolerances` is taken as left out.
+- A null `max_price`, or a null in `PUT /terms`, gets 400. A job's null `ordered_on` or `tolerances` is taken as left out, and so is an empty `status` on a shop's list.
 - A job number is unique across the lab, and has up to 15 digits. A job can't be dated in the future, or edited: the lab removes it and enters it again.
 - A job is never too old to remake.
 - A remake can't be withdrawn.

@@ -655,6 +655,20 @@ test "max_price has to be an amount, which may be above any price" with scenario
   })
 }
 
+// ## Inspections
+
+fn good_pair() -> Text { remake_body(lenses, lenses) }
+
+test "a new remake is uninspected, and shows its shop and its first decision" with scenarios {
+  with_ten_jobs((_, ann) => {
+    made = ann.submit(1, good_pair())
+    expect verdict(made) == "no_fault_found allowance 0.00"
+    expect made.text_at("shop") == ann.id and made.text_at("status") == "uninspected"
+    expect made.json_at("first_decision") == made.json_at("decision")
+    expect made.json_at("inspections") == "[]"
+  })
+}
+
 // ## Lists
 
 test "a shop's jobs are listed a page at a time, newest first" with scenarios {

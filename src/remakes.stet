@@ -7,6 +7,7 @@ import ./decision { Decision, MaxPrice, Submission }
 import ./optics { Lenses }
 import ./paging { Page, Wanted }
 import ./products { Specification }
+import ./review { Inspection, Status }
 import ./state { database, JobNumber, Remake, Sequence }
 import ./tolerances { Tolerances }
 
@@ -35,22 +36,30 @@ fn NewRemake.submission(self) -> Submission {
 data RemakeResponse is Json {
   job: Int,
   sequence: Int,
+  shop: Text,
   submitted_at: Moment,
+  status: Status,
   decision: Decision,
+  first_decision: Decision,
   measured: Lenses,
   specification: Specification,
   tolerances: Tolerances,
+  inspections: List<Inspection>,
 }
 
 fn remake_response(job: Int, sequence: Int, remake: Remake) -> RemakeResponse {
   RemakeResponse {
     job,
     sequence,
+    shop: remake.shop,
     submitted_at: remake.submitted_at,
+    status: remake.status(),
     decision: remake.decision,
+    first_decision: remake.review?.first_decision else remake.decision,
     measured: remake.measured,
     specification: remake.pair.specification,
     tolerances: remake.pair.tolerances,
+    inspections: remake.review?.inspections else [],
   }
 }
 

@@ -14,6 +14,7 @@ import ./decision { Decision, Pair, Submission }
 import ./optics { Lenses }
 import ./paging { Wanted }
 import ./products { PriceList }
+import ./review { Review, Status }
 import ./tolerances { Tolerances }
 
 // Prices have no default, so that no shop is charged one that the lab didn't choose.
@@ -64,7 +65,12 @@ pub data Remake {
   // Its place among its shop's remakes, from 1. Times can't order them, since two may be the same
   // and the clock may be set back. It's 0 in a remake that was saved before they had places.
   place: Int = 0,
+
+  // This is none in a remake that was saved before there were inspections, which is closed.
+  review: Review? = none,
 }
+
+pub fn Remake.status(self) -> Status { @review?.status() else :closed }
 
 // The time only orders the remakes whose place is 0.
 type ShopAndPlace = (Text, Int, Moment)
@@ -241,6 +247,19 @@ pub State is saved_state.Stored {
       remakes.all_new_values(before.remakes, made => made.pair.tolerances, new => new == in_force)
     kept_tolerances = tx.keeps_rule("a remake has the tolerances in force", has_tolerances)
     proved require kept_tolerances
+
+    // An inspection goes by these, and a remake without them would escape it.
+    starts_open = remakes.all_changes(before.remakes, (_, old_remake, new) => {
+      if old_remake is not none { return true }
+      remake = new else return true
+      remake.review is some(opened)
+        and opened.prices == before.terms?.prices
+        and opened.first_decision == remake.decision
+        and opened.inspections.is_empty()
+    })
+
+    kept_open = tx.keeps_rule("a new remake keeps its prices and its first decision", starts_open)
+    proved require kept_open
   }
 }
 
@@ -589,6 +608,8 @@ pub fn State.add_remake(
     result.decision == (old self).quote(viewer, number, replaces, submission, now)
       and result.measured == submission.measured
       and result.pair.specification == submission.specification
+      and result.review is some(opened)
+      and opened.max_price == submission.max_price
       and @remakes.row((number, replaces + 1)) == result
   }
 
@@ -601,13 +622,19 @@ pub fn State.add_remake(
   claim identical(@jobs, old @jobs) and identical(@terms, old @terms)
 
   quoted = @quote(viewer, number, replaces, submission, now)
+  current = @current_terms()
   remake = Remake {
     shop: viewer.id,
     submitted_at: now,
     measured: submission.measured,
-    pair: Pair { specification: submission.specification, tolerances: @current_terms().tolerances },
+    pair: Pair { specification: submission.specification, tolerances: current.tolerances },
     decision: quoted,
     place: @shops_remakes(viewer.id).count() + 1,
+    review: Review {
+      prices: current.prices,
+      max_price: submission.max_price,
+      first_decision: quoted,
+    },
   }
 
   @remakes.insert((number, replaces + 1), remake)

@@ -11,9 +11,22 @@ const anns_job = Job { shop: "ann", ordered_on: today, pair }
 
 fn viewer_of(id: Str) -> Viewer { access.writer_for(saved_state.fake_tx(id, Moment.epoch())) }
 
-fn remake(measured: Lenses, outcome: decision.Outcome) -> Remake {
-  verdict = Decision { reason: :no_fault_found, outcome, price: 0, faults: [], changes: [] }
-  Remake { shop: "ann", submitted_at: Moment.epoch(), measured, pair, decision: verdict }
+fn remake(measured: Lenses, outcome: decision.Outcome, price: Money = 0) -> Remake {
+  verdict = Decision { reason: :no_fault_found, outcome, price, faults: [], changes: [] }
+  Remake {
+    shop: "ann",
+    submitted_at: Moment.epoch(),
+    measured,
+    pair,
+    decision: verdict,
+    review: Review { prices, max_price: none, first_decision: verdict },
+  }
+}
+
+fn Remake.with_review(self, make_edit: fn(edit Review)) -> Remake {
+  var edited = @review else panic("this remake isn't closed")
+  make_edit(edit edited)
+  Remake { ..self, review: edited }
 }
 
 // Ann's ten jobs have earned her one free remake, and job 10 has had a lab error. Bo has job 20.
@@ -148,8 +161,7 @@ test "a good pair uses allowance or costs the full price" {
     (:free, 60, false),
   )
 
-  var made = remake(lenses, outcome)
-  made.decision.price = price
+  made = remake(lenses, outcome, price)
   expect broken_rule("ann", state => state.remakes.insert((1, 1), made))
     == if is_allowed { none } else { "a good pair uses allowance or costs the full price" }
 }
@@ -161,9 +173,8 @@ fn broken_rule_at_price(
   outcome: decision.Outcome,
   price: Money,
 ) -> Text? {
-  var made = remake(measured, outcome)
+  var made = remake(measured, outcome, price)
   made.pair.specification = Specification { lenses, product: new_product }
-  made.decision.price = price
   broken_rule("ann", state => state.remakes.insert((1, 1), made))
 }
 
@@ -204,6 +215,20 @@ test "a remake has the tolerances in force, though a job may have others" {
   expect broken_rule("lab", state => state.jobs.insert(11, Job { ..anns_job, pair: lax })) is none
   lax_remake = Remake { ..remake(off_axis, :free), pair: lax }
   expect broken_rule("ann", state => state.remakes.insert((1, 1), lax_remake)) == rule
+}
+
+test "a new remake keeps its prices and its first decision" {
+  free = remake(off_axis, :free)
+  inspection = review.Inspection { inspected_at: Moment.epoch(), measured: off_axis }
+  for made in [
+    Remake { ..free, review: none },
+    free.with_review(it => it.prices.bifocal = 1),
+    free.with_review(it => it.first_decision.price = 1),
+    free.with_review(it => it.inspections = [inspection]),
+  ] {
+    expect broken_rule("ann", state => state.remakes.insert((1, 1), made))
+      == "a new remake keeps its prices and its first decision"
+  }
 }
 
 // ## The allowance, against a plain model

@@ -1,0 +1,26 @@
+// What a remake keeps so that the lab can inspect the pair that came back, and correct who pays.
+import json { Json }
+import ./decision { Decision, MaxPrice }
+import ./optics { Lenses }
+import ./products { PriceList }
+
+// The lab's measurements of the pair that came back.
+pub data Inspection is Json { inspected_at: Moment, measured: Lenses }
+
+pub const max_inspections = 5
+
+pub type Inspections = List<Inspection> where it.size <= max_inspections
+
+pub data Review {
+  prices: PriceList,  // those in force when the remake was submitted
+  max_price: MaxPrice?,
+  first_decision: Decision,
+  inspections: Inspections = [],  // oldest first
+}
+
+pub type Status = uninspected | inspected | closed
+pub Status is Json
+
+pub fn Review.status(self) -> Status {
+  if @inspections.is_empty() { :uninspected } else { :inspected }
+}

@@ -87,6 +87,41 @@ pub fn decide(
   Decision { reason, outcome, price, faults, changes }
 }
 
+// The decision once the lab has measured the returned pair itself. `inspected` has the lab's
+// measurements, `prices` are those that `present` was made at, and `has_allowance` is as of now.
+pub fn revise(
+  present: Decision,
+  returned: Pair,
+  inspected: Submission,
+  prices: PriceList,
+  has_allowance: Bool,
+) -> Decision {
+  spec was_good = present.reason != :lab_error
+  spec is_good = returned.accepts(inspected.measured)
+  spec old_price = prices.price_of(returned.specification.product)
+  spec new_price = prices.price_of(inspected.specification.product)
+
+  claim returned.is_report(result.faults, inspected.measured)
+  claim (result.reason != :lab_error) == is_good
+  claim if was_good == is_good { result == (Decision { ..present, faults: result.faults }) }
+  claim if was_good and not is_good {
+    result.outcome == (if new_price > old_price { :price } else { :free })
+      and result.price == max(new_price - old_price, 0)
+  }
+
+  claim if is_good and not was_good {
+    if new_price <= old_price and has_allowance {
+      result.outcome == :allowance and result.price == 0
+    } else {
+      result.outcome == :price and result.price == new_price
+    }
+  }
+
+  found = decide(returned, inspected, prices, has_allowance)
+  if (found.reason == :lab_error) != (present.reason == :lab_error) { return found }
+  Decision { ..present, faults: found.faults }
+}
+
 table reason_for(is_faulty: Bool, is_upgrade: Bool, is_changed: Bool) -> Reason {
   true  | _     | _     => :lab_error
   false | true  | _     => :upgrade

@@ -68,3 +68,45 @@ test "measurements are compared with the old order, and not with the new one" {
   expect decision.faults == [Deviation { eye: :left, property: :axis }]
   expect decision.changes == [Deviation { eye: :right, property: :sphere }]
 }
+
+// ## After an inspection
+
+// The first decision is made from `reported`, and then the lab measures `found`.
+fn revised(
+  reported: Lenses,
+  found: Lenses,
+  new_product: Product,
+  had_allowance: Bool,
+  has_allowance: Bool,
+) -> (Reason, Outcome, Money) {
+  submission = Submission {
+    measured: reported,
+    specification: Specification { lenses, product: new_product },
+  }
+
+  first = decide(returned, submission, prices, had_allowance)
+  inspected = Submission { ..submission, measured: found }
+  decision = revise(first, returned, inspected, prices, has_allowance)
+  expect decision.faults == tolerances.usual.deviations(lenses, found)
+  (decision.reason, decision.outcome, decision.price)
+}
+
+test "an inspection that agrees changes only the faults, whatever allowance is left now" {
+  has_allowance = each(true, false)
+  expect revised(off_axis, stronger, product, true, has_allowance) == (:lab_error, :free, 0)
+  expect revised(lenses, lenses, product, true, has_allowance) == (:no_fault_found, :allowance, 0)
+  expect revised(lenses, lenses, product, false, has_allowance) == (:no_fault_found, :price, 60)
+}
+
+test "a good pair that's found faulty is free, or costs the difference" {
+  (had, has) = (each(true, false), each(true, false))
+  expect revised(lenses, off_axis, product, had, has) == (:lab_error, :free, 0)
+  expect revised(lenses, off_axis, coated, had, has) == (:lab_error, :price, 30.50)
+}
+
+test "a lab error that's found good uses the allowance that's left now, or costs a new pair" {
+  had = each(true, false)
+  expect revised(off_axis, lenses, product, had, true) == (:no_fault_found, :allowance, 0)
+  expect revised(off_axis, lenses, product, had, false) == (:no_fault_found, :price, 60)
+  expect revised(off_axis, lenses, coated, had, true) == (:upgrade, :price, 90.50)
+}

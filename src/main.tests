@@ -657,7 +657,20 @@ test "max_price has to be an amount, which may be above any price" with scenario
 
 // ## Inspections
 
+const bad = right_axis(5)
+
 fn good_pair() -> Text { remake_body(lenses, lenses) }
+fn bad_pair() -> Text { remake_body(bad, lenses) }
+
+fn inspect(client: TestClient, number: Int, measured: Lenses, sequence: Int = 1) -> Reply {
+  body = json.object().put("measured", measured).finish()
+  client.post("/jobs/{number}/remakes/{sequence}/inspection", body)
+}
+
+// A reply's status code, and its remake's status and verdict.
+fn standing(reply: Reply) -> Text {
+  "{reply.status()} {reply.text_at("status")} {verdict(reply)}"
+}
 
 test "a new remake is uninspected, and shows its shop and its first decision" with scenarios {
   with_ten_jobs((_, ann) => {
@@ -666,6 +679,56 @@ test "a new remake is uninspected, and shows its shop and its first decision" wi
     expect made.text_at("shop") == ann.id and made.text_at("status") == "uninspected"
     expect made.json_at("first_decision") == made.json_at("decision")
     expect made.json_at("inspections") == "[]"
+  })
+}
+
+test "a pair that the lab finds faulty gives its allowance back" with scenarios {
+  with_ten_jobs((lab, ann) => {
+    made = ann.submit(1, good_pair())
+    other = ann.submit(2, good_pair())
+    expect verdict(other) == "no_fault_found price 60.00"
+
+    reply = inspect(lab, 1, bad)
+    expect standing(reply) == "201 inspected lab_error free 0.00"
+    expect reply.json_at("decision.faults") == `[{"eye":"right","property":"axis"}]`
+    expect reply.json_at("first_decision") == made.json_at("decision")
+    expect reply.text_at("first_decision.outcome") == "allowance"
+    expect reply.int_at("measured.right.axis") == 179
+
+    for is_restarted in [false, true] {
+      if is_restarted {
+        kill()
+        start([])
+      }
+
+      expect ann.balance() == Balance { orders: 10, earned: 1, used: 0, remaining: 1 }
+      expect ann.client.get("/shops/{ann.id}/remakes").json_at("items")
+        == "[{other.body},{reply.body}]"
+    }
+  })
+}
+
+test "a pair that the lab finds good is paid for at the prices of its submission" with scenarios {
+  with_ten_jobs((lab, ann) => {
+    expect verdict(ann.submit(1, bad_pair())) == "lab_error free 0.00"
+    expect verdict(ann.submit(2, remake_body(bad, stronger))) == "lab_error free 0.00"
+    set_terms(lab, Terms { prices: PriceList { ..prices, single_vision: 45 } })
+
+    reply = inspect(lab, 1, right_axis(1))
+    expect standing(reply) == "201 inspected no_fault_found allowance 0.00"
+    expect reply.json_at("decision.faults") == "[]"
+    expect ann.balance().used == 1
+    expect standing(inspect(lab, 2, lenses)) == "201 inspected changed_prescription price 60.00"
+  })
+}
+
+test "only the lab inspects, and only a remake that exists" with scenarios {
+  with_ten_jobs((lab, ann) => {
+    expect ann.submit(1, bad_pair()).status() == 201
+    expect inspect(ann.client, 1, bad).status() == 403
+    for sequence in [0, 2, -1, 1_001] { expect inspect(lab, 1, bad, sequence).status() == 404 }
+    for number in [2, 11] { expect inspect(lab, number, bad).status() == 404 }
+    expect lab.post("/jobs/1/remakes/1/inspection", `{}`).status() == 400
   })
 }
 
@@ -841,6 +904,7 @@ fn set_up_customer(name: Str) -> Customer {
   record_jobs(lab, shop, first, first + 1)
   expect shop.client.post("/jobs/{first + 1}/quote", lab_error()).status() == 200
   expect shop.submit(first, lab_error()).status() == 201
+  expect inspect(lab, first, off_axis).status() == 201
   Customer {
     people: [shop.client],
     staff: [lab],
@@ -850,6 +914,7 @@ fn set_up_customer(name: Str) -> Customer {
       "PUT /terms",
       "POST /jobs",
       "DELETE /jobs/:number",
+      "POST /jobs/:number/remakes/:sequence/inspection",
     ],
     leavers: [(spare, spare.new_request("POST", "/logout", ""))],
   }

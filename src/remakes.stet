@@ -1,6 +1,6 @@
-// The routes by which a shop returns a pair and has it remade.
+// The routes by which a shop returns a pair and has it remade, and the lab inspects it.
 import json { Json }
-import server/http { Created, Reply, Request, Response, SignedIn }
+import server/http { Created, Reply, Request, Response, SignedIn, Staff }
 import server/verbs { Verbs }
 import ./access
 import ./decision { Decision, MaxPrice, Submission }
@@ -14,6 +14,7 @@ import ./tolerances { Tolerances }
 pub fn add_routes(edit router: http.Router<Text>) {
   router.read("POST /jobs/:number/quote", quote)
   router.write("POST /jobs/:number/remakes", submit)
+  router.write("POST /jobs/:number/remakes/:sequence/inspection", inspect)
   router.read("GET /jobs/:number/remakes", list_for_job)
   router.read("GET /shops/:shop/remakes", list_for_shop)
 }
@@ -41,6 +42,7 @@ data RemakeResponse is Json {
   status: Status,
   decision: Decision,
   first_decision: Decision,
+  proposed: Decision?,
   measured: Lenses,
   specification: Specification,
   tolerances: Tolerances,
@@ -56,6 +58,7 @@ fn remake_response(job: Int, sequence: Int, remake: Remake) -> RemakeResponse {
     status: remake.status(),
     decision: remake.decision,
     first_decision: remake.review?.first_decision else remake.decision,
+    proposed: remake.review?.proposed,
     measured: remake.measured,
     specification: remake.pair.specification,
     tolerances: remake.pair.tolerances,
@@ -74,6 +77,21 @@ fn submit(caller: SignedIn<Text>, request: Request, number: JobNumber, new: NewR
   database.write(request, caller, (state, tx) => {
     remake = state.add_remake(access.writer_for(tx), number, new.replaces, new.submission(), tx.now)
     Created(remake_response(number, new.replaces + 1, remake)).respond()
+  })
+}
+
+data NewInspection is Json { measured: Lenses }
+
+fn inspect(
+  caller: Staff<Text>,
+  request: Request,
+  number: JobNumber,
+  sequence: Sequence,
+  new: NewInspection,
+) -> Response {
+  database.write(request, caller, (state, tx) => {
+    remake = state.inspect(access.writer_for(tx), number, sequence, new.measured, tx.now)
+    Created(remake_response(number, sequence, remake)).respond()
   })
 }
 

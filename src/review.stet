@@ -16,11 +16,22 @@ pub data Review {
   max_price: MaxPrice?,
   first_decision: Decision,
   inspections: Inspections = [],  // oldest first
+  proposed: Decision? = none,     // the decision that would cost more than `max_price`
+
+  // When an inspection last made the remake use allowance. Until then, a use is dated by its
+  // submission.
+  used_at: Moment? = none,
 }
 
-pub type Status = uninspected | inspected | closed
+pub type Status = uninspected | inspected | held | closed
 pub Status is Json
 
 pub fn Review.status(self) -> Status {
-  if @inspections.is_empty() { :uninspected } else { :inspected }
+  if @proposed is not none {
+    :held
+  } else if @inspections.is_empty() {
+    :uninspected
+  } else {
+    :inspected
+  }
 }

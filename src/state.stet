@@ -1,6 +1,6 @@
 // The stored data, and the rules that it follows. Rows are kept in memory, and each change is
 // synced to a log on disk before its response is sent.
-part privacy
+part inspections, privacy
 
 import error
 import json { Json }
@@ -14,7 +14,7 @@ import ./decision { Decision, Pair, Submission }
 import ./optics { Lenses }
 import ./paging { Wanted }
 import ./products { PriceList }
-import ./review { Review, Status }
+import ./review { Inspection, Review, Status, max_inspections }
 import ./tolerances { Tolerances }
 
 // Prices have no default, so that no shop is charged one that the lab didn't choose.
@@ -72,6 +72,17 @@ pub data Remake {
 
 pub fn Remake.status(self) -> Status { @review?.status() else :closed }
 
+// The measurements that count: the lab's latest, or until it has any, the shop's.
+fn Remake.latest_measured(self) -> Lenses { @review?.inspections.last()?.measured else @measured }
+
+// The decision that those lead to, whether or not the shop has agreed to it.
+fn Remake.latest_decision(self) -> Decision { @review?.proposed else @decision }
+
+// The date of its use of the allowance, if it uses any.
+fn Remake.used_at(self) -> Moment? {
+  if @decision.outcome == :allowance { @review?.used_at else @submitted_at } else { none }
+}
+
 // The time only orders the remakes whose place is 0.
 type ShopAndPlace = (Text, Int, Moment)
 
@@ -83,8 +94,8 @@ data RemakeIndexes {
 RemakeIndexes is store.Indexes<(Int, Int), Remake> {
   fn add_keys(edit self, _key: (Int, Int), remake: Remake) {
     @shop_and_place.add((remake.shop, remake.place, remake.submitted_at))
-    if remake.decision.outcome == :allowance {
-      @allowance_used.add((remake.shop, time.date(remake.submitted_at).day_number()))
+    if remake.used_at() is some(used_at) {
+      @allowance_used.add((remake.shop, time.date(used_at).day_number()))
     }
   }
 }
@@ -123,14 +134,51 @@ pub State is saved_state.Stored {
     kept_only_lab = tx.keeps_rule("only the lab changes terms, shops and jobs", only_lab)
     proved require kept_only_lab
 
-    is_history_fixed = jobs.all_changes(
-      before.jobs,
-      (_, old_job, new_job) => old_job is none or new_job is none,
-    ) and remakes.all_old_rows(before.remakes, _ => false)
-    kept_history = tx.keeps_rule("a job or a remake is never changed", is_history_fixed)
+    are_jobs_fixed =
+      jobs.all_changes(before.jobs, (_, old_job, new_job) => old_job is none or new_job is none)
+    kept_jobs_fixed = tx.keeps_rule("a job is never changed", are_jobs_fixed)
+    proved require kept_jobs_fixed
+
+    is_history_fixed = remakes.all_changes(before.remakes, (_, old_remake, new) => {
+      earlier = old_remake else return true
+      new is some(remake) and remake.keeps_history_of(earlier)
+    })
+
+    kept_history = tx.keeps_rule("a remake's history is never changed", is_history_fixed)
     proved require kept_history
 
-    has_one_job = remakes.all_changes(before.remakes, ((number, sequence), _, remake) => {
+    is_reviewed = remakes.all_changes(before.remakes, (_, old_remake, new) => {
+      earlier = old_remake else return true
+      remake = new else return false
+      tx.role >= lab_role and remake.is_inspection_of(earlier, tx.now)
+    })
+
+    kept_reviewed = tx.keeps_rule("only the lab's inspection changes a remake", is_reviewed)
+    proved require kept_reviewed
+
+    is_alone = remakes.all_changes(before.remakes, (key, _, _) => {
+      remakes.all_changes(before.remakes, (other, _, _) => other == key)
+    })
+
+    changes_no_other = is_alone or remakes.all_old_rows(before.remakes, _ => false)
+    kept_no_other = tx.keeps_rule("a change to a remake changes no other", changes_no_other)
+    proved require kept_no_other
+
+    // An inspection goes by these, and a remake without them would escape it.
+    starts_open = remakes.all_changes(before.remakes, (_, old_remake, new) => {
+      if old_remake is not none { return true }
+      remake = new else return true
+      remake.review is some(opened)
+        and opened.prices == before.terms?.prices
+        and opened.first_decision == remake.decision
+        and opened.inspections.is_empty()
+    })
+
+    kept_open = tx.keeps_rule("a new remake keeps its prices and its first decision", starts_open)
+    proved require kept_open
+
+    has_one_job = remakes.all_changes(before.remakes, ((number, sequence), old_remake, remake) => {
+      if old_remake is not none { return true }
       jobs.get(number) is some(job)
         and remake?.shop == job.shop
         and job.shop == tx.user_id
@@ -142,7 +190,10 @@ pub State is saved_state.Stored {
     proved require kept_one_job
 
     // Only the lab adds jobs, so this bounds what a shop can store.
-    is_within_quota = remakes.all_changes(before.remakes, ((_, sequence), _, _) => sequence <= 20)
+    is_within_quota = remakes.all_changes(
+      before.remakes,
+      ((_, sequence), old_remake, _) => old_remake is not none or sequence <= 20,
+    )
     kept_quota = tx.keeps_rule("a job gets no remake after its 20th", is_within_quota)
     proved require kept_quota
 
@@ -165,19 +216,21 @@ pub State is saved_state.Stored {
       remake.decision.outcome != :allowance
         or (sequence > 0
           and before.pair(number, sequence - 1) is some(returned)
-          and returned.tolerances.deviations(returned.specification.lenses, remake.measured)
-            .is_empty())
+          and returned.tolerances.deviations(
+            returned.specification.lenses,
+            remake.latest_measured(),
+          ).is_empty())
     })
 
     kept_only_good_pairs = tx.keeps_rule("a lab error never uses allowance", only_good_pairs)
     proved require kept_only_good_pairs
 
-    is_within_share = remakes.all_changes(before.remakes, (_, _, new) => {
+    // A use that a remake already had, from the same date, takes no more.
+    is_within_share = remakes.all_changes(before.remakes, (_, old_remake, new) => {
       remake = new else return true
-      remake.decision.outcome != :allowance
-        or (remakes.size() == before.remakes.size() + 1
-          and before.has_room(remake.shop, time.date(remake.submitted_at))
-          and remake.submitted_at == tx.now)
+      used_at = remake.used_at() else return true
+      old_remake?.used_at() == used_at
+        or (is_alone and used_at == tx.now and before.has_room(remake.shop, time.date(used_at)))
     })
 
     kept_within_share =
@@ -185,17 +238,19 @@ pub State is saved_state.Stored {
     proved require kept_within_share
 
     // Otherwise a route could get around the allowance by calling a remake free, or by pricing it
-    // at 0.
+    // at 0. A held remake isn't made, so there it's the proposal that has to pay.
     is_paid_for = remakes.all_changes(before.remakes, ((number, sequence), _, new) => {
       remake = new else return true
-      Decision { outcome, price, .. } = remake.decision
+      Decision { outcome, price, .. } = remake.latest_decision()
       outcome == :allowance
         or (outcome == :price
-          and price == before.terms?.prices.price_of(remake.pair.specification.product))
+          and price == remake.review?.prices.price_of(remake.pair.specification.product))
         or (sequence > 0
           and before.pair(number, sequence - 1) is some(returned)
-          and not returned.tolerances.deviations(returned.specification.lenses, remake.measured)
-            .is_empty())
+          and not returned.tolerances.deviations(
+            returned.specification.lenses,
+            remake.latest_measured(),
+          ).is_empty())
     })
 
     kept_paid_for = tx.keeps_rule("a good pair uses allowance or costs the full price", is_paid_for)
@@ -207,9 +262,9 @@ pub State is saved_state.Stored {
       if sequence <= 0 { return false }
       Pair { specification: ordered, tolerances: limits } =
         before.pair(number, sequence - 1) else return false
-      if limits.deviations(ordered.lenses, remake.measured).is_empty() { return true }
+      if limits.deviations(ordered.lenses, remake.latest_measured()).is_empty() { return true }
 
-      prices = before.terms?.prices else return false
+      prices = remake.review?.prices else return false
       extra = prices.price_of(remake.pair.specification.product) - prices.price_of(ordered.product)
       remake.decision.price == max(extra, 0)
     })
@@ -226,6 +281,15 @@ pub State is saved_state.Stored {
     kept_paid_once =
       tx.keeps_rule("a remake that's free or uses allowance costs nothing", is_paid_once)
     proved require kept_paid_once
+
+    is_agreed = remakes.all_changes(before.remakes, (_, _, new) => {
+      remake = new else return true
+      most = remake.review?.max_price else return true
+      remake.decision.price <= most
+    })
+
+    kept_agreed = tx.keeps_rule("a remake costs no more than its max_price", is_agreed)
+    proved require kept_agreed
 
     // An order in the future would count for longer than it should.
     is_dated = jobs.all_changes(before.jobs, (_, _, new) => {
@@ -247,20 +311,24 @@ pub State is saved_state.Stored {
       remakes.all_new_values(before.remakes, made => made.pair.tolerances, new => new == in_force)
     kept_tolerances = tx.keeps_rule("a remake has the tolerances in force", has_tolerances)
     proved require kept_tolerances
-
-    // An inspection goes by these, and a remake without them would escape it.
-    starts_open = remakes.all_changes(before.remakes, (_, old_remake, new) => {
-      if old_remake is not none { return true }
-      remake = new else return true
-      remake.review is some(opened)
-        and opened.prices == before.terms?.prices
-        and opened.first_decision == remake.decision
-        and opened.inspections.is_empty()
-    })
-
-    kept_open = tx.keeps_rule("a new remake keeps its prices and its first decision", starts_open)
-    proved require kept_open
   }
+}
+
+// Whether this has all that `earlier` was submitted with, and begins with its inspections. A field
+// that's added to either record is fixed too, unless it's listed here.
+fn Remake.keeps_history_of(self, earlier: Remake) -> Bool {
+  (was, now) = (earlier.review else return false, @review else return false)
+  Review { max_price, inspections, proposed, used_at, .. } = now
+  self == (Remake { ..earlier, decision: @decision, review: now })
+    and now == (Review { ..was, max_price, inspections, proposed, used_at })
+    and inspections.first_items(was.inspections.size) == was.inspections
+}
+
+fn Remake.is_inspection_of(self, earlier: Remake, inspected_at: Moment) -> Bool {
+  (was, now) = (earlier.review else return false, @review else return false)
+  now.inspections.size == was.inspections.size + 1
+    and now.inspections.last()?.inspected_at == inspected_at
+    and now.max_price == was.max_price
 }
 
 // ## Terms
@@ -495,7 +563,7 @@ spec fn Job.earns(self, shop: Str, policy: Policy, today: Date) -> Bool {
 spec fn Remake.spends(self, shop: Str, policy: Policy, today: Date) -> Bool {
   @shop == shop
     and @decision.outcome == :allowance
-    and policy.counts(time.date(@submitted_at), today)
+    and policy.counts(time.date(@review?.used_at else @submitted_at), today)
 }
 
 // ## Remakes

@@ -68,11 +68,72 @@ test "only the lab changes terms, shops and jobs" {
   expect broken_rule(user_id, state => state.shops.remove("bo")) == expected
 }
 
-test "a job or a remake is never changed" {
-  rule = "a job or a remake is never changed"
-  expect broken_rule("lab", state => state.jobs.put(1, Job { ..anns_job, shop: "bo" })) == rule
+test "a job is never changed" {
+  expect broken_rule("lab", state => state.jobs.put(1, Job { ..anns_job, shop: "bo" }))
+    == "a job is never changed"
+}
+
+// This remake with one more inspection, and with its decision as it was.
+fn Remake.with_inspection(self, measured: Lenses) -> Remake {
+  @with_review(it => it.inspections.push(Inspection { inspected_at: Moment.epoch(), measured }))
+}
+
+// The rule that `user_id` would break by changing job 10's remake from `earlier` to `later`.
+fn broken_rule_by_change(user_id: Str, earlier: Remake, later: Remake) -> Text? {
+  var before = sample_state()
+  before.remakes.put((10, 1), earlier)
+  broken_rule_from(before, user_id, state => state.remakes.put((10, 1), later))
+}
+
+test "a remake's history is never changed" {
+  rule = "a remake's history is never changed"
   expect broken_rule("ann", state => state.remakes.put((10, 1), remake(lenses, :price))) == rule
   expect broken_rule("ann", state => state.remakes.remove((10, 1))) == rule
+
+  once = remake(off_axis, :free).with_inspection(off_axis)
+  twice = once.with_inspection(off_axis)
+  expect broken_rule_by_change("lab", once, twice) is none
+  for later in [
+    Remake { ..twice, measured: right_axis(5) },
+    Remake {
+      ..twice,
+      pair: Pair { ..pair, specification: Specification { lenses, product: coated } },
+    },
+    Remake { ..twice, shop: "bo" },
+    Remake { ..twice, submitted_at: Moment.epoch() - 1s },
+    Remake { ..twice, review: none },
+    twice.with_review(it => it.prices.bifocal = 1),
+    twice.with_review(it => it.first_decision.price = 1),
+    twice.with_review(it => it.inspections[0].measured = lenses),
+    twice.with_review(it => it.inspections = []),
+  ] {
+    expect broken_rule_by_change("lab", once, later) == rule
+  }
+
+  expect broken_rule_by_change("lab", Remake { ..once, review: none }, once) == rule
+}
+
+test "only the lab's inspection changes a remake" {
+  rule = "only the lab's inspection changes a remake"
+  free = remake(off_axis, :free)
+  inspected = free.with_inspection(off_axis)
+  expect broken_rule_by_change("ann", free, inspected) == rule
+  for later in [
+    Remake { ..free, decision: Decision { ..free.decision, reason: :lab_error } },
+    inspected.with_review(it => it.max_price = 60),
+    inspected.with_review(it => it.inspections[0].inspected_at -= 1s),
+  ] {
+    expect broken_rule_by_change("lab", free, later) == rule
+  }
+}
+
+test "a change to a remake changes no other" {
+  free = remake(off_axis, :free)
+  expect broken_rule_from(state_with_remakes(1, free), "lab", state => {
+    for number in [1, 10] {
+      state.remakes.put((number, 1), free.with_inspection(off_axis))
+    }
+  }) == "a change to a remake changes no other"
 }
 
 test "a remake replaces a pair of the shop's own job" {
@@ -219,7 +280,7 @@ test "a remake has the tolerances in force, though a job may have others" {
 
 test "a new remake keeps its prices and its first decision" {
   free = remake(off_axis, :free)
-  inspection = review.Inspection { inspected_at: Moment.epoch(), measured: off_axis }
+  inspection = Inspection { inspected_at: Moment.epoch(), measured: off_axis }
   for made in [
     Remake { ..free, review: none },
     free.with_review(it => it.prices.bifocal = 1),
@@ -229,6 +290,60 @@ test "a new remake keeps its prices and its first decision" {
     expect broken_rule("ann", state => state.remakes.insert((1, 1), made))
       == "a new remake keeps its prices and its first decision"
   }
+}
+
+// Job 10's remake, once the lab has measured its pair and the decision has been changed to this.
+fn overturned(
+  earlier: Remake,
+  found: Lenses,
+  outcome: decision.Outcome,
+  price: Money = 0,
+) -> Remake {
+  Remake {
+    ..earlier.with_inspection(found),
+    decision: Decision { ..earlier.decision, outcome, price },
+  }
+}
+
+test "the rules on who pays go by the lab's latest measurements" {
+  (free, use, paid) =
+    (remake(off_axis, :free), remake(lenses, :allowance), remake(lenses, :price, 60))
+  expect broken_rule_by_change("lab", use, overturned(use, off_axis, :free)) is none
+  confirmed = use.with_inspection(lenses)
+  expect broken_rule_by_change("lab", confirmed, confirmed.with_inspection(off_axis))
+    == "a lab error never uses allowance"
+  expect broken_rule_by_change("lab", paid, paid.with_inspection(off_axis))
+    == "a lab error costs just the difference to a dearer product"
+  expect broken_rule_by_change("lab", free, free.with_inspection(lenses))
+    == "a good pair uses allowance or costs the full price"
+}
+
+test "an inspection uses only allowance that's left, and from its own date" {
+  rule = "a shop uses no more allowance than it has earned"
+  free = Remake { ..remake(off_axis, :free), submitted_at: Moment.epoch() - 24h }
+  backdated = overturned(free, lenses, :allowance)
+  use = backdated.with_review(it => it.used_at = Moment.epoch())
+  expect broken_rule_by_change("lab", free, use) is none
+  expect broken_rule_by_change("lab", free, backdated) == rule
+
+  var spent = state_with_remakes(1, remake(lenses, :allowance))
+  spent.remakes.put((10, 1), free)
+  expect broken_rule_from(spent, "lab", state => state.remakes.put((10, 1), use)) == rule
+
+  // A use that's confirmed needs no room, but its date can't move.
+  confirmed = use.with_inspection(lenses)
+  expect broken_rule_by_change("lab", use, confirmed) is none
+  expect broken_rule_by_change("lab", use, confirmed.with_review(it => it.used_at = none)) == rule
+}
+
+test "a remake costs no more than its max_price" {
+  most: Money = each(59.99, 60)
+  expected: Text? = if most == 60 { none } else { "a remake costs no more than its max_price" }
+  made = remake(lenses, :price, 60).with_review(it => it.max_price = most)
+  expect broken_rule("ann", state => state.remakes.insert((1, 1), made)) == expected
+
+  free = remake(off_axis, :free).with_review(it => it.max_price = most)
+  expect broken_rule_by_change("lab", free, overturned(free, lenses, :price, 60)) == expected
 }
 
 // ## The allowance, against a plain model

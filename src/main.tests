@@ -722,6 +722,76 @@ test "a pair that the lab finds good is paid for at the prices of its submission
   })
 }
 
+test "an inspection goes by the pair's own tolerances, and the latest one counts" with scenarios {
+  with_ten_jobs((lab, ann) => {
+    made = ann.submit(1, with_max_price(remake_body(lenses, lenses, coated), "90.50"))
+    expect verdict(made) == "upgrade price 90.50" and ann.balance().used == 0
+    dearer = PriceList { ..prices, anti_reflective: 40 }
+    set_terms(lab, Terms { prices: dearer, tolerances: axis_limit(10) })
+
+    first = inspect(lab, 1, bad)
+    expect standing(first) == "201 inspected lab_error price 30.50" and ann.balance().used == 0
+    second = inspect(lab, 1, lenses)
+    expect standing(second) == "201 inspected upgrade price 90.50" and ann.balance().used == 0
+    expect second.int_at("inspections.size") == 2
+    expect second.json_at("inspections.0") == first.json_at("inspections.0")
+    expect second.json_at("inspections.0.measured") == json.encode(bad)
+    expect second.json_at("inspections.1.measured") == json.encode(lenses)
+    expect second.text_at("inspections.1.inspected_at").starts_with("2027-03-01T09:")
+  })
+}
+
+test "an inspection is of the pair that came back, and not of the one that replaced it"
+    with scenarios {
+  with_ten_jobs((lab, ann) => {
+    set_terms(lab, Terms { prices, tolerances: axis_limit(10) })
+    expect ann.submit(1, remake_body(lenses, lenses)).status() == 201
+    expect ann.submit(1, remake_body(lenses, stronger, replaces: 1)).status() == 201
+    expect verdict(inspect(lab, 1, bad, 1)) == "lab_error free 0.00"
+    expect verdict(inspect(lab, 1, bad, 2)) == "changed_prescription price 60.00"
+  })
+}
+
+test "an inspection that agrees changes only the faults, and there may be five" with scenarios {
+  with_ten_jobs((lab, ann) => {
+    expect verdict(ann.submit(1, good_pair())) == "no_fault_found allowance 0.00"
+    expect verdict(ann.submit(2, good_pair())) == "no_fault_found price 60.00"
+    record_jobs(lab, ann, 11, 20)
+    expect standing(inspect(lab, 2, lenses)) == "201 inspected no_fault_found price 60.00"
+    expect ann.balance().remaining == 1
+
+    expect ann.submit(3, bad_pair()).status() == 201
+    too_high = Lenses { ..lenses, left: Lens { ..lens, height: 22 } }
+    for _ in 0..5 {
+      reply = inspect(lab, 3, too_high)
+      expect standing(reply) == "201 inspected lab_error free 0.00"
+      expect reply.json_at("decision.faults") == `[{"eye":"left","property":"height"}]`
+    }
+
+    before = lab.get("/jobs/3/remakes").body
+    expect refusal(inspect(lab, 3, lenses)) == "409 too_many_inspections"
+    expect lab.get("/jobs/3/remakes").body == before
+  })
+}
+
+test "a use counts from the inspection that led to it, and not from one that confirms it"
+    with scenarios {
+  with_ten_jobs((_, ann) => {
+    (body, last_day) = each((bad_pair(), 99), (good_pair(), 89))
+    expect ann.submit(1, body).status() == 201
+    for _ in 0..2 {
+      wait(day * 10)
+      expect verdict(inspect(log_in("lab"), 1, lenses)) == "no_fault_found allowance 0.00"
+    }
+
+    wait(day * (last_day - 20))
+    later = TestShop { ..ann, client: log_in("ann") }
+    expect later.balance().used == 1
+    wait(day)
+    expect later.balance().used == 0
+  })
+}
+
 test "only the lab inspects, and only a remake that exists" with scenarios {
   with_ten_jobs((lab, ann) => {
     expect ann.submit(1, bad_pair()).status() == 201

@@ -11,6 +11,10 @@ const anns_job = Job { shop: "ann", ordered_on: today, pair }
 
 fn viewer_of(id: Str) -> Viewer { access.writer_for(saved_state.fake_tx(id, Moment.epoch())) }
 
+fn lab_viewer() -> Viewer {
+  access.writer_for(saved_state.fake_tx("lab", Moment.epoch(), lab_role))
+}
+
 fn remake(measured: Lenses, outcome: decision.Outcome, price: Money = 0) -> Remake {
   verdict = Decision { reason: :no_fault_found, outcome, price, faults: [], changes: [] }
   Remake {
@@ -495,6 +499,17 @@ test "a job that's already past the quota keeps its remakes, and gets no more" {
   expect page.items.size == min(count, 200)
   expect listed_remakes(state, "ann", 4).count(((number, _)) => number == 1) == count
   expect state.balance(viewer, "ann", today).used == count
+}
+
+test "a remake from before inspections still counts, and can't be inspected" {
+  var state = state_with_remakes(1, Remake { ..remake(lenses, :allowance), review: none })
+  expect state.inspect(lab_viewer(), 1, 1, off_axis, Moment.epoch()) fails error.Error {
+    status: 409,
+    code: "closed",
+    ..,
+  }
+
+  expect state.balance(viewer_of("ann"), "ann", today).used == 1
 }
 
 // ## The order of a shop's remakes

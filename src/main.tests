@@ -802,6 +802,71 @@ test "only the lab inspects, and only a remake that exists" with scenarios {
   })
 }
 
+// ## Held remakes
+
+// Job 1's remake takes the allowance. Job 2's is to cost nothing, but its pair is found good.
+fn hold_job_2(lab: TestClient, ann: TestShop) -> Reply {
+  expect verdict(ann.submit(1, good_pair())) == "no_fault_found allowance 0.00"
+  expect ann.submit(2, with_max_price(bad_pair(), "0")).status() == 201
+  inspect(lab, 2, lenses)
+}
+
+fn is_proposing(reply: Reply) -> Bool { reply.body.contains(`"proposed"`) }
+
+test "a remake that would cost more than its max_price is held, and so is its job" with scenarios {
+  with_ten_jobs((lab, ann) => {
+    held = hold_job_2(lab, ann)
+    expect standing(held) == "201 held lab_error free 0.00"
+    expect held.json_at("decision") == held.json_at("first_decision")
+    expect held.json_at("proposed")
+      == `{"reason":"no_fault_found","outcome":"price","price":60.00,"faults":[],"changes":[]}`
+
+    next = remake_body(lenses, lenses, replaces: 1)
+    for (body, expected) in [
+      (next, "409 on_hold"),
+      (with_max_price(next, "0"), "409 on_hold"),
+      (good_pair(), "409 already_remade"),
+      (remake_body(lenses, lenses, replaces: 2), "409 unknown_pair"),
+    ] {
+      for reply in [ann.quote(2, body), ann.submit(2, body)] { expect refusal(reply) == expected }
+    }
+
+    expect ann.quote(3, good_pair()).status() == 200
+    expect open_shop(lab, "bo").quote(2, next).status() == 404
+    expect lab.post("/jobs/2/quote", next).status() == 403
+  })
+}
+
+test "an earlier remake can hold its job, though too_many_remakes comes first" with scenarios {
+  with_ten_jobs((lab, ann) => {
+    (count, expected) = each((3, "409 on_hold"), (20, "409 too_many_remakes"))
+    expect verdict(ann.submit(1, good_pair())) == "no_fault_found allowance 0.00"
+    for replaces in 0..count {
+      body = with_max_price(remake_body(bad, lenses, replaces: replaces), "0")
+      expect ann.submit(2, body).status() == 201
+    }
+
+    expect inspect(lab, 2, lenses, 1).text_at("status") == "held"
+    expect refusal(ann.submit(2, remake_body(bad, lenses, replaces: count))) == expected
+  })
+}
+
+test "each inspection drops the earlier proposal, and starts afresh" with scenarios {
+  with_ten_jobs((lab, ann) => {
+    expect is_proposing(hold_job_2(lab, ann))
+    faulty = inspect(lab, 2, bad)
+    expect standing(faulty) == "201 inspected lab_error free 0.00" and not is_proposing(faulty)
+    expect not is_proposing(lab.get("/jobs/2/remakes"))
+    expect standing(inspect(lab, 2, lenses)) == "201 held lab_error free 0.00"
+
+    record_jobs(lab, ann, 11, 20)
+    good = inspect(lab, 2, lenses)
+    expect standing(good) == "201 inspected no_fault_found allowance 0.00"
+      and not is_proposing(good)
+    expect ann.balance().used == 2
+  })
+}
+
 // ## Lists
 
 test "a shop's jobs are listed a page at a time, newest first" with scenarios {

@@ -171,7 +171,7 @@ pub State is saved_state.Stored {
       remake.review is some(opened)
         and opened.prices == before.terms?.prices
         and opened.first_decision == remake.decision
-        and opened.inspections.is_empty()
+        and opened.status() == :uninspected
     })
 
     kept_open = tx.keeps_rule("a new remake keeps its prices and its first decision", starts_open)
@@ -196,6 +196,14 @@ pub State is saved_state.Stored {
     )
     kept_quota = tx.keeps_rule("a job gets no remake after its 20th", is_within_quota)
     proved require kept_quota
+
+    waits_for_hold = remakes.all_changes(before.remakes, ((number, _), old_remake, _) => {
+      old_remake is not none or not before.is_on_hold(number)
+    })
+
+    kept_hold =
+      tx.keeps_rule("a job gets no remake while one of its remakes is held", waits_for_hold)
+    proved require kept_hold
 
     no_orphans = jobs.all_changes(
       before.jobs,
@@ -588,11 +596,28 @@ fn State.returnable_pair(self, number: JobNumber, sequence: Sequence) -> Pair {
     fail error.conflict("The job has too many remakes.", code: "too_many_remakes")
   }
 
+  if @is_on_hold(number) {
+    fail error.conflict("One of the job's remakes is held.", code: "on_hold")
+  }
+
   pair
 }
 
-// Whether this is the latest pair of one of that shop's jobs, the job may have another remake, and
-// the lab has set its terms.
+fn State.is_on_hold(self, number: Int) -> Bool {
+  // The rules and the code both call this.
+  claim result == @has_held_remake(number)
+
+  @remakes.all().under(number).values().any(remake => remake.status() == :held)
+}
+
+spec fn State.has_held_remake(self, number: Int) -> Bool {
+  any sequence: Int {
+    @remakes.row((number, sequence))?.review?.proposed is not none
+  }
+}
+
+// Whether this is the latest pair of one of that shop's jobs, the job may have another remake and
+// has none that's held, and the lab has set its terms.
 spec fn State.may_return(self, shop: Str, number: Int, sequence: Int) -> Bool {
   @terms is not none
     and @shops.row(shop) is not none
@@ -600,6 +625,7 @@ spec fn State.may_return(self, shop: Str, number: Int, sequence: Int) -> Bool {
     and (sequence == 0 or @remakes.row((number, sequence)) is not none)
     and @remakes.row((number, sequence + 1)) is none
     and sequence < 20
+    and not @has_held_remake(number)
 }
 
 // Whether the shop sent a `max_price`, and the decision's price is above it.

@@ -290,6 +290,7 @@ test "a new remake keeps its prices and its first decision" {
     free.with_review(it => it.prices.bifocal = 1),
     free.with_review(it => it.first_decision.price = 1),
     free.with_review(it => it.inspections = [inspection]),
+    free.with_review(it => it.proposed = free.decision),
   ] {
     expect broken_rule("ann", state => state.remakes.insert((1, 1), made))
       == "a new remake keeps its prices and its first decision"
@@ -348,6 +349,23 @@ test "a remake costs no more than its max_price" {
 
   free = remake(off_axis, :free).with_review(it => it.max_price = most)
   expect broken_rule_by_change("lab", free, overturned(free, lenses, :price, 60)) == expected
+}
+
+// The shop said that its pair was faulty, and would pay nothing. The lab found that it was good.
+fn held_remake() -> Remake {
+  remake(off_axis, :free).with_inspection(lenses).with_review(it => {
+    it.max_price = 0
+    it.proposed = remake(lenses, :price, 60).decision
+  })
+}
+
+test "a job gets no remake while one of its remakes is held" {
+  free = remake(off_axis, :free)
+  var before = state_with_remakes(2, free)
+  before.remakes.put((1, each(1, 2)), held_remake())
+  expect broken_rule_from(before, "ann", state => state.remakes.insert((2, 1), free)) is none
+  expect broken_rule_from(before, "ann", state => state.remakes.insert((1, 3), free))
+    == "a job gets no remake while one of its remakes is held"
 }
 
 // ## The allowance, against a plain model

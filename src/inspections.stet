@@ -41,3 +41,42 @@ fn Remake.inspected(self, returned: Pair, inspection: Inspection, has_allowance:
 
   Remake { ..self, decision: revised, review: next }
 }
+
+// The shop agrees to what a held remake's inspection proposed, if that's no more than `max_price`.
+pub fn State.accept(
+  edit self,
+  viewer: Viewer,
+  number: JobNumber,
+  sequence: Sequence,
+  max_price: MaxPrice,
+) -> Remake {
+  accepted = @accepted(viewer, number, sequence, max_price)
+  @remakes.put((number, sequence), accepted)
+  accepted
+}
+
+// The remake as it would be once it's accepted.
+fn State.accepted(
+  self,
+  viewer: Viewer,
+  number: JobNumber,
+  sequence: Sequence,
+  max_price: MaxPrice,
+) -> Remake {
+  _ = @job(viewer, number)
+  remake = error.found(@remakes.get((number, sequence)))
+  if remake.shop != viewer.id {
+    fail error.forbidden("Only the job's shop can accept a price.")
+  }
+
+  if remake.review is some(held) and held.proposed is some(proposed) {
+    check_price(proposed, max_price)
+    return Remake {
+      ..remake,
+      decision: proposed,
+      review: Review { ..held, max_price, proposed: none },
+    }
+  }
+
+  fail error.conflict("That remake isn't held.", code: "not_held")
+}

@@ -867,6 +867,48 @@ test "each inspection drops the earlier proposal, and starts afresh" with scenar
   })
 }
 
+fn accept(client: TestClient, number: Int, amount: Str, sequence: Int = 1) -> Reply {
+  client.post("/jobs/{number}/remakes/{sequence}/accept", `{"max_price":` + amount + "}")
+}
+
+test "a held remake's shop accepts its price, and the job can then be remade" with scenarios {
+  with_ten_jobs((lab, ann) => {
+    held = hold_job_2(lab, ann)
+    expect accept(lab, 2, "60.00").status() == 403
+    expect accept(open_shop(lab, "bo").client, 2, "60.00").status() == 404
+    for sequence in [0, 2] {
+      expect accept(ann.client, 2, "60.00", sequence).status() == 404
+    }
+
+    expect ann.client.post("/jobs/2/remakes/1/accept", `{}`).status() == 400
+    for amount in ["null", "-1"] { expect accept(ann.client, 2, amount).status() == 400 }
+    expect refusal(accept(ann.client, 2, "59.99")) == "409 price_too_high"
+    expect refusal(accept(ann.client, 1, "60.00")) == "409 not_held"
+    expect lab.get("/jobs/2/remakes").json_at("items.0") == held.body
+
+    accepted = accept(ann.client, 2, "60.00")
+    expect standing(accepted) == "200 inspected no_fault_found price 60.00"
+    expect not is_proposing(accepted)
+    expect lab.get("/jobs/2/remakes").json_at("items.0") == accepted.body
+    expect refusal(accept(ann.client, 2, "60.00")) == "409 not_held"
+    expect ann.submit(2, remake_body(lenses, lenses, replaces: 1)).status() == 201
+  })
+}
+
+test "a proposal is accepted as it stands, and its max_price covers later inspections"
+    with scenarios {
+  with_ten_jobs((lab, ann) => {
+    proposed = hold_job_2(lab, ann).json_at("proposed")
+    record_jobs(lab, ann, 11, 20)
+    set_terms(lab, Terms { prices: PriceList { ..prices, single_vision: 45 } })
+    expect accept(ann.client, 2, "60").json_at("decision") == proposed
+    expect verdict(ann.submit(3, good_pair())) == "no_fault_found allowance 0.00"
+
+    expect standing(inspect(lab, 2, bad)) == "201 inspected lab_error free 0.00"
+    expect standing(inspect(lab, 2, lenses)) == "201 inspected no_fault_found price 60.00"
+  })
+}
+
 // ## Lists
 
 test "a shop's jobs are listed a page at a time, newest first" with scenarios {
@@ -1040,6 +1082,15 @@ fn set_up_customer(name: Str) -> Customer {
   expect shop.client.post("/jobs/{first + 1}/quote", lab_error()).status() == 200
   expect shop.submit(first, lab_error()).status() == 201
   expect inspect(lab, first, off_axis).status() == 201
+
+  // One held remake is accepted, and another is left for the tests to accept.
+  record_jobs(lab, shop, first + 2, first + 3)
+  for number in (first + 2)..=(first + 3) {
+    expect shop.submit(number, with_max_price(lab_error(), "0")).status() == 201
+    expect inspect(lab, number, lenses).text_at("status") == "held"
+  }
+
+  expect accept(shop.client, first + 2, "60").status() == 200
   Customer {
     people: [shop.client],
     staff: [lab],
@@ -1081,6 +1132,7 @@ test "no other shop can tell that Ann had a remake" with scenarios {
       outsiders: [bo.client, anonymous()],
       () => ann.submit(1, new_prescription()),
     )
+    for number in 1..=2 { _ = accept(bo.client, number, "60") }
     worlds.also_get(["/jobs/1", "/jobs/2"])
   })
 }
@@ -1103,6 +1155,7 @@ test "no other shop can tell that Ann placed an order" with scenarios {
       _ = bo.quote(number, with_max_price(new_prescription(), "0"))
       _ = bo.client.post("/jobs/{number}/quote", new_prescription())
       _ = bo.submit(number, new_prescription())
+      _ = accept(bo.client, number, "60")
     }
 
     for shop in [ann, bo] {

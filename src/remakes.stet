@@ -15,6 +15,7 @@ pub fn add_routes(edit router: http.Router<Text>) {
   router.read("POST /jobs/:number/quote", quote)
   router.write("POST /jobs/:number/remakes", submit)
   router.write("POST /jobs/:number/remakes/:sequence/inspection", inspect)
+  router.write("POST /jobs/:number/remakes/:sequence/accept", accept)
   router.read("GET /jobs/:number/remakes", list_for_job)
   router.read("GET /shops/:shop/remakes", list_for_shop)
 }
@@ -92,6 +93,21 @@ fn inspect(
   database.write(request, caller, (state, tx) => {
     remake = state.inspect(access.writer_for(tx), number, sequence, new.measured, tx.now)
     Created(remake_response(number, sequence, remake)).respond()
+  })
+}
+
+data Acceptance is Json { max_price: MaxPrice }
+
+fn accept(
+  caller: SignedIn<Text>,
+  request: Request,
+  number: JobNumber,
+  sequence: Sequence,
+  sent: Acceptance,
+) -> Response {
+  database.write(request, caller, (state, tx) => {
+    remake = state.accept(access.writer_for(tx), number, sequence, sent.max_price)
+    http.json_of(200, remake_response(number, sequence, remake))
   })
 }
 

@@ -10,7 +10,7 @@ import server/saved_state { Tx }
 import server/store
 import ./access { Viewer, lab_role }
 import ./allowance { Balance, Policy }
-import ./decision { Decision, Pair, Submission }
+import ./decision { Decision, MaxPrice, Pair, Submission }
 import ./optics { Lenses }
 import ./paging { Wanted }
 import ./products { PriceList }
@@ -150,10 +150,14 @@ pub State is saved_state.Stored {
     is_reviewed = remakes.all_changes(before.remakes, (_, old_remake, new) => {
       earlier = old_remake else return true
       remake = new else return false
-      tx.role >= lab_role and remake.is_inspection_of(earlier, tx.now)
+      (tx.role >= lab_role and remake.is_inspection_of(earlier, tx.now))
+        or (tx.user_id == earlier.shop and remake.is_acceptance_of(earlier))
     })
 
-    kept_reviewed = tx.keeps_rule("only the lab's inspection changes a remake", is_reviewed)
+    kept_reviewed = tx.keeps_rule(
+      "only the lab's inspection or the shop's acceptance changes a remake",
+      is_reviewed,
+    )
     proved require kept_reviewed
 
     is_alone = remakes.all_changes(before.remakes, (key, _, _) => {
@@ -337,6 +341,13 @@ fn Remake.is_inspection_of(self, earlier: Remake, inspected_at: Moment) -> Bool 
   now.inspections.size == was.inspections.size + 1
     and now.inspections.last()?.inspected_at == inspected_at
     and now.max_price == was.max_price
+}
+
+fn Remake.is_acceptance_of(self, earlier: Remake) -> Bool {
+  (was, now) = (earlier.review else return false, @review else return false)
+  was.proposed == @decision
+    and now.max_price is not none
+    and now == (Review { ..was, max_price: now.max_price, proposed: none })
 }
 
 // ## Terms
@@ -673,11 +684,14 @@ pub fn State.quote(
   returned = @returnable_pair(number, replaces)
   has_allowance = @balance(viewer, shop, time.date(now)).remaining > 0
   quoted = decision.decide(returned, submission, @current_terms().prices, has_allowance)
-  if submission.max_price is some(most) and quoted.price > most {
-    fail error.conflict("The remake would cost {quoted.price}.", code: "price_too_high")
-  }
-
+  check_price(quoted, submission.max_price)
   quoted
+}
+
+fn check_price(decided: Decision, max_price: MaxPrice?) {
+  if max_price is some(most) and decided.price > most {
+    fail error.conflict("The remake would cost {decided.price}.", code: "price_too_high")
+  }
 }
 
 pub fn State.add_remake(

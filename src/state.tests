@@ -117,8 +117,8 @@ test "a remake's history is never changed" {
   expect broken_rule_by_change("lab", Remake { ..once, review: none }, once) == rule
 }
 
-test "only the lab's inspection changes a remake" {
-  rule = "only the lab's inspection changes a remake"
+test "only the lab's inspection or the shop's acceptance changes a remake" {
+  rule = "only the lab's inspection or the shop's acceptance changes a remake"
   free = remake(off_axis, :free)
   inspected = free.with_inspection(off_axis)
   expect broken_rule_by_change("ann", free, inspected) == rule
@@ -368,6 +368,31 @@ test "a job gets no remake while one of its remakes is held" {
     == "a job gets no remake while one of its remakes is held"
 }
 
+test "only its shop accepts a held remake, and only as it was proposed" {
+  rule = "only the lab's inspection or the shop's acceptance changes a remake"
+  held = held_remake()
+  accepted = Remake { ..held, decision: held.latest_decision() }.with_review(it => {
+    it.max_price = 60
+    it.proposed = none
+  })
+
+  expect broken_rule_by_change("ann", held, accepted) is none
+  expect broken_rule_by_change(each("lab", "bo"), held, accepted) == rule
+  for later in [
+    Remake { ..accepted, decision: held.decision },
+    accepted.with_review(it => it.max_price = none),
+    accepted.with_review(it => it.proposed = accepted.decision),
+    accepted.with_inspection(off_axis),
+  ] {
+    expect broken_rule_by_change("ann", held, later) == rule
+  }
+
+  expect broken_rule_by_change("ann", accepted, accepted.with_review(it => it.max_price = 70))
+    == rule
+  expect broken_rule_by_change("ann", held, accepted.with_review(it => it.max_price = 59.99))
+    == "a remake costs no more than its max_price"
+}
+
 // ## The allowance, against a plain model
 
 // One id begins with the other, which mustn't mix their counts.
@@ -527,6 +552,7 @@ test "a remake from before inspections still counts, and can't be inspected" {
     ..,
   }
 
+  expect state.accept(viewer_of("ann"), 1, 1, 60) fails error.Error { code: "not_held", .. }
   expect state.balance(viewer_of("ann"), "ann", today).used == 1
 }
 

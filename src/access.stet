@@ -1,5 +1,5 @@
 // Who may see what. The methods of State that return a shop's rows all take a Viewer.
-import server/http { SignedIn }
+import server/http { SignedIn, Staff }
 import server/saved_state { Tx }
 
 // The role of the lab's staff. A shop's account has role 0.
@@ -9,6 +9,12 @@ pub const lab_role = 1
 pub check Viewer { pub readonly id: Text, pub readonly is_lab: Bool }
 
 pub fn viewer_for(caller: SignedIn<Text>) -> Viewer {
+  claim result.id == caller.id and result.is_lab == (caller.role >= lab_role)
+
+  Viewer { id: caller.id, is_lab: caller.role >= lab_role }
+}
+
+pub fn viewer_for_staff(caller: Staff<Text>) -> Viewer {
   claim result.id == caller.id and result.is_lab == (caller.role >= lab_role)
 
   Viewer { id: caller.id, is_lab: caller.role >= lab_role }

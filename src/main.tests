@@ -973,6 +973,57 @@ test "a shop's remakes are listed newest first, even if the clock stands still o
   })
 }
 
+fn listed_jobs(page: Reply) -> List<Int> {
+  List.filled_by(page.int_at("items.size"), i => page.int_at("items.{i}.job"))
+}
+
+test "the lab lists every shop's remakes by status, and a shop lists its own" with scenarios {
+  with_ten_jobs((lab, ann) => {
+    bo = open_shop(lab, "bo")
+    record_jobs(lab, bo, 11, 11)
+    step = each(1s, -30s, -1h)
+    for (shop, number) in [(ann, 2), (bo, 11), (ann, 1)] {
+      expect shop.submit(number, bad_pair()).status() == 201
+      move_clock(step)
+    }
+
+    first = lab.get("/remakes?status=uninspected&limit=2")
+    expect listed_jobs(first) == [2, 11]
+    expect first.text_at("items.0.shop") == ann.id and first.text_at("items.1.shop") == bo.id
+    last = lab.get("/remakes?status=uninspected&limit=2&from={first.text_at("next")}")
+    expect listed_jobs(last) == [1] and last.json_at("next") == "null"
+
+    inspected = inspect(lab, 11, bad)
+    expect listed_jobs(lab.get("/remakes?status=uninspected")) == [2, 1]
+    expect lab.get("/remakes?status=inspected").json_at("items") == "[{inspected.body}]"
+    own = "/shops/{ann.id}/remakes"
+    for client in [lab, ann.client] {
+      expect listed_jobs(client.get("{own}?status=uninspected")) == [1, 2]
+      expect listed_jobs(client.get("{own}?status=inspected")).is_empty()
+    }
+
+    expect ann.client.get("/remakes?status=uninspected").status() == 403
+    expect bo.client.get("{own}?status=uninspected").status() == 404
+  })
+}
+
+test "a list's status has to be a known one, and the lab's list needs one" with scenarios {
+  with_ten_jobs((lab, ann) => {
+    _ = hold_job_2(lab, ann)
+    own = "/shops/{ann.id}/remakes"
+    for path in ["/remakes", "/remakes?status=", "/remakes?status=lost", "{own}?status=lost"] {
+      expect lab.get(path).status() == 400
+    }
+
+    for path in ["/remakes", own] {
+      expect listed_jobs(lab.get("{path}?status=held")) == [2]
+      expect listed_jobs(lab.get("{path}?status=closed")).is_empty()
+    }
+
+    expect listed_jobs(lab.get("{own}?status=")) == [2, 1]
+  })
+}
+
 test "a cursor from another shop's list shows none of that shop's rows" with scenarios {
   with_ten_jobs((lab, ann) => {
     bo = open_shop(lab, "bo")
@@ -1091,6 +1142,7 @@ fn set_up_customer(name: Str) -> Customer {
   }
 
   expect accept(shop.client, first + 2, "60").status() == 200
+  expect lab.get("/remakes?status=held").status() == 200
   Customer {
     people: [shop.client],
     staff: [lab],
@@ -1100,6 +1152,7 @@ fn set_up_customer(name: Str) -> Customer {
       "PUT /terms",
       "POST /jobs",
       "DELETE /jobs/:number",
+      "GET /remakes",
       "POST /jobs/:number/remakes/:sequence/inspection",
     ],
     leavers: [(spare, spare.new_request("POST", "/logout", ""))],
@@ -1167,5 +1220,33 @@ test "no other shop can tell that Ann placed an order" with scenarios {
     }
 
     worlds.also_get(["/jobs/1", "/jobs/1/remakes"])
+  })
+}
+
+// A remake's place among every shop's would give that away, if it were in Bo's cursor.
+test "no other shop can tell that Ann's remake was held" with scenarios {
+  two_worlds.run(with_server, worlds => {
+    lab = log_in("lab")
+    (ann, bo) = (open_shop(lab, "ann"), open_shop(lab, "bo"))
+    set_terms(lab)
+    record_jobs(lab, ann, 1, 1)
+    record_jobs(lab, bo, 2, 3)
+    if_free = with_max_price(bad_pair(), "0")
+    _ = worlds.secretly(owner: ann.client, outsiders: [bo.client, anonymous()], () => {
+      _ = ann.submit(1, if_free)
+      inspect(lab, 1, lenses)
+    })
+
+    for number in 1..=3 {
+      _ = bo.submit(number, if_free)
+      _ = bo.quote(number, remake_body(lenses, lenses, replaces: 1))
+      _ = accept(bo.client, number, "0")
+    }
+
+    for shop in [ann, bo] {
+      for status in ["uninspected", "held"] {
+        worlds.also_get(["/shops/{shop.id}/remakes?status={status}&limit=1"])
+      }
+    }
   })
 }

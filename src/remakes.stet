@@ -18,6 +18,7 @@ pub fn add_routes(edit router: http.Router<Text>) {
   router.write("POST /jobs/:number/remakes/:sequence/accept", accept)
   router.read("GET /jobs/:number/remakes", list_for_job)
   router.read("GET /shops/:shop/remakes", list_for_shop)
+  router.read("GET /remakes", list_for_lab)
 }
 
 // `replaces` is the pair that came back: 0 for the original, or else a remake's sequence number.
@@ -122,13 +123,33 @@ fn list_for_job(
   paging.respond(page, ((key, remake)) => remake_response(key.0, key.1, remake))
 }
 
+data ShopFilter is http.Query { status: Status? }
+
 fn list_for_shop(
   caller: SignedIn<Text>,
   request: Request,
   shop: Str,
+  filter: ShopFilter,
   wanted: Wanted,
 ) -> Page<RemakeResponse> {
-  page =
-    database.read(request, state => state.remakes_of_shop(access.viewer_for(caller), shop, wanted))
+  page = database.read(
+    request,
+    state => state.remakes_of_shop(access.viewer_for(caller), shop, wanted, filter.status),
+  )
+  paging.respond(page, ((key, remake)) => remake_response(key.0, key.1, remake))
+}
+
+data LabFilter is http.Query { status: Status }
+
+fn list_for_lab(
+  caller: Staff<Text>,
+  request: Request,
+  filter: LabFilter,
+  wanted: Wanted,
+) -> Page<RemakeResponse> {
+  page = database.read(
+    request,
+    state => state.remakes_in(access.viewer_for_staff(caller), filter.status, wanted),
+  )
   paging.respond(page, ((key, remake)) => remake_response(key.0, key.1, remake))
 }

@@ -66,6 +66,10 @@ pub data Remake {
   // and the clock may be set back. It's 0 in a remake that was saved before they had places.
   place: Int = 0,
 
+  // The same among every shop's remakes. Only the lab's list goes by this, since a shop could read
+  // it in a cursor, and so count the others' remakes.
+  lab_place: Int = 0,
+
   // This is none in a remake that was saved before there were inspections, which is closed.
   review: Review? = none,
 }
@@ -85,15 +89,24 @@ fn Remake.used_at(self) -> Moment? {
 
 // The time only orders the remakes whose place is 0.
 type ShopAndPlace = (Text, Int, Moment)
+type ShopAndStatus = (Text, Text, Int, Moment)
+
+// Remakes whose `lab_place` is 0 go by time, and then by their place in their shop.
+type StatusAndPlace = (Text, Int, Moment, Int)
 
 data RemakeIndexes {
   shop_and_place: store.Index<ShopAndPlace>,
+  shop_and_status: store.Index<ShopAndStatus>,
+  status_and_place: store.Index<StatusAndPlace>,
   allowance_used: store.Index<ShopAndDay>,
 }
 
 RemakeIndexes is store.Indexes<(Int, Int), Remake> {
   fn add_keys(edit self, _key: (Int, Int), remake: Remake) {
+    status = remake.status().name
     @shop_and_place.add((remake.shop, remake.place, remake.submitted_at))
+    @shop_and_status.add((remake.shop, status, remake.place, remake.submitted_at))
+    @status_and_place.add((status, remake.lab_place, remake.submitted_at, remake.place))
     if remake.used_at() is some(used_at) {
       @allowance_used.add((remake.shop, time.date(used_at).day_number()))
     }
@@ -738,6 +751,7 @@ pub fn State.add_remake(
     pair: Pair { specification: submission.specification, tolerances: current.tolerances },
     decision: quoted,
     place: @shops_remakes(viewer.id).count() + 1,
+    lab_place: @remakes.size() + 1,
     review: Review {
       prices: current.prices,
       max_price: submission.max_price,
@@ -765,13 +779,30 @@ pub fn State.remakes_of_job(self, viewer: Viewer, number: JobNumber, wanted: Wan
 }
 
 // The newest come first.
-pub fn State.remakes_of_shop(self, viewer: Viewer, shop: Str, wanted: Wanted) -> RemakePage {
+pub fn State.remakes_of_shop(
+  self,
+  viewer: Viewer,
+  shop: Str,
+  wanted: Wanted,
+  status: Status? = none,
+) -> RemakePage {
   claim succeeds == @shows_shop(viewer, shop)
-  claim if succeeds and @shops_remakes(shop).keys() returns _ {
+  claim if succeeds and status is none and @shops_remakes(shop).keys() returns _ {
     every (key, remake) in result.items { @remakes.row(key) == remake and remake.shop == shop }
   }
 
+  claim if succeeds and status is some(only) and @shops_remakes_in(shop, only).keys() returns _ {
+    every (key, remake) in result.items {
+      @remakes.row(key) == remake and remake.shop == shop and remake.status() == only
+    }
+  }
+
   @check_visible(viewer, shop)
+  if status is some(only) {
+    return @shops_remakes_in(shop, only)
+      .page(wanted.from, wanted.limit, (key, remake) => (key, remake))
+  }
+
   @shops_remakes(shop).page(wanted.from, wanted.limit, (key, remake) => (key, remake))
 }
 
@@ -797,4 +828,31 @@ fn State.shops_remakes(self, shop: Str) -> RemakeWalk<ShopAndPlace> {
   }
 
   rows
+}
+
+fn State.shops_remakes_in(self, shop: Str, status: Status) -> RemakeWalk<ShopAndStatus> {
+  claim not result.has_started
+  claim if result.keys() returns _ {
+    every key: (Int, Int) {
+      if result.plan.rows.get(key) is some(remake) {
+        @remakes.row(key) == remake and remake.shop == shop and remake.status() == status
+      }
+    }
+  }
+
+  @remakes.all_by(it => it.shop_and_status).under((shop, status.name)).reversed()
+}
+
+// Every shop's remakes of this status. The first that were submitted come first.
+pub fn State.remakes_in(self, viewer: Viewer, status: Status, wanted: Wanted) -> RemakePage {
+  claim succeeds == viewer.is_lab
+
+  if not viewer.is_lab {
+    fail error.forbidden("Only the lab can list every shop's remakes.")
+  }
+
+  @remakes
+    .all_by(it => it.status_and_place)
+    .under(status.name)
+    .page(wanted.from, wanted.limit, (key, remake) => (key, remake))
 }

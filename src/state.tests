@@ -616,3 +616,21 @@ test "remakes that were saved without a place are listed by time, below any new 
   _ = state.add_remake(viewer_of("ann"), 4, 0, submission, Moment.epoch() - 4h)
   expect listed_remakes(state, "ann", 2) == [(4, 1), (10, 1), (3, 1), (2, 1), (1, 1)]
 }
+
+test "closed remakes are listed by time, and then in the order that their shop made them" {
+  var state = sample_state()
+  for (number, age, place) in [(3, 2h, 1), (2, 2h, 2), (4, 3h, 0), (1, 1h, 3)] {
+    submitted_at = Moment.epoch() - age
+    state.remakes.insert((number, 1), Remake {
+      ..remake(off_axis, :free),
+      submitted_at,
+      place,
+      review: none,
+    })
+  }
+
+  expect state.remakes_in(lab_viewer(), :closed, Wanted {}).items.map(((key, _)) => key.0)
+    == [4, 3, 2, 1]
+  own = state.remakes_of_shop(viewer_of("ann"), "ann", Wanted {}, :closed)
+  expect own.items.map(((key, _)) => key.0) == [1, 2, 3, 4]
+}

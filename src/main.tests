@@ -1090,6 +1090,33 @@ test "when a job is removed as it's being remade, only one of those happens" wit
   })
 }
 
+test "when two inspections and a remake want the last of the allowance, one gets it"
+    with scenarios {
+  with_ten_jobs((lab, ann) => {
+    for number in 1..=2 { expect ann.submit(number, bad_pair()).status() == 201 }
+    replies = simulate(only: [], () => tasks.map_index(3, i => {
+      if i < 2 { inspect(lab, i + 1, lenses) } else { ann.submit(3, good_pair()) }
+    }))
+
+    expect replies.map(reply => reply.text_at("decision.outcome")).sorted()
+      == ["allowance", "price", "price"]
+    expect ann.balance().used == 1
+  })
+}
+
+test "when a price is accepted as the lab finds a fault, the shop pays nothing" with scenarios {
+  with_ten_jobs((lab, ann) => {
+    _ = hold_job_2(lab, ann)
+    replies = simulate(only: [], () => tasks.map_index(2, i => {
+      if i == 0 { inspect(lab, 2, bad) } else { accept(ann.client, 2, "60") }
+    }))
+
+    expect standing(replies[0]) == "201 inspected lab_error free 0.00"
+    expect replies[1].status() == 200 or refusal(replies[1]) == "409 not_held"
+    expect lab.get("/jobs/2/remakes").json_at("items.0") == replies[0].body
+  })
+}
+
 fn submit_with_key(shop: TestShop, number: Int) -> Reply {
   shop.client.with_header("idempotency-key", "key-{number}")
     .post("/jobs/{number}/remakes", new_prescription())
@@ -1108,6 +1135,34 @@ test "whatever fails, a decision stands and a retry costs nothing more" with sce
     expect retries.map(reply => reply.text_at("decision.outcome")).sorted()
       == ["allowance", "price"]
     expect ann.balance() == Balance { orders: 10, earned: 1, used: 1, remaining: 0 }
+  })
+}
+
+fn inspect_and_accept(lab: TestClient, shop: TestShop) -> List<Reply> {
+  tasks.map_index(2, i => {
+    if i == 0 {
+      inspect(lab.with_header("idempotency-key", "inspect"), 1, bad)
+    } else {
+      accept(shop.client.with_header("idempotency-key", "accept"), 2, "60")
+    }
+  })
+}
+
+test "whatever fails, an inspection and an acceptance stand, and a retry doesn't repeat them"
+    with scenarios {
+  set_time_limit(120s)
+  with_ten_jobs((lab, ann) => {
+    _ = hold_job_2(lab, ann)
+    replies = simulate(() => inspect_and_accept(lab, ann))
+    retries = inspect_and_accept(lab, ann)
+    for i, reply in replies {
+      if reply.end is :status(200 | 201) { expect retries[i].body == reply.body }
+    }
+
+    expect standing(retries[0]) == "201 inspected lab_error free 0.00"
+    expect standing(retries[1]) == "200 inspected no_fault_found price 60.00"
+    expect lab.get("/jobs/1/remakes").int_at("items.0.inspections.size") == 1
+    expect ann.balance().used == 0
   })
 }
 

@@ -634,3 +634,215 @@ test "closed remakes are listed by time, and then in the order that their shop m
   own = state.remakes_of_shop(viewer_of("ann"), "ann", Wanted {}, :closed)
   expect own.items.map(((key, _)) => key.0) == [1, 2, 3, 4]
 }
+
+// ## Inspections, against a plain model
+
+table Offer  | most: MaxPrice {
+  nothing    | 0
+  difference | 30.50
+  plain_pair | 60
+  any_pair   | 100
+}
+
+// How many remakes back a step reaches. It's small, so that one remake has many inspections.
+type Back = Int where 0 <= it <= 2
+
+type ReviewStep =
+  | submit(ModelShop, is_good: Bool, is_upgrade: Bool, offer: Offer?)
+  | inspect(Back, is_good: Bool)
+  | accept(Back, Offer)
+  | order(ModelShop)
+  | change_prices
+  | next_day
+
+type ReviewSteps = List<ReviewStep> where it.size <= 40
+
+data ModelRemake {
+  shop: ModelShop,
+  number: JobNumber,
+  is_upgrade: Bool,
+  whole_price: Money,
+  most: MaxPrice?,
+  is_good: Bool = false,  // as its decision says
+  price: Money = 0,
+  used_on: Int? = none,
+  inspections: Int = 0,
+  is_held: Bool = false,
+}
+
+fn ModelRemake.status(self) -> Status {
+  if @is_held { :held } else if @inspections > 0 { :inspected } else { :uninspected }
+}
+
+// This remake, with who pays worked out afresh.
+fn ModelRemake.decided(self, is_good: Bool, has_one: Bool, day: Int) -> ModelRemake {
+  var next = ModelRemake { ..self, is_good, price: 0, used_on: none }
+  if not is_good {
+    if @is_upgrade { next.price = 30.50 }
+  } else if has_one and not @is_upgrade {
+    next.used_on = day
+  } else {
+    next.price = @whole_price
+  }
+
+  next
+}
+
+fn ModelRemake.is_agreed(self) -> Bool { @price <= (@most else @price) }
+
+const model_policy = Policy { percent: 50, days: 3 }
+
+data Model {
+  orders: List<Event> = [],
+  remakes: List<ModelRemake> = [],
+  day: Int = 0,
+  is_dearer: Bool = false,
+}
+
+fn Model.now(self) -> Moment { Moment.epoch() + 24h * @day }
+
+fn Model.used(self, shop: ModelShop) -> Int {
+  @remakes.count(
+    it => it.shop == shop and it.used_on is some(day) and @day - day < model_policy.days
+  )
+}
+
+fn Model.has_one(self, shop: ModelShop) -> Bool {
+  @used(shop) < recent(@orders, shop, @day, model_policy) / 2
+}
+
+// Changes the state as a request would, and checks the rules. Returns the code of any refusal.
+fn Model.try_as(
+  self,
+  user_id: Str,
+  edit state: State,
+  change: fn(edit State, Viewer) fails error.Error,
+) -> Text? {
+  before = copy state
+  var tx = saved_state.fake_tx(user_id, @now(), if user_id == "lab" { lab_role } else { 0 })
+  change(edit state, access.writer_for(tx)) catch e { return "{e.code}" }
+  saved_state.run_rules(before, state, edit tx)
+  expect tx.broken_rule is none
+  none
+}
+
+fn Model.order(edit self, edit state: State, shop: ModelShop) -> JobNumber {
+  @orders.push(Event { shop, day: @day })
+  state.add_job(@orders.size, Job { shop: shop.id, ordered_on: time.date(@now()), pair })
+  @orders.size
+}
+
+fn Model.step(edit self, edit state: State, step: ReviewStep) {
+  match step {
+    :next_day => @day += 1
+    :order(shop) => _ = @order(edit state, shop)
+    :change_prices => {
+      @is_dearer = not @is_dearer
+      state.change_terms(TermsChange {
+        prices: PriceList { ..prices, single_vision: if @is_dearer { 45 } else { 40 } },
+        tolerances: none,
+        allowance: none,
+      })
+    }
+    :submit(shop, is_good, is_upgrade, offer) => {
+      number = @order(edit state, shop)
+      var whole_price: Money = if @is_dearer { 65 } else { 60 }
+      if is_upgrade { whole_price += 30.50 }
+      made = ModelRemake { shop, number, is_upgrade, whole_price, most: offer?.most }.decided(
+        is_good,
+        @has_one(shop),
+        @day,
+      )
+      submission = Submission {
+        measured: if is_good { lenses } else { off_axis },
+        specification: Specification { lenses, product: if is_upgrade { coated } else { product } },
+        max_price: made.most,
+      }
+
+      refused = @try_as(shop.id, edit state, (it, viewer) => {
+        _ = it.add_remake(viewer, number, 0, submission, @now())
+      })
+
+      expect refused == if made.is_agreed() { none } else { "price_too_high" }
+      if made.is_agreed() { @remakes.push(made) }
+    }
+    :inspect(back, is_good) => {
+      at = @remakes.size - 1 - back
+      var made = @remakes.get(at) else return
+      measured = if is_good { lenses } else { off_axis }
+      refused = @try_as("lab", edit state, (it, viewer) => {
+        _ = it.inspect(viewer, made.number, 1, measured, @now())
+      })
+
+      expect refused == if made.inspections < 5 { none } else { "too_many_inspections" }
+      if refused is not none { return }
+
+      made.inspections += 1
+      made.is_held = false
+      if is_good != made.is_good {
+        next = made.decided(is_good, @has_one(made.shop), @day)
+        if next.is_agreed() { made = next } else { made.is_held = true }
+      }
+
+      @remakes[at] = made
+    }
+    :accept(back, offer) => {
+      at = @remakes.size - 1 - back
+      made = @remakes.get(at) else return
+      refused = @try_as(made.shop.id, edit state, (it, viewer) => {
+        _ = it.accept(viewer, made.number, 1, offer.most)
+      })
+
+      expect refused
+        == if not made.is_held {
+          "not_held"
+        } else if made.whole_price > offer.most {
+          "price_too_high"
+        } else {
+          none
+        }
+
+      if refused is none {
+        @remakes[at] = ModelRemake {
+          ..made,
+          is_held: false,
+          is_good: true,
+          price: made.whole_price,
+          most: offer.most,
+        }
+      }
+    }
+  }
+}
+
+fn Model.expect_to_match(self, state: State) {
+  for made in @remakes {
+    saved = state.remakes.get((made.number, 1)) else panic("a remake is never removed")
+    expect (saved.decision.reason != :lab_error) == made.is_good
+    expect (saved.decision.outcome == :allowance) == (made.used_on is not none)
+    expect saved.decision.price == made.price and saved.status() == made.status()
+  }
+
+  for shop in ModelShop.all {
+    expect state.balance(lab_viewer(), shop.id, time.date(@now())).used == @used(shop)
+  }
+}
+
+test "inspections and acceptances match a plain model, and break no rule" (steps: ReviewSteps) {
+  var state = model_state(model_policy), model = Model {}
+  for step in steps {
+    model.step(edit state, step)
+    model.expect_to_match(state)
+  }
+
+  for status in Status.all {
+    expected = model.remakes.filter(it => it.status() == status)
+    all_shops = state.remakes_in(lab_viewer(), status, Wanted {})
+    expect all_shops.items.map(((key, _)) => key.0) == expected.map(it => it.number)
+    for shop in ModelShop.all {
+      own = state.remakes_of_shop(viewer_of(shop.id), shop.id, Wanted {}, status)
+      expect own.items.map(((key, _)) => key.0)
+        == expected.filter(it => it.shop == shop).map(it => it.number).reversed()
+    }
+  }
+}

@@ -10,6 +10,33 @@ pub fn State.inspect(
   measured: Lenses,
   now: Moment,
 ) -> Remake {
+  claim succeeds == (viewer.is_lab and (old self).may_inspect(number, sequence))
+  claim if fails { identical(self, old self) }
+  claim if succeeds {
+    @remakes.row((number, sequence)) == result
+      and @remakes.differs_only_at(old @remakes, (number, sequence))
+      and result.review?.inspections.last() == (Inspection { inspected_at: now, measured })
+  }
+
+  // The finding is for the pair that came back, at the remake's prices and today's allowance. It
+  // becomes the decision, unless it costs more than the shop agreed.
+  claim if succeeds {
+    (old @remakes).row((number, sequence)) is some(earlier)
+      and earlier.review is some(was)
+      and (old self).pair(number, sequence - 1) is some(replaced)
+      and result.follows(
+        earlier,
+        now,
+        decision.revise(
+          earlier.decision,
+          replaced,
+          Submission { measured, specification: earlier.pair.specification },
+          was.prices,
+          (old self).has_room(earlier.shop, time.date(now)),
+        ),
+      )
+  }
+
   if not viewer.is_lab { fail error.forbidden("Only the lab can inspect a pair.") }
   remake = error.found(@remakes.get((number, sequence)))
   returned = @pair(number, sequence - 1) else panic("a remake replaces a pair of its job")
@@ -17,6 +44,24 @@ pub fn State.inspect(
   inspected = remake.inspected(returned, Inspection { inspected_at: now, measured }, has_allowance)
   @remakes.put((number, sequence), inspected)
   inspected
+}
+
+// Whether there's such a remake, and it's open and has had fewer than five inspections. The routes
+// never save one without its shop or the lab's terms.
+spec fn State.may_inspect(self, number: Int, sequence: Int) -> Bool {
+  @remakes.row((number, sequence)) is some(remake)
+    and remake.review is some(opened)
+    and opened.inspections.size < 5
+    and @shops.row(remake.shop) is not none
+    and @terms is not none
+}
+
+// Whether this is what `earlier` becomes when an inspection at `now` leads to `finding`.
+spec fn Remake.follows(self, earlier: Remake, now: Moment, finding: Decision) -> Bool {
+  is_too_dear = earlier.review?.max_price is some(most) and finding.price > most
+  @decision == (if is_too_dear { earlier.decision } else { finding })
+    and @review?.proposed == (if is_too_dear { some(finding) } else { none })
+    and if @decision.outcome == :allowance { @used_at() == (earlier.used_at() else now) }
 }
 
 fn Remake.inspected(self, returned: Pair, inspection: Inspection, has_allowance: Bool) -> Remake {
@@ -50,6 +95,26 @@ pub fn State.accept(
   sequence: Sequence,
   max_price: MaxPrice,
 ) -> Remake {
+  claim succeeds
+    == ((old @remakes).row((number, sequence)) is some(earlier)
+      and (old self).shows_job(viewer, number)
+      and earlier.shop == viewer.id
+      and earlier.review?.proposed is some(proposed)
+      and proposed.price <= max_price)
+
+  claim if (old self).accepted(viewer, number, sequence, max_price) fails expected {
+    fails failure and identical(failure, expected)
+  }
+
+  claim if fails { identical(self, old self) }
+  claim if succeeds {
+    @remakes.row((number, sequence)) == result
+      and @remakes.differs_only_at(old @remakes, (number, sequence))
+      and result.decision == (old @remakes).row((number, sequence))?.review?.proposed
+      and result.review?.max_price == max_price
+      and result.status() != :held
+  }
+
   accepted = @accepted(viewer, number, sequence, max_price)
   @remakes.put((number, sequence), accepted)
   accepted
@@ -79,4 +144,50 @@ fn State.accepted(
   }
 
   fail error.conflict("That remake isn't held.", code: "not_held")
+}
+
+// ## What's true of every saved remake
+// An inspection that agrees keeps the decision, and an acceptance takes the proposal as it stands.
+// So the rules on who pays hold afterwards only because those were right before. `State.rules`
+// proves that every change keeps them so.
+
+spec fn State.is_valid(self) -> Bool {
+  every key: (Int, Int) {
+    if @remakes.row(key) is some(remake) and remake.review is some(opened) {
+      key.1 > 0
+        and @pair(key.0, key.1 - 1) is some(returned)
+        and remake.is_settled(opened, returned)
+    }
+  }
+}
+
+spec fn Remake.is_settled(self, opened: Review, returned: Pair) -> Bool {
+  whole = opened.prices.price_of(@pair.specification.product)
+  difference = max(whole - opened.prices.price_of(returned.specification.product), 0)
+  is_good = returned.accepts(@latest_measured())
+  is_agreed = if opened.max_price is some(most) { @decision.price <= most }
+  is_right = if @decision.reason == :lab_error {
+    @decision.price == difference
+      and @decision.outcome == (if difference > 0 { :price } else { :free })
+  } else if @decision.outcome == :allowance {
+    @decision.price == 0 and difference == 0
+  } else {
+    @decision.price == whole and @decision.outcome == :price
+  }
+
+  is_agreed and is_right and match opened.proposed {
+    none => is_good == (@decision.reason != :lab_error)
+    some(proposed) => is_good
+      and @decision.reason == :lab_error
+      and proposed.reason != :lab_error
+      and proposed.outcome == :price
+      and proposed.price == whole
+  }
+}
+
+// That's so of a new server's data, and of data from before there were inspections.
+pub proof fn first_state_is_valid(earlier: State) {
+  require every key: (Int, Int) { earlier.remakes.row(key)?.review is none }
+
+  claim State {}.is_valid() and earlier.is_valid()
 }

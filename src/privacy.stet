@@ -1,5 +1,6 @@
 // Proves that a refusal tells a shop nothing about another. Nothing calls this code. Add a claim
-// here for each new method that takes a Viewer. `add_remake` claims to refuse as `quote` does.
+// here for each new method that takes a Viewer. `add_remake` claims to refuse as `quote` does, and
+// `accept` as `accepted` does. `inspect` and `remakes_in` refuse a shop before they read anything.
 part of state
 
 // How a call was refused, or none if it wasn't.
@@ -46,6 +47,7 @@ pub proof fn shop_refusals_keep_secrets(
   viewer: Viewer,
   shop: Str,
   wanted: Wanted,
+  status: Status?,
   today: Date,
 ) {
   require differ_only_in_others(a, b, viewer)
@@ -55,8 +57,8 @@ pub proof fn shop_refusals_keep_secrets(
     refusal(() => b.jobs_of_shop(viewer, shop, wanted)),
   )
   claim identical(
-    refusal(() => a.remakes_of_shop(viewer, shop, wanted)),
-    refusal(() => b.remakes_of_shop(viewer, shop, wanted)),
+    refusal(() => a.remakes_of_shop(viewer, shop, wanted, status)),
+    refusal(() => b.remakes_of_shop(viewer, shop, wanted, status)),
   )
   claim identical(
     refusal(() => a.balance(viewer, shop, today)),
@@ -86,4 +88,20 @@ pub proof fn quote_refusals_keep_secrets(
       and refusal(() => b.quote(viewer, number, replaces, submission, now)) returns other {
     identical(one, other) or is_down_to_allowance
   }
+}
+
+pub proof fn acceptance_refusals_keep_secrets(
+  a: State,
+  b: State,
+  viewer: Viewer,
+  number: JobNumber,
+  sequence: Sequence,
+  max_price: MaxPrice,
+) {
+  require differ_only_in_others(a, b, viewer)
+
+  claim identical(
+    refusal(() => a.accepted(viewer, number, sequence, max_price)),
+    refusal(() => b.accepted(viewer, number, sequence, max_price)),
+  )
 }

@@ -247,20 +247,22 @@ pub State is saved_state.Stored {
           ).is_empty())
     })
 
-    kept_only_good_pairs = tx.keeps_rule("a lab error never uses allowance", only_good_pairs)
-    proved require kept_only_good_pairs
+    tx.guard_rule("a lab error never uses allowance", only_good_pairs)
 
     // A use that a remake already had, from the same date, takes no more.
-    is_within_share = remakes.all_changes(before.remakes, (_, old_remake, new) => {
-      remake = new else return true
-      used_at = remake.used_at() else return true
+    takes_none = remakes.all_changes(before.remakes, (_, old_remake, new) => {
+      used_at = new?.used_at() else return true
       old_remake?.used_at() == used_at
-        or (is_alone and used_at == tx.now and before.has_room(remake.shop, time.date(used_at)))
     })
 
-    kept_within_share =
-      tx.keeps_rule("a shop uses no more allowance than it has earned", is_within_share)
-    proved require kept_within_share
+    has_room = remakes.all_changes(before.remakes, (_, _, new) => {
+      new is some(remake)
+        and remake.used_at() == tx.now
+        and before.has_room(remake.shop, time.date(tx.now))
+    })
+
+    is_within_share = takes_none or (is_alone and has_room)
+    tx.guard_rule("a shop uses no more allowance than it has earned", is_within_share)
 
     // Otherwise a route could get around the allowance by calling a remake free, or by pricing it
     // at 0. A held remake isn't made, so there it's the proposal that has to pay.
@@ -278,8 +280,7 @@ pub State is saved_state.Stored {
           ).is_empty())
     })
 
-    kept_paid_for = tx.keeps_rule("a good pair uses allowance or costs the full price", is_paid_for)
-    proved require kept_paid_for
+    tx.guard_rule("a good pair uses allowance or costs the full price", is_paid_for)
 
     // This goes by the measurements, whatever reason the decision gives.
     is_just_difference = remakes.all_changes(before.remakes, ((number, sequence), _, new) => {
@@ -294,18 +295,14 @@ pub State is saved_state.Stored {
       remake.decision.price == max(extra, 0)
     })
 
-    kept_just_difference =
-      tx.keeps_rule("a lab error costs just the difference to a dearer product", is_just_difference)
-    proved require kept_just_difference
+    tx.guard_rule("a lab error costs just the difference to a dearer product", is_just_difference)
 
     is_paid_once = remakes.all_changes(before.remakes, (_, _, new) => {
       remake = new else return true
       remake.decision.outcome == :price or remake.decision.price == 0
     })
 
-    kept_paid_once =
-      tx.keeps_rule("a remake that's free or uses allowance costs nothing", is_paid_once)
-    proved require kept_paid_once
+    tx.guard_rule("a remake that's free or uses allowance costs nothing", is_paid_once)
 
     is_agreed = remakes.all_changes(before.remakes, (_, _, new) => {
       remake = new else return true
@@ -313,8 +310,7 @@ pub State is saved_state.Stored {
       remake.decision.price <= most
     })
 
-    kept_agreed = tx.keeps_rule("a remake costs no more than its max_price", is_agreed)
-    proved require kept_agreed
+    tx.guard_rule("a remake costs no more than its max_price", is_agreed)
 
     // An order in the future would count for longer than it should.
     is_dated = jobs.all_changes(before.jobs, (_, _, new) => {
@@ -336,6 +332,17 @@ pub State is saved_state.Stored {
       remakes.all_new_values(before.remakes, made => made.pair.tolerances, new => new == in_force)
     kept_tolerances = tx.keeps_rule("a remake has the tolerances in force", has_tolerances)
     proved require kept_tolerances
+
+    // The rules on who pays are proved too, given that the saved remakes were right.
+    if not tx.skips_proof {
+      proved require if before.is_valid() { after.is_valid() }
+      proved require if before.is_valid() { only_good_pairs }
+      proved require if before.is_valid() { is_within_share }
+      proved require if before.is_valid() { is_paid_for }
+      proved require if before.is_valid() { is_just_difference }
+      proved require if before.is_valid() { is_paid_once }
+      proved require if before.is_valid() { is_agreed }
+    }
   }
 }
 
@@ -631,7 +638,7 @@ fn State.is_on_hold(self, number: Int) -> Bool {
   // The rules and the code both call this.
   claim result == @has_held_remake(number)
 
-  @remakes.all().under(number).values().any(remake => remake.status() == :held)
+  @remakes.all().under(number).keys().any(key => @remakes.get(key)?.status() == :held)
 }
 
 spec fn State.has_held_remake(self, number: Int) -> Bool {
@@ -732,6 +739,7 @@ pub fn State.add_remake(
       and result.review is some(opened)
       and opened.max_price == submission.max_price
       and @remakes.row((number, replaces + 1)) == result
+      and @remakes.differs_only_at(old @remakes, (number, replaces + 1))
   }
 
   // A shop is never charged more than it said it would pay, and a refusal changes nothing.

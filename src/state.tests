@@ -829,8 +829,13 @@ fn Model.expect_to_match(self, state: State) {
 }
 
 test "inspections and acceptances match a plain model, and break no rule" (steps: ReviewSteps) {
+  // Drawn steps seldom get as far as accepting a held remake, so this starts with one that's held.
+  holding: List<ReviewStep> = [
+    :submit(:ann, false, each(false, true), :difference),
+    :inspect(0, true),
+  ]
   var state = model_state(model_policy), model = Model {}
-  for step in steps {
+  for step in holding + steps {
     model.step(edit state, step)
     model.expect_to_match(state)
   }

@@ -15,7 +15,8 @@ data Session is Json { id: Text, token: Text }
 data Shop is Json { id: Text }
 data Job is Json { number: Int }
 data Decision is Json { outcome: Text, price: Money }
-data Remake is Json { decision: Decision }
+data Inspection is Json { inspected_at: Moment }
+data Remake is Json { decision: Decision, inspections: List<Inspection> }
 data Remakes is Json { items: List<Remake> }
 data Balance is Json { orders: Int, used: Int, remaining: Int }
 
@@ -29,6 +30,9 @@ const dearest_terms = `{"allowance":{"percent":100,"days":3660},"prices":{"singl
 
 const strongest_lens =
   `{"sphere":50,"cylinder":50,"axis":180,"addition":50,"pupil_distance":100,"height":100}`
+
+const weakest_lens =
+  `{"sphere":-50,"cylinder":-1,"axis":0,"addition":0,"pupil_distance":0,"height":0}`
 
 const dearest_product = `{"design":"progressive","material":"high_index","anti_reflective":true,"photochromic":true,"polarized":true}`
 
@@ -88,6 +92,34 @@ fn check_many_orders(lab: web.Client, shop_id: Str) {
   }
 }
 
+// This fills the largest page with remakes that have had all five inspections. The last agrees with
+// the shop, so each ends as it began.
+const inspected_jobs = 10
+
+fn inspect_many(lab: web.Client) {
+  for number in (last_job - inspected_jobs + 1)..=last_job {
+    for sequence in 1..=max_remakes {
+      for lens in [weakest_lens, weakest_lens, strongest_lens, weakest_lens, strongest_lens] {
+        measured = json.parse(lens).root().tree()
+        body = json
+          .object()
+          .object("measured", json.object().put("right", measured).put("left", measured))
+          .finish()
+        remake = lab.post_json<Remake>("/jobs/{number}/remakes/{sequence}/inspection", body)
+        expected = if lens == weakest_lens {
+          Decision { outcome: "free", price: 0 }
+        } else if sequence == 1 {
+          Decision { outcome: "allowance", price: 0 }
+        } else {
+          Decision { outcome: "price", price: 5_000_000 }
+        }
+
+        if remake.decision != expected { panic("an inspected remake has the wrong price") }
+      }
+    }
+  }
+}
+
 fn main() {
   var server = start()
   lab = log_in(lab_login)
@@ -122,6 +154,8 @@ fn main() {
     }
   }
 
+  inspect_many(lab)
+
   busy_id = lab.post_json<Shop>("/shops", json.encode(busy_login)).id
   record_many_orders(lab, busy_id, json.parse(specification.finish()).root().tree())
   check_many_orders(lab, busy_id)
@@ -137,6 +171,11 @@ fn main() {
   check_many_orders(lab, busy_id)
   page = shop.get_json<Remakes>("/shops/{shop_id}/remakes?limit=200")
   if page.items.size != 200 { panic("remakes are lost") }
+
+  inspected = lab.get_json<Remakes>("/remakes?status=inspected&limit=200")
+  if inspected.items.count(remake => remake.inspections.size == 5) != 200 {
+    panic("inspections are lost")
+  }
 
   // On Windows, :term is a kill.
   stopped = exec.stop(server, :term, 10s)

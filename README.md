@@ -1,6 +1,6 @@
 # Lens Remake Allowance
 
-An HTTP service for an eyeglass lens laboratory. The lab records each shop's orders. When a pair comes back, the shop sends its measurements and the new specification, and the service decides who pays. Jobs are known only by number, and nothing about a patient is accepted.
+An HTTP service for an eyeglass lens laboratory. The lab records each shop's orders. When a pair comes back, the shop sends its measurements and the new specification, and the service decides who pays. The lab may then measure the pair itself, and its figures settle it. Jobs are known only by number, and nothing about a patient is accepted.
 
 | The returned pair | The new product | `reason` | `outcome` |
 |-|-|-|-|
@@ -47,6 +47,26 @@ The first is two degrees from 179, which is within tolerance, and one order has 
 
     {"reason":"lab_error","outcome":"free","price":0.00,"faults":[{"eye":"right","property":"axis"}],"changes":[]}
 
+When that pair arrives, the lab finds that it measures 1 degree after all:
+
+    curl $api/jobs/1001/remakes/1/inspection -H "$lab" --json '{"measured": '"$(pair 1)"'}'
+
+The remake is now `inspected`. Its `first_decision` is the one above, and its `decision` is:
+
+    {"reason":"no_fault_found","outcome":"price","price":60.00,"faults":[],"changes":[]}
+
+## Inspections
+
+The pair is judged by its own tolerances, and at the prices in force when the remake was submitted. The lab may inspect a remake five times, and the latest counts.
+
+| Its `decision` says | The lab finds | Then |
+|-|-|-|
+| the same as the lab | either | only `faults` changes |
+| good | a lab error | it's free, or costs the difference to a dearer product, and any allowance that it used comes back |
+| lab error | good | an upgrade costs the new pair's price. Anything else uses allowance if any is left now, counted from that day, or else costs the new pair's price |
+
+If the new price is above the remake's `max_price`, the remake is `held`, and the lab shouldn't make it. Its `decision` stays, and `proposed` has the new one, until the shop accepts that or the lab inspects again. Meanwhile, a quote or a remake of that job gets 409 `on_hold`. A remake without a `max_price` is never held.
+
 ## Routes
 
 | Route | Who | What |
@@ -61,14 +81,18 @@ The first is two degrees from 179, which is within tolerance, and one order has 
 | `DELETE /jobs/:number` | lab | removes a job that has no remake |
 | `POST /jobs/:number/remakes` | the job's shop | takes `measured`, `specification`, `replaces` and `max_price`, and answers with the remake and its `decision` |
 | `POST /jobs/:number/quote` | the job's shop | takes the same, answers with the decision, and saves nothing |
+| `POST /jobs/:number/remakes/:sequence/inspection` | lab | takes `measured`, of the pair that this remake replaced, and answers with the remake. A sixth gets 409 `too_many_inspections` |
+| `POST /jobs/:number/remakes/:sequence/accept` | the job's shop | takes a new `max_price`, and makes a held remake's proposal its decision. It may get 409 `not_held` or `price_too_high` |
+| `GET /remakes?status=` | lab | every shop's remakes of that status, oldest submitted first |
 | `GET /jobs/:number`, `…/remakes` | its shop, lab | a job, or its remakes |
-| `GET /shops/:shop/jobs`, `…/remakes` | that shop, lab | newest first; jobs go by `ordered_on`, and within a day by highest number |
+| `GET /shops/:shop/jobs`, `…/remakes` | that shop, lab | newest first; jobs go by `ordered_on`, and within a day by highest number. Remakes take an optional `status` |
 | `GET /shops/:shop/allowance` | that shop, lab | recent `orders`, and remakes `earned`, `used` and `remaining` |
 | `GET /healthz` | anyone | whether the server is up |
 
 - `replaces` says which pair came back: 0, the default, for the original, or else a remake's `sequence`. The measurements are compared with that pair's specification, and a pair can come back only once.
+- A remake shows its `shop`, its `first_decision`, its `inspections`, oldest first, and its `status`, which is `uninspected`, `inspected`, `held` or `closed`. Its `measured` is always the shop's.
 - A job can be remade 20 times, and a quote or a remake then gets 409 `too_many_remakes`. A job that already has more keeps them all, and they're still listed and counted. There's no daily limit.
-- `max_price` is optional, and is the most that the shop will pay, so 0 means only if it costs nothing. A higher price gets 409 `price_too_high`, with that price in the message, and nothing is saved. Every other refusal comes first.
+- `max_price` is optional, and is the most that the shop will pay, so 0 means only if it costs nothing. A higher price gets 409 `price_too_high`, with that price in the message, and nothing is saved. Every other refusal comes first, and `on_hold` is the last of those.
 - To correct a job that has no remake, read it with `GET /jobs/:number`, remove it, and send what you read, with the correction, to `POST /jobs`. Leave in its `ordered_on` and `tolerances`, or it gets today's. A job's tolerances apply to its original pair alone, and a remake always gets those in force.
 - Powers are in diopters, to two places, and a cylinder may be in plus or minus form. Centering is in millimeters, to one place.
 - A product has a `design` and a `material`, and may set `anti_reflective`, `photochromic` or `polarized`. A pair costs the sum of their prices.
@@ -78,6 +102,8 @@ The first is two degrees from 179, which is within tolerance, and one order has 
 
 ## Limits
 
+- Remakes from before there were inspections didn't keep their prices or `max_price`. They're `closed`: they still count as they did, and an inspection gets 409 `closed`. A build from that time won't start once this one has saved a remake.
+- Until the lab inspects a pair, the shop's measurements stand.
 - The machine's clock is trusted. A use of the allowance that's made while it's slow gets that earlier date, so it stops counting early, and the same orders can earn another.
 - Only power, angle and centering make a lab error. A pair in the wrong material, or with a treatment missing, is paid for as a good one.
 
@@ -88,33 +114,39 @@ The first is two degrees from 179, which is within tolerance, and one order has 
 - A decision's `faults` and `changes` name each eye and property that's outside tolerance once, and name no other.
 - Each decision follows the table above, and never costs more than a new pair.
 - A pair costs exactly the sum of its design, its material and its treatments, and leaving a treatment off never costs more.
-- The orders that are picked out to be counted are just the shop's own jobs that are less than `days` days old, and the uses are just its own remakes of that age that used allowance. That each of them is then counted, and counted once, is only tested.
+- The orders that are picked out to be counted are just the shop's own jobs that are less than `days` days old, and the uses are just its own remakes that now use allowance, and took it within that time. That each of them is then counted, and counted once, is only tested.
 - Once the lab has terms, a change to them sets each one that was sent, and leaves the others as they were.
 - The tolerances that are chosen for a new job are those that were sent, or else those in force.
-- A quote or a remake is accepted just when it's for the latest pair of the shop's own job, the lab has set its terms, the job has fewer than 20 remakes, and the price isn't above a `max_price` that was sent. What's saved is what a quote would have said.
+- A quote or a remake is accepted just when it's for the latest pair of the shop's own job, the lab has set its terms, the job has fewer than 20 remakes and none that's held, and the price isn't above a `max_price` that was sent. What's saved is what a quote would have said.
 - A remake never costs more than its `max_price`, and one that's refused changes nothing.
-- A job, a list of jobs or remakes, or an allowance is given only to its own shop and the lab. Each row in a list is a stored row of the shop or the job that was asked for. For a shop's two lists, that supposes that the store can list its index.
-- Whether a shop is refused any of those, a quote or a remake, and what the refusal says, doesn't depend on other shops or on their jobs and remakes. For `price_too_high`, that supposes that they don't change the count of its own orders and uses, which is only tested.
+- The lab, and nobody else, can inspect any remake that isn't closed and has had fewer than five inspections. The result follows the table of inspections, and the remake is held just when that would cost more than its `max_price`.
+- A held remake's shop, and nobody else, can accept it, just when the new `max_price` covers the proposal. That proposal becomes the decision. A refused inspection or acceptance changes nothing.
+- A job, a list of jobs or remakes, or an allowance is given only to its own shop and the lab. Each row in a list is a stored row of the shop or the job that was asked for, and a shop's list has only the status that was asked for. For a shop's lists, that supposes that the store can list its index. Only the lab is given the list of every shop's remakes.
+- Whether a shop is refused any of those, a quote, a remake or an acceptance, and what the refusal says, doesn't depend on other shops or on their jobs and remakes. For a quote's or a remake's `price_too_high`, that supposes that they don't change the count of its own orders and uses, which is only tested.
 
 Those are about the functions that the routes call. That a route passes on what was asked, and sends back what it was given, is only tested.
 
 **Proved for every route, and checked again on every write:**
+
+A pair's measurements here are the lab's latest, or until it has any, the shop's. The first six rules rest on the saved remakes' decisions being right. It's proved that they are in new data, and in data from before inspections, and that every change keeps them so.
 - A pair that measures outside tolerance never uses allowance.
-- A remake uses allowance only if that keeps the shop within its share, going by the counts above.
-- A pair that measures outside tolerance costs just the difference to a dearer product, at today's prices, and otherwise nothing.
+- A remake takes allowance, when it's submitted or inspected, only if that keeps the shop within its share, going by the counts above.
+- A pair that measures outside tolerance costs just the difference to a dearer product, at the prices in force when its remake was submitted, and otherwise nothing.
 - A remake that's free or uses allowance costs 0.
-- A good pair is remade only out of the allowance, or for the full price of the new pair.
+- A good pair is remade only out of the allowance, or for the full price of the new pair. For a held remake, that's true of its proposal.
+- A remake's decision never costs more than its `max_price`.
 - A remake leaves every job and the lab's terms as they were, so it doesn't change what any shop has earned.
-- A remake replaces one pair of one job, which is its shop's own. It's never changed, no pair is replaced twice, and its job can't be removed.
-- A job gets no remake after its 20th.
+- A remake replaces one pair of one job, which is its shop's own. No pair is replaced twice, and neither a remake nor its job can be removed.
+- Only the lab's inspection, or its shop's acceptance of the proposal, changes a remake. Neither changes another remake, or the shop's measurements, the specification, the first decision or an earlier inspection.
+- A job gets no remake after its 20th, or while one of its remakes is held.
 - A new remake has the tolerances that are in force. A job is entered only once the lab has terms, and isn't dated in the future.
 - Only an account with the lab's role changes terms, shops and jobs.
 
 **Only tested:**
 - The store's count of a shop's recent orders and uses. It's compared with a plain count, and tried on thousands of orders in the built server.
-- That a list misses no row and is in order, and that its cursor gives nothing away.
+- That a list misses no row and is in order, and that its cursor gives nothing away. That the lab's list has only the status that was asked for.
 - That the whole of each reply, on every route, is the same whether or not another shop has an order or a remake. Timing isn't tested.
 - That a shop's account doesn't have the lab's role, and that only the lab lists shops and resets their passwords.
 - Passwords and JSON, and that races, crashes and retries don't lose or repeat a decision.
 
-The proofs trust the library's store and sign-in, the machine's clock, and the measurements that a shop sends.
+The proofs trust the library's store and sign-in, the machine's clock, and the measurements that are sent.

@@ -1,5 +1,8 @@
 # Notes
 
+## Open questions
+- **Should a shop pay for a lab error that it reports after the deadline?** The deadline's ticket says that a late remake pays the whole price of the new pair, and doesn't mention lab errors. Rule 11 says that a lab error never costs more than the difference to a dearer product. The rule stands, so a late lab error is marked `late`, but is still free or costs just that difference. To charge for it, rule 11 has to change.
+
 ## Rules that must always hold
 1. A lens made outside tolerance never costs the shop any allowance. That goes by the lab's latest inspection, or until there's one, by the shop's measurements.
 2. Angles wrap around, so 179 degrees and 1 degree are two degrees apart.
@@ -14,13 +17,16 @@
 11. A remake never costs both allowance and money, and a lab error never costs more than the difference to a dearer product.
 12. Only an inspection, or its shop's acceptance, changes a remake. Neither changes another remake, or alters the shop's measurements, the specification, the first decision or an earlier inspection.
 13. A job gets no remake while one of its remakes is held.
+14. A late remake never uses allowance, even by an inspection.
+15. A remake that was submitted in time costs what it would with no deadline, however long afterwards it's inspected.
+16. Whether a remake is late is settled when it's submitted, and never changes.
 
 ## Other rules
 - The lab records each original job, since orders earn allowance. A shop names the job by its number.
 - A shop's measurements stand until the lab inspects the pair. A shop can't dispute an inspection.
 - Any of a job's remakes can be inspected, however old it is, and even once its own pair has come back. Holding it doesn't hold the remakes that came after it.
 - An inspection that holds a remake, or changes nothing, still counts as one of its five.
-- Allowance that comes back, or is earned later, doesn't go to a remake that already has a price. A held remake gets it only if the lab inspects it again, and not by being accepted.
+- Allowance that comes back, or is earned later, doesn't go to a remake that already has a price. A held remake gets it only if it was in time and the lab inspects it again, and not by being accepted.
 - Accepting a closed remake gets 409 `not_held`.
 - The lab's list of remakes is in the order that they were submitted, whatever the clock did. Closed ones go by `submitted_at`.
 - A pair is a lab error if either lens is outside tolerance in any way, and both lenses are then remade.
@@ -37,9 +43,11 @@
 - Days are in UTC, and today is one of the days that count. A use counts for that many days from its own date, even once the orders that earned it have dropped out.
 - If the clock is set back, orders and uses that are then in the future still count.
 - A change to the allowance's percent or days applies at once, to past orders too. It doesn't itself change a decision that has been made.
-- A quote reserves nothing, so the allowance or the prices may have changed by the time that the remake is submitted.
+- A quote reserves nothing, so the allowance or the prices may have changed, or the deadline passed, by the time that the remake is submitted.
 - A null `max_price`, or a null in `PUT /terms`, gets 400. A job's null `ordered_on` or `tolerances` is taken as left out, and so is an empty `status` on a shop's list.
 - A job number is unique across the lab, and has up to 15 digits. A job can't be dated in the future, or edited: the lab removes it and enters it again.
-- A job is never too old to remake.
+- A job is never too old to remake. But a remake is late if it's submitted more than `deadline` days after its job's `ordered_on`, and a good pair then costs the whole price of the new one.
+- A change to the deadline applies at once, even partway through a day, and to jobs that are already entered.
+- A late lab error that the lab finds good costs the whole price, or is held if that's above its `max_price`.
 - A remake can't be withdrawn.
 - A single vision lens can't be ordered with an addition.

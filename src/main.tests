@@ -207,6 +207,7 @@ test "the first terms need prices, and take the defaults for the rest" with scen
     expect reply.status() == 200
     expect reply.json_at("tolerances") == json.encode(tolerances.usual)
     expect reply.json_at("allowance") == `{"percent":10,"days":90}`
+    expect reply.int_at("deadline") == 0
   })
 }
 
@@ -222,6 +223,37 @@ test "a term that's given has to be whole" with scenarios {
     }
 
     expect lab.get("/terms").body == json.encode(Terms { prices })
+  })
+}
+
+fn set_deadline(lab: TestClient, days: Int) {
+  expect lab.put("/terms", json.object().put("deadline", days).finish()).int_at("deadline") == days
+}
+
+test "the deadline is set alone, and stays when it's left out" with scenarios {
+  with_ten_jobs((lab, ann) => {
+    first = Terms { prices, tolerances: axis_limit(1), allowance: Policy { percent: 50, days: 30 } }
+    set_terms(lab, first)
+    expected = json.encode(Terms { ..first, deadline: 30 })
+    expect lab.put("/terms", `{"deadline": 30}`).body == expected
+    expect lab.put("/terms", json.object().put("prices", prices).finish()).body == expected
+    expect ann.client.put("/terms", `{"deadline": 0}`).status() == 403
+
+    kill()
+    start([])
+    expect ann.client.get("/terms").body == expected
+  })
+}
+
+test "a deadline is a whole number of days, from 0 to 3,660" with scenarios {
+  with_ten_jobs((lab, _) => {
+    for days in [0, 3_660] { set_deadline(lab, days) }
+    for days in ["-1", "3661", "1.5", "null", `"30"`, "true"] {
+      body = `{"allowance":{"percent":50,"days":30},"deadline":` + days + "}"
+      expect lab.put("/terms", body).status() == 400
+    }
+
+    expect lab.get("/terms").body == json.encode(Terms { prices, deadline: 3_660 })
   })
 }
 
@@ -249,6 +281,7 @@ test "each term in force is the last one that the lab sent" (first: Terms, later
       prices: later.filter_map(sent => sent.prices).last() else first.prices,
       tolerances: later.filter_map(sent => sent.tolerances).last() else first.tolerances,
       allowance: later.filter_map(sent => sent.allowance).last() else first.allowance,
+      deadline: later.filter_map(sent => sent.deadline).last() else first.deadline,
     }
 
     expect statuses.all(status => status == 200)

@@ -10,6 +10,7 @@ import server/saved_state { Tx }
 import server/store
 import ./access { Viewer, lab_role }
 import ./allowance { Balance, Policy }
+import ./deadline { Deadline }
 import ./decision { Decision, MaxPrice, Pair, Submission }
 import ./optics { Lenses }
 import ./paging { Wanted }
@@ -22,10 +23,17 @@ pub data Terms is Json {
   prices: PriceList,
   tolerances: Tolerances = tolerances.usual,
   allowance: Policy = allowance.usual,
+  deadline: Deadline = 0,
 }
 
 // The terms that the lab sends. Each is whole or left out, and never null.
-pub data TermsChange { prices: PriceList?, tolerances: Tolerances?, allowance: Policy? }
+pub data TermsChange {
+  prices: PriceList?,
+  tolerances: Tolerances?,
+  allowance: Policy?,
+  deadline: Deadline?,
+}
+
 pub TermsChange is Json { null_is_none = false }
 
 pub data Shop { name: Text }
@@ -383,12 +391,14 @@ pub fn State.change_terms(edit self, sent: TermsChange) {
     @terms?.prices == (sent.prices else earlier.prices)
       and @terms?.tolerances == (sent.tolerances else earlier.tolerances)
       and @terms?.allowance == (sent.allowance else earlier.allowance)
+      and @terms?.deadline == (sent.deadline else earlier.deadline)
   }
 
   var terms = @terms else Terms { prices: error.check_field("prices", sent.prices, "is needed") }
   if sent.prices is some(prices) { terms.prices = prices }
   if sent.tolerances is some(limits) { terms.tolerances = limits }
   if sent.allowance is some(policy) { terms.allowance = policy }
+  if sent.deadline is some(days) { terms.deadline = days }
   @terms = terms
 }
 

@@ -742,6 +742,7 @@ fn Model.step(edit self, edit state: State, step: ReviewStep) {
         prices: PriceList { ..prices, single_vision: if @is_dearer { 45 } else { 40 } },
         tolerances: none,
         allowance: none,
+        deadline: none,
       })
     }
     :submit(shop, is_good, is_upgrade, offer) => {

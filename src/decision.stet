@@ -24,6 +24,7 @@ pub data Decision is Json {
   price: Money,              // what the shop owes
   faults: List<Deviation>,   // how the returned pair differs from its order
   changes: List<Deviation>,  // how the new specification does
+  late: Bool = false,        // whether the remake was submitted after its job's deadline
 }
 
 pub fn decide(
@@ -31,6 +32,7 @@ pub fn decide(
   submission: Submission,
   prices: PriceList,
   has_allowance: Bool,
+  is_late: Bool,
 ) -> Decision {
   spec is_good = returned.accepts(submission.measured)
   spec old_price = prices.price_of(returned.specification.product)
@@ -48,10 +50,13 @@ pub fn decide(
     }
 
   claim (result.outcome == :free) == (not is_good and new_price <= old_price)
-  claim (result.outcome == :allowance) == (is_good and new_price <= old_price and has_allowance)
+  claim (result.outcome == :allowance)
+    == (is_good and new_price <= old_price and has_allowance and not is_late)
   claim if result.outcome == :price {
     result.price == if is_good { new_price } else { new_price - old_price }
   }
+
+  claim result.late == is_late
 
   // The lab acts on the eye and the property that each of these names.
   claim returned.is_report(result.faults, submission.measured)
@@ -75,7 +80,7 @@ pub fn decide(
   is_upgrade = extra > 0
 
   reason = reason_for(not faults.is_empty(), is_upgrade, not changes.is_empty())
-  outcome = outcome_for(reason, is_upgrade, has_allowance)
+  outcome = outcome_for(reason, is_upgrade, has_allowance and not is_late)
   price: Money = if outcome != :price {
     0
   } else if reason == :lab_error {
@@ -84,11 +89,12 @@ pub fn decide(
     full_price
   }
 
-  Decision { reason, outcome, price, faults, changes }
+  Decision { reason, outcome, price, faults, changes, late: is_late }
 }
 
 // The decision once the lab has measured the returned pair itself. `inspected` has the lab's
 // measurements, `prices` are those that `present` was made at, and `has_allowance` is as of now.
+// The remake is late just if it was when it was submitted.
 pub fn revise(
   present: Decision,
   returned: Pair,
@@ -103,6 +109,7 @@ pub fn revise(
 
   claim returned.is_report(result.faults, inspected.measured)
   claim (result.reason != :lab_error) == is_good
+  claim result.late == present.late
   claim if was_good == is_good { result == (Decision { ..present, faults: result.faults }) }
   claim if was_good and not is_good {
     result.outcome == (if new_price > old_price { :price } else { :free })
@@ -110,14 +117,14 @@ pub fn revise(
   }
 
   claim if is_good and not was_good {
-    if new_price <= old_price and has_allowance {
+    if new_price <= old_price and has_allowance and not present.late {
       result.outcome == :allowance and result.price == 0
     } else {
       result.outcome == :price and result.price == new_price
     }
   }
 
-  found = decide(returned, inspected, prices, has_allowance)
+  found = decide(returned, inspected, prices, has_allowance, present.late)
   if (found.reason == :lab_error) != (present.reason == :lab_error) { return found }
   Decision { ..present, faults: found.faults }
 }
@@ -129,7 +136,8 @@ table reason_for(is_faulty: Bool, is_upgrade: Bool, is_changed: Bool) -> Reason 
   false | false | false => :no_fault_found
 }
 
-table outcome_for(reason: Reason, is_upgrade: Bool, has_allowance: Bool) -> Outcome {
+// A lab error never needed allowance, so it costs the same when it's late (NOTES.md, rule 11).
+table outcome_for(reason: Reason, is_upgrade: Bool, may_use_allowance: Bool) -> Outcome {
   _          | true  | _     => :price
   :lab_error | false | _     => :free
   _          | false | true  => :allowance

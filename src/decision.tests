@@ -15,7 +15,7 @@ fn verdict(
     specification: Specification { lenses: wanted, product: new_product },
   }
 
-  decision = decide(returned, submission, prices, has_allowance)
+  decision = decide(returned, submission, prices, has_allowance, is_late: false)
   (decision.reason, decision.outcome, decision.price)
 }
 
@@ -55,7 +55,7 @@ test "a cheaper product, or another at the same price, is no upgrade and earns n
     specification: Specification { lenses, product: coated },
   }
 
-  expect decide(returned, submission, flat, true).outcome == :free
+  expect decide(returned, submission, flat, true, is_late: false).outcome == :free
 }
 
 test "measurements are compared with the old order, and not with the new one" {
@@ -64,7 +64,7 @@ test "measurements are compared with the old order, and not with the new one" {
     specification: Specification { lenses: stronger, product },
   }
 
-  decision = decide(returned, submission, prices, true)
+  decision = decide(returned, submission, prices, true, is_late: false)
   expect decision.faults == [Deviation { eye: :left, property: :axis }]
   expect decision.changes == [Deviation { eye: :right, property: :sphere }]
 }
@@ -84,7 +84,7 @@ fn revised(
     specification: Specification { lenses, product: new_product },
   }
 
-  first = decide(returned, submission, prices, had_allowance)
+  first = decide(returned, submission, prices, had_allowance, is_late: false)
   inspected = Submission { ..submission, measured: found }
   decision = revise(first, returned, inspected, prices, has_allowance)
   expect decision.faults == tolerances.usual.deviations(lenses, found)

@@ -1,6 +1,7 @@
 // These tests run the real server on a simulated network, disk and clock.
 import json
 import tasks
+import time
 import server/access_test { Customer }
 import server/request_search
 import server/scenarios {
@@ -852,7 +853,7 @@ test "a remake that would cost more than its max_price is held, and so is its jo
     expect standing(held) == "201 held lab_error free 0.00"
     expect held.json_at("decision") == held.json_at("first_decision")
     expect held.json_at("proposed")
-      == `{"reason":"no_fault_found","outcome":"price","price":60.00,"faults":[],"changes":[]}`
+      == `{"reason":"no_fault_found","outcome":"price","price":60.00,"faults":[],"changes":[],"late":false}`
 
     next = remake_body(lenses, lenses, replaces: 1)
     for (body, expected) in [
@@ -939,6 +940,138 @@ test "a proposal is accepted as it stands, and its max_price covers later inspec
 
     expect standing(inspect(lab, 2, bad)) == "201 inspected lab_error free 0.00"
     expect standing(inspect(lab, 2, lenses)) == "201 inspected no_fault_found price 60.00"
+  })
+}
+
+// ## The deadline
+
+const readme_prices = PriceList { ..prices, standard: 0 }
+
+// Runs a scene on 2027-03-01, in which the deadline is 30 days, and Ann's shop has jobs 1 to 20.
+fn with_deadline(scene: fn(TestClient, TestShop)) {
+  with_ten_jobs((lab, ann) => {
+    set_terms(lab, Terms { prices: readme_prices, deadline: 30 })
+    record_jobs(lab, ann, 11, 20)
+    scene(lab, ann)
+  })
+}
+
+fn days_ago(days: Int) -> Text { "{time.date(Clock.now() - day * days)}" }
+
+// The reason, outcome, price and lateness of a quote, or of a remake's decision.
+fn ruling(reply: Reply, at: Str = "decision.") -> Text {
+  (reason, outcome) = (reply.text_at("{at}reason"), reply.text_at("{at}outcome"))
+  "{reason} {outcome} {reply.json_at("{at}price")} late={reply.json_at("{at}late")}"
+}
+
+fn TestShop.quoted(self, number: Int, body: Str) -> Text { ruling(@quote(number, body), "") }
+
+test "a remake after the deadline pays for the new pair, and leaves the allowance" with scenarios {
+  with_deadline((lab, ann) => {
+    record_jobs(lab, ann, 21, 21, days_ago(30))
+    record_jobs(lab, ann, 22, 22, days_ago(31))
+    in_time = ann.submit(21, good_pair())
+    expect ruling(in_time) == "no_fault_found allowance 0.00 late=false"
+    expect ann.quoted(22, good_pair()) == "no_fault_found price 60.00 late=true"
+    late = ann.submit(22, good_pair())
+    expect ruling(late) == "no_fault_found price 60.00 late=true"
+
+    for is_restarted in [false, true] {
+      if is_restarted {
+        kill()
+        start([])
+      }
+
+      expect ann.balance() == Balance { orders: 22, earned: 2, used: 1, remaining: 1 }
+      expect ann.client.get("/shops/{ann.id}/remakes").json_at("items")
+        == "[{late.body},{in_time.body}]"
+    }
+  })
+}
+
+test "a late remake has the usual reason and changes, and the new pair's price" with scenarios {
+  with_deadline((lab, ann) => {
+    record_jobs(lab, ann, 21, 23, days_ago(31))
+    changed = ann.submit(21, new_prescription())
+    expect ruling(changed) == "changed_prescription price 60.00 late=true"
+    expect changed.json_at("decision.changes") == `[{"eye":"right","property":"sphere"}]`
+    expect ruling(ann.submit(22, remake_body(lenses, lenses, coated)))
+      == "upgrade price 90.50 late=true"
+
+    cheaper = Product { ..product, material: :standard }
+    expect ruling(ann.submit(23, remake_body(lenses, lenses, cheaper)))
+      == "no_fault_found price 40.00 late=true"
+    expect ann.balance().used == 0
+  })
+}
+
+test "a late lab error is still free, or costs just the difference" with scenarios {
+  with_deadline((lab, ann) => {
+    record_jobs(lab, ann, 21, 22, days_ago(31))
+    free = ann.submit(21, with_max_price(bad_pair(), "0"))
+    expect ruling(free) == "lab_error free 0.00 late=true"
+    expect free.json_at("decision.faults") == `[{"eye":"right","property":"axis"}]`
+    expect ruling(ann.submit(22, remake_body(bad, lenses, coated)))
+      == "lab_error price 30.50 late=true"
+    expect ann.balance().used == 0
+  })
+}
+
+test "a late remake keeps to its max_price, and stays late once the deadline is lifted"
+    with scenarios {
+  with_deadline((lab, ann) => {
+    record_jobs(lab, ann, 21, 21, days_ago(31))
+    expect refusal(ann.submit(21, with_max_price(good_pair(), "59.99"))) == "409 price_too_high"
+    expect ann.client.get("/jobs/21/remakes").int_at("items.size") == 0
+    expect ann.submit(21, with_max_price(good_pair(), "60.00")).status() == 201
+
+    set_deadline(lab, 0)
+    reply = inspect(lab, 21, lenses)
+    for at in ["decision.", "first_decision."] {
+      expect ruling(reply, at) == "no_fault_found price 60.00 late=true"
+    }
+
+    expect ann.balance().used == 0
+  })
+}
+
+test "the deadline in force applies to a job that was entered before it" with scenarios {
+  with_server(() => {
+    lab = log_in("lab")
+    ann = open_shop(lab, "ann")
+    only_prices = json.object().put("prices", readme_prices).finish()
+    expect lab.put("/terms", only_prices).int_at("deadline") == 0
+    record_jobs(lab, ann, 1, 20)
+    record_jobs(lab, ann, 21, 21, "2022-01-07")
+    expect ann.quoted(21, good_pair()) == "no_fault_found allowance 0.00 late=false"
+
+    set_deadline(lab, 30)
+    expect ann.quoted(21, good_pair()) == "no_fault_found price 60.00 late=true"
+    expect lab.put("/terms", only_prices).int_at("deadline") == 30
+    set_deadline(lab, 3_660)
+    expect ann.quoted(21, good_pair()) == "no_fault_found allowance 0.00 late=false"
+  })
+}
+
+test "the deadline ends at midnight in UTC, and a remake doesn't restart it" with scenarios {
+  with_deadline((_, ann) => {
+    day_31 = time.parse("2027-04-01T00:00:00Z") else panic("that's a time")
+    wait(day * 20)
+    expect ruling(TestShop { ..ann, client: log_in("ann") }.submit(1, good_pair()))
+      == "no_fault_found allowance 0.00 late=false"
+
+    wait(day_31 - 1m - Clock.now())
+    later = TestShop { ..ann, client: log_in("ann") }
+    again = remake_body(lenses, lenses, replaces: 1)
+
+    // A wait can end a fraction of a millisecond early, so these aim at the middle of each second.
+    wait(day_31 - 500ms - Clock.now())
+    expect later.quoted(1, again) == "no_fault_found allowance 0.00 late=false"
+    wait(day_31 + 500ms - Clock.now())
+    expect later.quoted(1, again) == "no_fault_found price 60.00 late=true"
+    made = later.submit(1, again)
+    expect ruling(made) == "no_fault_found price 60.00 late=true"
+    expect made.text_at("submitted_at").starts_with("2027-04-01T00:00:00")
   })
 }
 

@@ -669,6 +669,15 @@ spec fn State.may_return(self, shop: Str, number: Int, sequence: Int) -> Bool {
     and not @has_held_remake(number)
 }
 
+// Whether a remake of this job would be late today. The rules and the claims ask this, and not
+// `deadline.has_passed`, so that a slip there can't get past them.
+fn State.is_past_deadline(self, number: Int, today: Date) -> Bool {
+  @terms?.deadline is some(days)
+    and days != 0
+    and @jobs.get(number) is some(job)
+    and job.ordered_on.day_number() + days < today.day_number()
+}
+
 // Whether the shop sent a `max_price`, and the decision's price is above it.
 spec fn State.is_too_dear(
   self,
@@ -681,8 +690,13 @@ spec fn State.is_too_dear(
   submission.max_price is some(most)
     and @pair(number, replaces) is some(pair)
     and @terms is some(current)
-    and decision.decide(pair, submission, current.prices, @has_room(shop, time.date(now))).price
-      > most
+    and decision.decide(
+      pair,
+      submission,
+      current.prices,
+      @has_room(shop, time.date(now)),
+      @is_past_deadline(number, time.date(now)),
+    ).price > most
 }
 
 // What a remake would cost if it were submitted now.
@@ -698,22 +712,30 @@ pub fn State.quote(
     == (@may_return(viewer.id, number, replaces)
       and not @is_too_dear(viewer.id, number, replaces, submission, now))
 
-  // It's the decision for the pair that came back, at today's prices and allowance.
+  // It's the decision for the pair that came back, at today's prices, allowance and deadline.
   claim if succeeds {
     @pair(number, replaces) is some(pair)
       and @terms is some(current)
-      and result
-        == decision.decide(pair, submission, current.prices, @has_room(viewer.id, time.date(now)))
+      and result == decision.decide(
+        pair,
+        submission,
+        current.prices,
+        @has_room(viewer.id, time.date(now)),
+        @is_past_deadline(number, time.date(now)),
+      )
   }
 
-  shop = @job(viewer, number).shop
+  Job { shop, ordered_on, .. } = @job(viewer, number)
   if shop != viewer.id {
     fail error.forbidden("Only the job's shop can ask for a remake.")
   }
 
   returned = @returnable_pair(number, replaces)
-  has_allowance = @balance(viewer, shop, time.date(now)).remaining > 0
-  quoted = decision.decide(returned, submission, @current_terms().prices, has_allowance)
+  today = time.date(now)
+  has_allowance = @balance(viewer, shop, today).remaining > 0
+  in_force = @current_terms()
+  is_late = deadline.has_passed(in_force.deadline, ordered_on, today)
+  quoted = decision.decide(returned, submission, in_force.prices, has_allowance, is_late)
   check_price(quoted, submission.max_price)
   quoted
 }

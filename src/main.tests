@@ -1075,6 +1075,60 @@ test "the deadline ends at midnight in UTC, and a remake doesn't restart it" wit
   })
 }
 
+test "a remake that was in time stays so, though it's inspected after the deadline" with scenarios {
+  with_deadline((_, ann) => {
+    wait(day * 30)
+    expect ruling(TestShop { ..ann, client: log_in("ann") }.submit(1, bad_pair()))
+      == "lab_error free 0.00 late=false"
+
+    wait(day * 5)
+    lab = log_in("lab")
+    expect ruling(inspect(lab, 1, lenses)) == "no_fault_found allowance 0.00 late=false"
+    expect lab.get("/shops/{ann.id}/allowance").int_at("used") == 1
+  })
+}
+
+test "a late remake gets no allowance by an inspection, and isn't charged for a lab error"
+    with scenarios {
+  with_deadline((lab, ann) => {
+    record_jobs(lab, ann, 21, 21, days_ago(31))
+    expect ann.submit(21, each(bad_pair(), good_pair())).status() == 201
+    set_deadline(lab, each(30, 0))
+    for _ in 0..2 {
+      expect ruling(inspect(lab, 21, lenses)) == "no_fault_found price 60.00 late=true"
+      expect ann.balance().used == 0
+      expect ruling(inspect(lab, 21, bad)) == "lab_error free 0.00 late=true"
+    }
+  })
+}
+
+test "a late lab error that's found good is held above its max_price, whatever allowance is left"
+    with scenarios {
+  with_deadline((lab, ann) => {
+    record_jobs(lab, ann, 21, 21, days_ago(31))
+    expect ann.submit(21, with_max_price(bad_pair(), "0")).status() == 201
+    held = inspect(lab, 21, lenses)
+    expect held.text_at("status") == "held"
+    expect ruling(held) == "lab_error free 0.00 late=true"
+    expect ruling(held, "proposed.") == "no_fault_found price 60.00 late=true"
+
+    set_deadline(lab, 0)
+    expect ruling(accept(ann.client, 21, "60")) == "no_fault_found price 60.00 late=true"
+    expect ann.balance() == Balance { orders: 21, earned: 2, used: 0, remaining: 2 }
+  })
+}
+
+test "a remake that was made with no deadline isn't late once there is one" with scenarios {
+  with_ten_jobs((lab, ann) => {
+    record_jobs(lab, ann, 11, 11, days_ago(60))
+    made = ann.submit(11, good_pair())
+    set_deadline(lab, 30)
+    expect ann.client.get("/jobs/11/remakes").json_at("items.0") == made.body
+    expect ruling(inspect(lab, 11, lenses)) == "no_fault_found allowance 0.00 late=false"
+    expect ann.balance().used == 1
+  })
+}
+
 // ## Lists
 
 test "a shop's jobs are listed a page at a time, newest first" with scenarios {
@@ -1267,6 +1321,22 @@ test "when two inspections and a remake want the last of the allowance, one gets
     expect replies.map(reply => reply.text_at("decision.outcome")).sorted()
       == ["allowance", "price", "price"]
     expect ann.balance().used == 1
+  })
+}
+
+test "when the deadline is set as a remake is submitted, it either applies or doesn't"
+    with scenarios {
+  with_ten_jobs((lab, ann) => {
+    record_jobs(lab, ann, 11, 11, days_ago(31))
+    replies = simulate(only: [], () => tasks.map_index(2, i => {
+      if i == 0 { lab.put("/terms", `{"deadline":30}`) } else { ann.submit(11, good_pair()) }
+    }))
+
+    expect replies[0].int_at("deadline") == 30
+    expect (ruling(replies[1]), ann.balance().used) is (
+      "no_fault_found allowance 0.00 late=false",
+      1,
+    ) | ("no_fault_found price 60.00 late=true", 0)
   })
 }
 

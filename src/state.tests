@@ -647,12 +647,17 @@ table Offer  | most: MaxPrice {
 // How many remakes back a step reaches. It's small, so that one remake has many inspections.
 type Back = Int where 0 <= it <= 2
 
+// Both are in days. A job's age is as of its remake's submission.
+type ShortDeadline = Int where 0 <= it <= 2
+type JobAge = Int where 0 <= it <= 3
+
 type ReviewStep =
-  | submit(ModelShop, is_good: Bool, is_upgrade: Bool, offer: Offer?)
+  | submit(ModelShop, is_good: Bool, is_upgrade: Bool, offer: Offer?, age: JobAge)
   | inspect(Back, is_good: Bool)
   | accept(Back, Offer)
   | order(ModelShop)
   | change_prices
+  | change_deadline(ShortDeadline)
   | next_day
 
 type ReviewSteps = List<ReviewStep> where it.size <= 40
@@ -661,6 +666,7 @@ data ModelRemake {
   shop: ModelShop,
   number: JobNumber,
   is_upgrade: Bool,
+  is_late: Bool,
   whole_price: Money,
   most: MaxPrice?,
   is_good: Bool = false,  // as its decision says
@@ -679,7 +685,7 @@ fn ModelRemake.decided(self, is_good: Bool, has_one: Bool, day: Int) -> ModelRem
   var next = ModelRemake { ..self, is_good, price: 0, used_on: none }
   if not is_good {
     if @is_upgrade { next.price = 30.50 }
-  } else if has_one and not @is_upgrade {
+  } else if has_one and not @is_upgrade and not @is_late {
     next.used_on = day
   } else {
     next.price = @whole_price
@@ -697,6 +703,7 @@ data Model {
   remakes: List<ModelRemake> = [],
   day: Int = 0,
   is_dearer: Bool = false,
+  deadline: Int = 0,
 }
 
 fn Model.now(self) -> Moment { Moment.epoch() + 24h * @day }
@@ -726,9 +733,10 @@ fn Model.try_as(
   none
 }
 
-fn Model.order(edit self, edit state: State, shop: ModelShop) -> JobNumber {
-  @orders.push(Event { shop, day: @day })
-  state.add_job(@orders.size, Job { shop: shop.id, ordered_on: time.date(@now()), pair })
+fn Model.order(edit self, edit state: State, shop: ModelShop, age: JobAge = 0) -> JobNumber {
+  @orders.push(Event { shop, day: @day - age })
+  ordered_on = time.date(@now() - 24h * age)
+  state.add_job(@orders.size, Job { shop: shop.id, ordered_on, pair })
   @orders.size
 }
 
@@ -745,15 +753,29 @@ fn Model.step(edit self, edit state: State, step: ReviewStep) {
         deadline: none,
       })
     }
-    :submit(shop, is_good, is_upgrade, offer) => {
-      number = @order(edit state, shop)
+    :change_deadline(days) => {
+      @deadline = days
+      state.change_terms(TermsChange {
+        prices: none,
+        tolerances: none,
+        allowance: none,
+        deadline: days,
+      })
+    }
+    :submit(shop, is_good, is_upgrade, offer, age) => {
+      number = @order(edit state, shop, age)
+      is_late = @deadline > 0 and age > @deadline
       var whole_price: Money = if @is_dearer { 65 } else { 60 }
       if is_upgrade { whole_price += 30.50 }
-      made = ModelRemake { shop, number, is_upgrade, whole_price, most: offer?.most }.decided(
-        is_good,
-        @has_one(shop),
-        @day,
-      )
+      made = ModelRemake {
+        shop,
+        number,
+        is_upgrade,
+        is_late,
+        whole_price,
+        most: offer?.most,
+      }.decided(is_good, @has_one(shop), @day)
+
       submission = Submission {
         measured: if is_good { lenses } else { off_axis },
         specification: Specification { lenses, product: if is_upgrade { coated } else { product } },
@@ -822,6 +844,7 @@ fn Model.expect_to_match(self, state: State) {
     expect (saved.decision.reason != :lab_error) == made.is_good
     expect (saved.decision.outcome == :allowance) == (made.used_on is not none)
     expect saved.decision.price == made.price and saved.status() == made.status()
+    expect saved.decision.late == made.is_late and saved.latest_decision().late == made.is_late
   }
 
   for shop in ModelShop.all {
@@ -831,8 +854,10 @@ fn Model.expect_to_match(self, state: State) {
 
 test "inspections and acceptances match a plain model, and break no rule" (steps: ReviewSteps) {
   // Drawn steps seldom get as far as accepting a held remake, so this starts with one that's held.
+  // It's late if there's a deadline.
   holding: List<ReviewStep> = [
-    :submit(:ann, false, each(false, true), :difference),
+    :change_deadline(each(0, 1)),
+    :submit(:ann, false, each(false, true), :difference, 2),
     :inspect(0, true),
   ]
   var state = model_state(model_policy), model = Model {}

@@ -191,3 +191,26 @@ pub proof fn first_state_is_valid(earlier: State) {
 
   claim State {}.is_valid() and earlier.is_valid()
 }
+
+// The rules on late remakes rest on this in the same way.
+spec fn State.has_valid_lateness(self) -> Bool {
+  every key: (Int, Int) {
+    if @remakes.row(key) is some(remake) {
+      remake.latest_decision().late == remake.decision.late
+        and if remake.decision.late {
+          remake.decision.outcome != :allowance and remake.latest_decision().outcome != :allowance
+        }
+    }
+  }
+}
+
+// That's so of a new server's data, and of data from before there were deadlines.
+pub proof fn first_lateness_is_valid(earlier: State) {
+  require every key: (Int, Int) {
+    if earlier.remakes.row(key) is some(remake) {
+      not remake.decision.late and not remake.latest_decision().late
+    }
+  }
+
+  claim State {}.has_valid_lateness() and earlier.has_valid_lateness()
+}

@@ -320,6 +320,33 @@ pub State is saved_state.Stored {
 
     tx.guard_rule("a remake costs no more than its max_price", is_agreed)
 
+    // Otherwise a route could spend allowance on an old job by calling its remake in time, or
+    // charge for a new one by calling it late.
+    starts_late = remakes.all_changes(before.remakes, ((number, _), old_remake, new) => {
+      old_remake is not none
+        or new?.decision.late == before.is_past_deadline(number, time.date(tx.now))
+    })
+
+    kept_starts_late =
+      tx.keeps_rule("a new remake is late just if its job's deadline has passed", starts_late)
+    proved require kept_starts_late
+
+    stays_late = remakes.all_changes(before.remakes, (_, old_remake, new) => {
+      was_late = old_remake?.decision.late else return true
+      new is some(remake)
+        and remake.decision.late == was_late
+        and remake.latest_decision().late == was_late
+    })
+
+    tx.guard_rule("whether a remake is late never changes", stays_late)
+
+    only_in_time = remakes.all_changes(before.remakes, (_, _, new) => {
+      remake = new else return true
+      not (remake.decision.late and remake.decision.outcome == :allowance)
+    })
+
+    tx.guard_rule("a late remake never uses allowance", only_in_time)
+
     // An order in the future would count for longer than it should.
     is_dated = jobs.all_changes(before.jobs, (_, _, new) => {
       job = new else return true
@@ -350,6 +377,10 @@ pub State is saved_state.Stored {
       proved require if before.is_valid() { is_just_difference }
       proved require if before.is_valid() { is_paid_once }
       proved require if before.is_valid() { is_agreed }
+
+      proved require if before.has_valid_lateness() { after.has_valid_lateness() }
+      proved require if before.has_valid_lateness() { stays_late }
+      proved require if before.has_valid_lateness() { only_in_time }
     }
   }
 }

@@ -393,6 +393,54 @@ test "only its shop accepts a held remake, and only as it was proposed" {
     == "a remake costs no more than its max_price"
 }
 
+// This remake, as it would be if it had been submitted late.
+fn Remake.as_late(self) -> Remake {
+  Remake { ..self, decision: Decision { ..@decision, late: true } }.with_review(it => {
+    it.first_decision.late = true
+  })
+}
+
+// The rule that Ann would break by saving this as the remake of a job that's `age` days old.
+fn broken_rule_at_age(days: Deadline, age: Int, made: Remake) -> Text? {
+  var before = sample_state()
+  before.terms = Terms { prices, deadline: days }
+  before.jobs.insert(11, Job { ..anns_job, ordered_on: time.date(Moment.epoch() - 24h * age) })
+  broken_rule_from(before, "ann", state => state.remakes.insert((11, 1), made))
+}
+
+test "a new remake is late just if its job's deadline has passed" {
+  (days, age, is_late) = each((30, 30, false), (30, 31, true), (0, 31, false), (30, -31, false))
+  paid = remake(lenses, :price, 60)
+  (right, wrong) = if is_late { (paid.as_late(), paid) } else { (paid, paid.as_late()) }
+  expect broken_rule_at_age(days, age, right) is none
+  expect broken_rule_at_age(days, age, wrong)
+    == "a new remake is late just if its job's deadline has passed"
+}
+
+test "whether a remake is late never changes" {
+  rule = "whether a remake is late never changes"
+  free = remake(off_axis, :free)
+  earlier = each(free, free.as_late())
+  var inspected = earlier.with_inspection(off_axis)
+  expect broken_rule_by_change("lab", earlier, inspected) is none
+
+  proposed = Decision { ..remake(lenses, :price, 60).decision, late: not earlier.decision.late }
+  held = earlier.with_inspection(lenses).with_review(it => it.proposed = proposed)
+  expect broken_rule_by_change("lab", earlier, held) == rule
+
+  inspected.decision.late = not earlier.decision.late
+  expect broken_rule_by_change("lab", earlier, inspected) == rule
+}
+
+test "a late remake never uses allowance" {
+  rule = "a late remake never uses allowance"
+  expect broken_rule_at_age(30, 31, remake(lenses, :allowance).as_late()) == rule
+
+  free = remake(off_axis, :free).as_late()
+  expect broken_rule_by_change("lab", free, overturned(free, lenses, :price, 60)) is none
+  expect broken_rule_by_change("lab", free, overturned(free, lenses, :allowance)) == rule
+}
+
 // ## The allowance, against a plain model
 
 // One id begins with the other, which mustn't mix their counts.

@@ -771,6 +771,30 @@ pub fn State.quote(
   quoted
 }
 
+// `b` is `a` with no deadline. A remake that's in time gets the same decision from both, or is
+// refused by both. `inspect` claims to go by that decision, and by no deadline.
+pub proof fn deadline_spares_remakes_in_time(
+  a: State,
+  b: State,
+  viewer: Viewer,
+  number: JobNumber,
+  replaces: Sequence,
+  submission: Submission,
+  now: Moment,
+) {
+  require identical(a.shops, b.shops), identical(a.jobs, b.jobs), identical(a.remakes, b.remakes)
+  require a.terms is some(current) and b.terms == (Terms { ..current, deadline: 0 })
+  require not a.is_past_deadline(number, time.date(now))
+
+  claim if a.quote(viewer, number, replaces, submission, now) returns one {
+    not one.late and b.quote(viewer, number, replaces, submission, now) == one
+  }
+
+  claim if a.quote(viewer, number, replaces, submission, now) fails _ {
+    b.quote(viewer, number, replaces, submission, now) fails _
+  }
+}
+
 fn check_price(decided: Decision, max_price: MaxPrice?) {
   if max_price is some(most) and decided.price > most {
     fail error.conflict("The remake would cost {decided.price}.", code: "price_too_high")

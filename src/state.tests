@@ -604,6 +604,19 @@ test "a remake from before inspections still counts, and can't be inspected" {
   expect state.balance(viewer_of("ann"), "ann", today).used == 1
 }
 
+// The store reads a field that it didn't save as its default, so this leaves out the same fields.
+test "a remake from before deadlines isn't late, still counts, and can be inspected" {
+  var state = state_with_remakes(1, remake(lenses, :allowance))
+  state.jobs.put(1, Job { ..anns_job, ordered_on: time.date(Moment.epoch() - 24h * 60) })
+  expect state.current_terms().deadline == 0
+
+  state.change_terms(TermsChange { prices: none, tolerances: none, allowance: none, deadline: 30 })
+  expect state.balance(viewer_of("ann"), "ann", today).used == 1
+  inspected = state.inspect(lab_viewer(), 1, 1, lenses, Moment.epoch())
+  expect inspected.decision.outcome == :allowance and not inspected.decision.late
+  expect state.balance(viewer_of("ann"), "ann", today).used == 1
+}
+
 // ## The order of a shop's remakes
 
 // How far the clock moves before a remake, in minutes. It may stand still, or be set back.

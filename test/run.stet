@@ -14,7 +14,7 @@ data Login is Json { name: Text, password: Text }
 data Session is Json { id: Text, token: Text }
 data Shop is Json { id: Text }
 data Job is Json { number: Int }
-data Decision is Json { outcome: Text, price: Money }
+data Decision is Json { outcome: Text, price: Money, late: Bool = false }
 data Inspection is Json { inspected_at: Moment }
 data Remake is Json { decision: Decision, inspections: List<Inspection> }
 data Remakes is Json { items: List<Remake> }
@@ -26,7 +26,7 @@ const last_job = 999_999_999_999_999
 const remade_jobs = 50
 const max_remakes = 20
 
-const dearest_terms = `{"allowance":{"percent":100,"days":3660},"prices":{"single_vision":1000000,"bifocal":1000000,"progressive":1000000,"standard":1000000,"polycarbonate":1000000,"high_index":1000000,"anti_reflective":1000000,"photochromic":1000000,"polarized":1000000}}`
+const dearest_terms = `{"deadline":3660,"allowance":{"percent":100,"days":3660},"prices":{"single_vision":1000000,"bifocal":1000000,"progressive":1000000,"standard":1000000,"polycarbonate":1000000,"high_index":1000000,"anti_reflective":1000000,"photochromic":1000000,"polarized":1000000}}`
 
 const strongest_lens =
   `{"sphere":50,"cylinder":50,"axis":180,"addition":50,"pupil_distance":100,"height":100}`
@@ -89,6 +89,22 @@ fn check_many_orders(lab: web.Client, shop_id: Str) {
   balance = lab.get_json<Balance>("/shops/{shop_id}/allowance")
   if balance != (Balance { orders: recent_orders, used: 0, remaining: recent_orders }) {
     panic("a busy shop's orders are miscounted")
+  }
+}
+
+// The oldest of those orders is past even the longest deadline, so none of its remakes gets any of
+// the shop's allowance.
+fn remake_oldest_order(lenses: json.Tree, specification: json.Tree) {
+  shop = log_in(busy_login)
+  for replaces in 0..max_remakes {
+    body = json.object()
+      .put("replaces", replaces)
+      .put("measured", lenses)
+      .put("specification", specification)
+    remake = shop.post_json<Remake>("/jobs/{recent_orders + old_orders}/remakes", body.finish())
+    if remake.decision != (Decision { outcome: "price", price: 5_000_000, late: true }) {
+      panic("a late remake has the wrong price")
+    }
   }
 }
 
@@ -157,7 +173,9 @@ fn main() {
   inspect_many(lab)
 
   busy_id = lab.post_json<Shop>("/shops", json.encode(busy_login)).id
-  record_many_orders(lab, busy_id, json.parse(specification.finish()).root().tree())
+  ordered = json.parse(specification.finish()).root().tree()
+  record_many_orders(lab, busy_id, ordered)
+  remake_oldest_order(lenses, ordered)
   check_many_orders(lab, busy_id)
 
   // It's all really on the disk.

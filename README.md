@@ -7,7 +7,7 @@ An HTTP service for an eyeglass lens laboratory. The lab records each shop's ord
 | is outside tolerance | costs no more | `lab_error` | `free` |
 | is outside tolerance | costs more | `lab_error` | `price`: the difference |
 | is good | costs more | `upgrade` | `price`: the new pair's |
-| is good | costs no more | `changed_prescription` or `no_fault_found` | `allowance` if any is left, or else `price`: the new pair's |
+| is good | costs no more | `changed_prescription` or `no_fault_found` | `allowance` if any is left and the remake isn't late, or else `price`: the new pair's |
 
 NOTES.md has the finer rules.
 
@@ -45,7 +45,7 @@ The shop asks about a right lens that measures 1 degree, and then returns one th
 
 The first is two degrees from 179, which is within tolerance, and one order has earned no allowance, so it would cost 60.00. The second is free:
 
-    {"reason":"lab_error","outcome":"free","price":0.00,"faults":[{"eye":"right","property":"axis"}],"changes":[]}
+    {"reason":"lab_error","outcome":"free","price":0.00,"faults":[{"eye":"right","property":"axis"}],"changes":[],"late":false}
 
 When that pair arrives, the lab finds that it measures 1 degree after all:
 
@@ -53,7 +53,19 @@ When that pair arrives, the lab finds that it measures 1 degree after all:
 
 The remake is now `inspected`. Its `first_decision` is the one above, and its `decision` is:
 
-    {"reason":"no_fault_found","outcome":"price","price":60.00,"faults":[],"changes":[]}
+    {"reason":"no_fault_found","outcome":"price","price":60.00,"faults":[],"changes":[],"late":false}
+
+## The deadline
+
+The lab may limit how long a job is covered:
+
+    curl $api/terms -X PUT -H "$lab" --json '{"deadline": 30}'
+
+`deadline` is a whole number of days, from 0 to 3,660. 0, the default, means that there's none. A remake is late if it's submitted more than that many days after its job's `ordered_on`, going by dates in UTC and by the deadline that's then in force. A remake doesn't restart the count.
+
+A late remake is still accepted, but it can't use allowance, so a good pair costs the whole price of the new one. A lab error is still free, or costs the difference to a dearer product. `max_price` works as usual, and the deadline doesn't change which orders earn allowance.
+
+Every decision has `late`, in a quote too. It's settled when the remake is submitted, and no inspection or change of terms alters it. Remakes from before there were deadlines aren't late.
 
 ## Inspections
 
@@ -63,7 +75,7 @@ The pair is judged by its own tolerances, and at the prices in force when the re
 |-|-|-|
 | the same as the lab | either | only `faults` changes |
 | good | a lab error | it's free, or costs the difference to a dearer product, and any allowance that it used comes back |
-| lab error | good | an upgrade costs the new pair's price. Anything else uses allowance if any is left now, counted from that day, or else costs the new pair's price |
+| lab error | good | an upgrade costs the new pair's price. Anything else uses allowance if any is left now and the remake wasn't late, counted from that day, or else costs the new pair's price |
 
 If the new price is above the remake's `max_price`, the remake is `held`, and the lab shouldn't make it. Its `decision` stays, and `proposed` has the new one, until the shop accepts that or the lab inspects again. Meanwhile, a quote or a remake of that job gets 409 `on_hold`. A remake without a `max_price` is never held.
 
@@ -73,8 +85,8 @@ If the new price is above the remake's `max_price`, the remake is `held`, and th
 |-|-|-|
 | `POST /login`, `POST /logout` | anyone with an account | `name` and `password` get a bearer `token` and the account's `id` |
 | `PUT /password` | anyone signed in | takes `password` and `new_password` |
-| `GET /terms` | anyone signed in | the `prices`, `tolerances` and `allowance` |
-| `PUT /terms` | lab | replaces those that are given, each whole, and answers with all three. The first terms need `prices`, and take the defaults for what's left out |
+| `GET /terms` | anyone signed in | the `prices`, `tolerances`, `allowance` and `deadline` |
+| `PUT /terms` | lab | replaces those that are given, each whole, and answers with all four. The first terms need `prices`, and take the defaults for what's left out |
 | `POST /shops`, `GET /shops` | lab | opens a shop with a `name` and a `password`, or lists them |
 | `PUT /shops/:shop/password` | lab | resets a shop's `password` |
 | `POST /jobs` | lab | takes `number`, `shop`, `specification`, and optionally `ordered_on` and `tolerances`, which are otherwise today's |
@@ -103,8 +115,9 @@ If the new price is above the remake's `max_price`, the remake is `held`, and th
 ## Limits
 
 - Remakes from before there were inspections didn't keep their prices or `max_price`. They're `closed`: they still count as they did, and an inspection gets 409 `closed`. A build from that time won't start once this one has saved a remake.
+- A build from before there were deadlines won't start once the lab has set one.
 - Until the lab inspects a pair, the shop's measurements stand.
-- The machine's clock is trusted. A use of the allowance that's made while it's slow gets that earlier date, so it stops counting early, and the same orders can earn another.
+- The machine's clock is trusted. A use of the allowance that's made while it's slow gets that earlier date, so it stops counting early, and the same orders can earn another. Whether a remake is late goes by that clock too, and isn't corrected afterwards.
 - Only power, angle and centering make a lab error. A pair in the wrong material, or with a treatment missing, is paid for as a good one.
 
 ## What's checked
@@ -113,6 +126,7 @@ If the new price is above the remake's `max_price`, the remake is `held`, and th
 - Two axes are compared the shorter way around. Lenses are found faulty exactly when a power, the axis or the centering is outside tolerance, whichever form the ordered or the measured cylinder is written in.
 - A decision's `faults` and `changes` name each eye and property that's outside tolerance once, and name no other.
 - Each decision follows the table above, and never costs more than a new pair.
+- A quote or a remake is late just when there's a deadline, and more than that many days have passed since its job was ordered. One that's in time gets the same decision as it would with no deadline, given the same jobs and earlier remakes, and is refused only if it would be then. An inspection goes by whether the remake was late, and not by the deadline in force.
 - A pair costs exactly the sum of its design, its material and its treatments, and leaving a treatment off never costs more.
 - The orders that are picked out to be counted are just the shop's own jobs that are less than `days` days old, and the uses are just its own remakes that now use allowance, and took it within that time. That each of them is then counted, and counted once, is only tested.
 - Once the lab has terms, a change to them sets each one that was sent, and leaves the others as they were.
@@ -128,13 +142,16 @@ Those are about the functions that the routes call. That a route passes on what 
 
 **Proved for every route, and checked again on every write:**
 
-A pair's measurements here are the lab's latest, or until it has any, the shop's. The first six rules rest on the saved remakes' decisions being right. It's proved that they are in new data, and in data from before inspections, and that every change keeps them so.
+A pair's measurements here are the lab's latest, or until it has any, the shop's. The first eight rules rest on the saved remakes' decisions being right. It's proved that they are in new data, and that every change keeps them so. It's also proved of data from before inspections, and for the two rules on late remakes, of data from before deadlines.
 - A pair that measures outside tolerance never uses allowance.
 - A remake takes allowance, when it's submitted or inspected, only if that keeps the shop within its share, going by the counts above.
 - A pair that measures outside tolerance costs just the difference to a dearer product, at the prices in force when its remake was submitted, and otherwise nothing.
 - A remake that's free or uses allowance costs 0.
 - A good pair is remade only out of the allowance, or for the full price of the new pair. For a held remake, that's true of its proposal.
 - A remake's decision never costs more than its `max_price`.
+- A late remake never uses allowance.
+- Whether a remake is late never changes, in its decision or in a proposal.
+- A new remake is late just when its job's deadline has passed.
 - A remake leaves every job and the lab's terms as they were, so it doesn't change what any shop has earned.
 - A remake replaces one pair of one job, which is its shop's own. No pair is replaced twice, and neither a remake nor its job can be removed.
 - Only the lab's inspection, or its shop's acceptance of the proposal, changes a remake. Neither changes another remake, or the shop's measurements, the specification, the first decision or an earlier inspection.

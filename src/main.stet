@@ -2,6 +2,7 @@
 // remakes. NOTES.md lists the rules that must always hold, and these enforce them:
 // - optics.stet and tolerances.stet say whether a lens is within tolerance.
 // - decision.stet says who pays, and allowance.stet how many free remakes a shop has.
+// - deadline.stet says when a remake is too late to use one of those.
 // - inspections.stet corrects who pays once the lab has measured a pair, or holds the remake.
 // - `State.rules` in state.stet refuses a change that breaks a rule, whichever route makes it.
 // - access.stet says who may see a shop's rows, and privacy.stet proves that refusals hide them.

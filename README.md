@@ -122,48 +122,76 @@ If the new price is above the remake's `max_price`, the remake is `held`, and th
 
 ## What's checked
 
-**Proved, for every input:**
-- Two axes are compared the shorter way around. Lenses are found faulty exactly when a power, the axis or the centering is outside tolerance, whichever form the ordered or the measured cylinder is written in.
-- A decision's `faults` and `changes` name each eye and property that's outside tolerance once, and name no other.
-- Each decision follows the table above, and never costs more than a new pair.
-- A quote or a remake is late just when there's a deadline, and more than that many days have passed since its job was ordered. One that's in time gets the same decision as it would with no deadline, given the same jobs and earlier remakes, and is refused only if it would be then. An inspection goes by whether the remake was late, and not by the deadline in force.
+The proofs trust the library's store and sign-in, the machine's clock, and the measurements that are sent.
+
+### Proved, for every input
+
+These are about the functions that the routes call. That a route passes on what was asked, and sends back what it was given, is only tested.
+
+**Lenses and prices**
+- Two axes are compared the shorter way around.
+- Lenses are found faulty just when a power, the axis or the centering is outside tolerance. It doesn't matter whether a cylinder is written in plus or minus form.
 - A pair costs exactly the sum of its design, its material and its treatments, and leaving a treatment off never costs more.
-- The orders that are picked out to be counted are just the shop's own jobs that are less than `days` days old, and the uses are just its own remakes that now use allowance, and took it within that time. That each of them is then counted, and counted once, is only tested.
-- Once the lab has terms, a change to them sets each one that was sent, and leaves the others as they were.
+
+**Quotes and remakes**
+- A quote or a new remake follows the table at the top of this page, and never costs more than a new pair.
+- Its `faults` and `changes` name each eye and property that's outside tolerance once, and name no other.
+- It's accepted just when all of these hold: the lab has set its terms, the pair is the latest of the shop's own job, the job has fewer than 20 remakes and none that's held, and the price isn't above a `max_price` that was sent.
+- A remake is saved with the decision that a quote would have given at that moment. One that's refused changes nothing.
+
+**The deadline**
+- A quote or a remake is late just when there's a deadline, and more than that many days have passed since its job was ordered.
+- One that's in time gets the same decision as it would with no deadline, given the same jobs and earlier remakes. The deadline never causes it to be refused.
+- An inspection goes by whether the remake was late, and not by today's deadline.
+
+**Inspections**
+- The lab, and nobody else, can inspect any remake that isn't closed and has had fewer than five inspections.
+- An inspection decides whether the pair was a lab error, its `faults`, the `outcome` and the `price` as the table under Inspections says. When it overturns a decision, the new `changes` aren't proved, and nor is which `reason` a good pair gets.
+- The remake is held just when the new price is above its `max_price`.
+- A held remake's shop, and nobody else, can accept it, just when the new `max_price` covers the proposal. That proposal becomes the decision.
+- A refused inspection or acceptance changes nothing.
+
+**The allowance and the terms**
+- The right orders and uses are picked out for a shop's allowance: its own jobs from the last `days` days, and its own remakes that took allowance in that time and still use it. Counting them is only tested.
+- Once the lab has terms, a change sets each one that was sent, and leaves the others as they were.
 - The tolerances that are chosen for a new job are those that were sent, or else those in force.
-- A quote or a remake is accepted just when it's for the latest pair of the shop's own job, the lab has set its terms, the job has fewer than 20 remakes and none that's held, and the price isn't above a `max_price` that was sent. What's saved is what a quote would have said.
-- A remake never costs more than its `max_price`, and one that's refused changes nothing.
-- The lab, and nobody else, can inspect any remake that isn't closed and has had fewer than five inspections. The result follows the table of inspections, and the remake is held just when that would cost more than its `max_price`.
-- A held remake's shop, and nobody else, can accept it, just when the new `max_price` covers the proposal. That proposal becomes the decision. A refused inspection or acceptance changes nothing.
-- A job, a list of jobs or remakes, or an allowance is given only to its own shop and the lab. Each row in a list is a stored row of the shop or the job that was asked for, and a shop's list has only the status that was asked for. For a shop's lists, that supposes that the store can list its index. Only the lab is given the list of every shop's remakes.
-- Whether a shop is refused any of those, a quote, a remake or an acceptance, and what the refusal says, doesn't depend on other shops or on their jobs and remakes. For a quote's or a remake's `price_too_high`, that supposes that they don't change the count of its own orders and uses, which is only tested.
 
-Those are about the functions that the routes call. That a route passes on what was asked, and sends back what it was given, is only tested.
+**Who sees what**
+- A job, a list of jobs or remakes, or an allowance is given only to its own shop and the lab. Only the lab is given the list of every shop's remakes.
+- A shop's or a job's list has only its own rows, and a shop's list has only the status that was asked for. For a shop's lists, the proof supposes that the store can read its index.
+- A refusal tells a shop nothing about other shops. That covers those reads, quotes, remakes and acceptances, except for a `price_too_high` that depends on the count of the shop's allowance, which is only tested.
 
-**Proved for every route, and checked again on every write:**
+### Proved for every route, and checked again on every write
 
-A pair's measurements here are the lab's latest, or until it has any, the shop's. The first eight rules rest on the saved remakes' decisions being right. It's proved that they are in new data, and that every change keeps them so. It's also proved of data from before inspections, and for the two rules on late remakes, of data from before deadlines.
-- A pair that measures outside tolerance never uses allowance.
-- A remake takes allowance, when it's submitted or inspected, only if that keeps the shop within its share, going by the counts above.
-- A pair that measures outside tolerance costs just the difference to a dearer product, at the prices in force when its remake was submitted, and otherwise nothing.
-- A remake that's free or uses allowance costs 0.
+These rules are about each remake or job as it's added or changed. Remakes from before there were inspections never change, and nothing here proves that their decisions were right. A pair's measurements are the lab's latest, or until it has any, the shop's.
+
+**Who pays**
+- A pair that measures outside tolerance never uses allowance. It costs just the difference to a dearer product, at the prices in force when its remake was submitted, and otherwise nothing.
 - A good pair is remade only out of the allowance, or for the full price of the new pair. For a held remake, that's true of its proposal.
+- A remake takes allowance, when it's submitted or inspected, only if that keeps the shop within its share, going by the count of its orders and uses.
+- A remake that's free or uses allowance costs 0.
 - A remake's decision never costs more than its `max_price`.
+- A new remake is late just when its job's deadline has passed. That never changes, in its decision or in a proposal.
 - A late remake never uses allowance.
-- Whether a remake is late never changes, in its decision or in a proposal.
-- A new remake is late just when its job's deadline has passed.
+
+The proofs of these start from new data, or from data that was saved before there were inspections, and follow every change from there. Those on late remakes also cover data from before there were deadlines.
+
+**What can change**
 - A remake leaves every job and the lab's terms as they were, so it doesn't change what any shop has earned.
-- A remake replaces one pair of one job, which is its shop's own. No pair is replaced twice, and neither a remake nor its job can be removed.
+- A remake replaces one pair of one of its shop's own jobs. No pair is replaced twice, and neither a remake nor its job can be removed.
 - Only the lab's inspection, or its shop's acceptance of the proposal, changes a remake. Neither changes another remake, or the shop's measurements, the specification, the first decision or an earlier inspection.
 - A job gets no remake after its 20th, or while one of its remakes is held.
 - A new remake has the tolerances that are in force. A job is entered only once the lab has terms, and isn't dated in the future.
 - Only an account with the lab's role changes terms, shops and jobs.
 
-**Only tested:**
+### Only tested
 - The store's count of a shop's recent orders and uses. It's compared with a plain count, and tried on thousands of orders in the built server.
+- That the lab's first terms are the ones that it sent, with the defaults for the rest.
+- The `reason` of a pair that an inspection finds good after all.
+- That a remake's `status` tells `uninspected`, `inspected` and `closed` apart, and so that it's in the right list.
 - That a list misses no row and is in order, and that its cursor gives nothing away. That the lab's list has only the status that was asked for.
 - That the whole of each reply, on every route, is the same whether or not another shop has an order or a remake. Timing isn't tested.
 - That a shop's account doesn't have the lab's role, and that only the lab lists shops and resets their passwords.
 - Passwords and JSON, and that races, crashes and retries don't lose or repeat a decision.
 
-The proofs trust the library's store and sign-in, the machine's clock, and the measurements that are sent.
+No test checks that a decision still lists its `changes` once an inspection has overturned it.

@@ -30,3 +30,36 @@ These slips were made in a scratch copy, and `stet prove` passed with all of the
 - An inspection that finds a lab error good always gives `no_fault_found`, even for an upgrade. A test catches it.
 - An inspected remake shows as `closed`. Tests catch it.
 - The first terms ignore their `deadline`. A test catches it.
+
+## 2027-01-07, at 1f27fa9
+
+**No bug found.** This looked where the review above didn't: accounts, retries, cursors, HTTP and failing storage.
+
+### What was tried
+In the built server, unless it says otherwise:
+- Odd names and passwords, 21 sessions of one shop, a logout across a kill, and a LAB_NAME that a shop already has. No password or token was in the data or the log. 40 resets raced a thief's logins and change of password, and none of the thief's sessions survived.
+- One `idempotency-key` across shops, sessions, requests, a reset and a kill. In simulation, a key just before and after its day, and a session before and after its 30 days.
+- 40,000 altered or borrowed cursors. None caused an error, or showed another shop's row.
+- Repeated and huge JSON fields, odd paths, HEAD, and chunked, pipelined, oversized and cut-off requests.
+- 16 callers making 81,000 writes and retrying under their keys, through 28 kills and 12 clean stops. Every job, remake, inspection and acceptance was there once, and no shop went over its share. A list that was paged meanwhile missed and repeated no row.
+- A file that couldn't grow, and full memory, at 158,000 remakes in 64 MB. Writes got 507, and those that had been accepted were there after a restart. The data folder was also moved, removed and replaced while in use, which got 503, and reached through a link.
+- Going back to the build before deadlines, with a late remake saved and the deadline at 0 again. It refused to start, and lost nothing.
+- The timing of a 404, which README.md says isn't tested. Another shop's job took about 0.1 µs longer than a missing one, out of 42 µs, and the two overlapped even over 1,500 tries of each number.
+
+### For the owner to decide
+Each was seen, and could hurt the lab or a shop. The numbers go on from the review above, and the pair is README.md's, at 60.00.
+
+8. **Should the lab be able to void a remake that was sent by mistake?** NOTES.md says that a remake can't be withdrawn, so these slips are permanent:
+   - Job 11's good pair, with a right sphere of -4.00, was sent under job 1's number. It was a free `lab_error`, and stayed so when the lab measured that pair. Job 1's own pair then got 409 `already_remade`. With `replaces` 1 it was judged by job 11's prescription, so it was quoted as a free `lab_error` though it was good.
+   - A new sphere of +2.50 was sent for -2.50, and took the shop's one use of allowance. Correcting it at once took a second remake, which cost 60.00.
+   - Once a shop has sent any remake of a job, even a false and free one, the lab can't remove that job. So a canceled order goes on earning allowance.
+9. **Should a hold cover the job's later remakes?** NOTES.md says that it doesn't, and a shop can get an upgrade out of its allowance that way. It reported a good pair as faulty and added `anti_reflective`, for 30.50. It at once returned that new pair as good, which used allowance. The lab found the first pair good, and remake 1 was held at 90.50. But remake 2, the same coated pair, stayed `uninspected` at 0.00, and nothing in it shows that the pair it replaces is held and shouldn't have been made.
+10. **Should README.md give the exceptions to its sentence on repeats?** It says that a repeated `idempotency-key` gets the first reply. These are the server library's ways, and none did anything twice:
+    - With a key that had reset one shop's password, a reset of another shop got 409 `already_done`. It wasn't done: that shop's old password and session still worked. On a remake, a different request under a used key gets 409 `key_reused`.
+    - A repeat of `PUT /password` got 401 with the old token, and 403 "the password is wrong" with the new one, though the change had been made.
+    - An account gets 429 for a new key once it has used 100,000 in a day, which a lab could meet while it enters its earlier orders.
+11. **Should `/healthz` fail when nothing can be saved?** With the data folder moved or removed, writes got 503, and it still answered 200 `ok`. So a monitor wouldn't notice.
+12. **Should README.md say how to run it safely?** It mentions none of these:
+    - Backups, though the log warns at each start that it knows of none.
+    - DATA_THERE=1. Without it, a mistyped DATA started an empty server that the lab could sign in to, with only a warning in the log.
+    - STET_BEHIND_PROXY. While someone guessed at the `lab` account's password, the right one got 429 from the same address. Behind a proxy, everyone has the same address unless that's set.

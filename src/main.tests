@@ -5,7 +5,8 @@ import time
 import server/access_test { Customer }
 import server/request_search
 import server/scenarios {
-  Reply, TestClient, anonymous, as_user, day, kill, move_clock, start, wait,
+  Reply, TestClient, anonymous, as_user, day, kill, move_clock, run_command, send_sigterm, start,
+  wait,
 }
 import server/two_worlds
 import ./allowance { Balance, Policy }
@@ -147,6 +148,43 @@ test "opening a shop or resetting its password isn't done again under the same k
     ann = log_in("ann")
     expect resetting.put(path, body).text_at("error") == "already_done"
     expect ann.get("/shops/{id}/jobs").status() == 200
+  })
+}
+
+// ## Staff who leave
+
+// Restarts the server with that LAB_NAME, whose password is the usual one, and that LAB_REVOKE.
+fn restart(lab_name: Str, revoked: Str) {
+  start(["LAB_NAME={lab_name}", "LAB_PASSWORD={lab_name} password", "LAB_REVOKE={revoked}"])
+}
+
+fn expect_shut_out(name: Str, signed_in: TestClient) {
+  expect signed_in.get("/terms").status() == 401
+  expect refusal(anonymous().post("/login", credentials(name))) == "403 shut_out"
+}
+
+test "a revoked account is shut out for good, and what it entered stays" with scenarios {
+  with_ten_jobs((lab, ann) => {
+    job = lab.get("/jobs/1").body
+    for (lab_name, revoked) in [("lab2", "lab"), ("lab", ""), ("lab", "lab")] {
+      restart(lab_name, revoked)
+      expect_shut_out("lab", lab)
+      for client in [log_in("lab2"), ann.client] { expect client.get("/jobs/1").body == job }
+    }
+  })
+}
+
+test "revoking a name that isn't staff's stops the start, and changes nothing" with scenarios {
+  with_ten_jobs((lab, ann) => {
+    send_sigterm()
+    for name in ["ann", "nobody", "lab2", "no body"] {
+      ended = run_command("LAB_NAME=lab2 'LAB_PASSWORD=lab2 password' 'LAB_REVOKE={name}'")
+      expect ended.exit_code == 2 and ended.stderr.contains(name) and ended.stdout.is_empty()
+    }
+
+    restart("lab", "")
+    for client in [lab, ann.client] { expect client.get("/terms").status() == 200 }
+    expect anonymous().post("/login", credentials("lab2")).status() == 401
   })
 }
 

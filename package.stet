@@ -8,3 +8,5 @@ limits src/main.stet
   may edit ($DATA or data) including $MORE_DATA
   // A change that skipped its proof would be left out of what README.md calls proved.
   nobody may use saved_state.Tx.skip_proof
+  // A revoked account stays shut out, and keeps its name, so that nobody can sign in by it again.
+  nobody may use members.enable, members.remove_account, members.set_name, members.change_name

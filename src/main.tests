@@ -5,8 +5,8 @@ import time
 import server/access_test { Customer }
 import server/request_search
 import server/scenarios {
-  Reply, TestClient, anonymous, as_user, day, kill, move_clock, run_command, send_sigterm, start,
-  wait,
+  Reply, TestClient, anonymous, as_user, day, fill_in_path, kill, move_clock, power_loss,
+  run_command, send_sigterm, served_routes, start, wait,
 }
 import server/two_worlds
 import ./allowance { Balance, Policy }
@@ -185,6 +185,51 @@ test "revoking a name that isn't staff's stops the start, and changes nothing" w
     restart("lab", "")
     for client in [lab, ann.client] { expect client.get("/terms").status() == 200 }
     expect anonymous().post("/login", credentials("lab2")).status() == 401
+  })
+}
+
+test "a revoked account can't use any route, or repeat an earlier request" with scenarios {
+  with_ten_jobs((lab, ann) => {
+    (keyed, body) = (lab.with_header("idempotency-key", "job"), job_body(ann, 11))
+    expect keyed.post("/jobs", body).status() == 201
+    restart("lab2", "lab")
+    expect keyed.post("/jobs", body).status() == 401
+
+    routes = served_routes().filter(((_, pattern)) => pattern is not "/login" | "/healthz")
+    expect routes.has(("PUT", "/terms"))
+    for (method, pattern) in routes {
+      for path in fill_in_path(pattern, ["1", ann.id]) {
+        expect lab.call(method, path, "").status() == 401
+      }
+    }
+  })
+}
+
+type StaffName = lab | lab2 | lab3
+data Restart { lab_name: StaffName, revoked: StaffName?, is_after_power_loss: Bool }
+type Restarts = List<Restart> where it.size <= 5
+
+test "after any restarts, a staff account works just if it was never revoked" (restarts: Restarts)
+    with scenarios {
+  with_server(() => {
+    var clients = Map.of_pairs([(StaffName.lab, log_in("lab"))]), gone = Set<StaffName>()
+    for Restart { lab_name, revoked, is_after_power_loss } in restarts {
+      if revoked is some(staff) {
+        if not clients.has(staff) { continue }  // That start is refused, as is tested above.
+        gone.add(staff)
+      }
+
+      if is_after_power_loss { power_loss() }
+      restart(lab_name.name, revoked?.name else "")
+      if not clients.has(lab_name) { clients[lab_name] = log_in(lab_name.name) }
+      for staff, client in clients {
+        if gone.has(staff) {
+          expect_shut_out(staff.name, client)
+        } else {
+          expect client.get("/shops").status() == 200
+        }
+      }
+    }
   })
 }
 

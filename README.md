@@ -18,6 +18,8 @@ NOTES.md has the finer rules.
 
 It listens on 127.0.0.1:8080 and keeps its data in data/. HOST, PORT and DATA change those, and HOSTS lists the names that it answers to. LAB_NAME and LAB_PASSWORD add an account for the lab's staff, the first time that each name is used.
 
+When someone leaves, restart it with LAB_REVOKE set to their account's name. That ends the account's access for good, before any request is answered. Its tokens get 401 and its password gets 403 `shut_out`, even if LAB_NAME names it. What it entered stays. Revoking it again is harmless, and an empty LAB_REVOKE is as if unset. Any name that isn't a staff account's stops the start, with a message that gives it. Shops' accounts aren't touched, so reset any shop's password that the leaver knows.
+
 In another shell, the lab sets its prices, opens a shop's account and records an order:
 
     field() { python3 -c "import json, sys; print(json.load(sys.stdin)['$1'])"; }
@@ -192,6 +194,7 @@ The proofs of these start from new data, or from data that was saved before ther
 - That a list misses no row and is in order, and that its cursor gives nothing away. That the lab's list has only the status that was asked for.
 - That the whole of each reply, on every route, is the same whether or not another shop has an order or a remake. Timing isn't tested.
 - That a shop's account doesn't have the lab's role, and that only the lab lists shops and resets their passwords.
+- That a revoked account is shut out of every route, through restarts and crashes.
 - Passwords and JSON, and that races, crashes and retries don't lose or repeat a decision.
 
 No test checks that a decision still lists its `changes` once an inspection has overturned it.

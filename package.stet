@@ -10,3 +10,4 @@ limits src/main.stet
   nobody may use saved_state.Tx.skip_proof
   // A revoked account stays shut out, and keeps its name, so that nobody can sign in by it again.
   nobody may use members.enable, members.remove_account, members.set_name, members.change_name
+  only src/staff may use members.allowed_by_app

@@ -20,6 +20,7 @@ import ./accounts
 import ./jobs
 import ./remakes
 import ./shops
+import ./staff
 import ./state { database }
 import ./terms
 
@@ -37,7 +38,7 @@ fn sign_in(request: http.SignInRequest) -> auth.SignIn<Text> {
 }
 
 // HOSTS lists the names that the server answers to, and DATA is the folder for its data. LAB_NAME
-// and LAB_PASSWORD add an account for the lab's staff.
+// and LAB_PASSWORD add an account for the lab's staff, and LAB_REVOKE ends one's access.
 fn main() {
   system.private_file_modes()  // so that this machine's other users can't read what it saves
   host = settings.host("HOST") else "127.0.0.1"
@@ -48,7 +49,7 @@ fn main() {
   // Check the settings first, since opening the data may upgrade it, and that can't be undone.
   http_config.validate(host)
   with saved_state.Store = database.open() {
-    members.add_admin_from_env("LAB_NAME", "LAB_PASSWORD", database, lab_role)
+    staff.update_from_settings()
 
     // Up to four cores serve requests. They share what's provided above, and each has its own
     // copy of anything that's created inside this call.

@@ -205,6 +205,37 @@ test "a revoked account can't use any route, or repeat an earlier request" with 
   })
 }
 
+test "whatever fails as an account is revoked, it's never answered again" with scenarios {
+  set_time_limit(120s)
+  with_server(() => {
+    lab = log_in("lab")
+    send_sigterm()
+    reply = simulate(() => {
+      restart("lab", "lab")
+      lab.get("/shops")
+    })
+
+    if reply.end is :status(status) { expect status == 401 }
+    restart("lab", "")
+    expect_shut_out("lab", lab)
+  })
+}
+
+test "an account is revoked by its name in any case, and nothing brings it back" with scenarios {
+  with_server(() => {
+    lab = log_in("lab")
+    id = anonymous().post("/login", credentials("lab")).text_at("id")
+    restart("lab2", "LAB")
+    other = log_in("lab2")
+    expect other.put("/shops/{id}/password", `{"password":"lab password"}`).status() == 403
+    expect refusal(other.post("/shops", credentials("lab"))) == "409 taken"
+
+    restart("Lab", "")
+    expect_shut_out("lab", lab)
+    expect anonymous().post("/login", credentials("Lab")).status() == 401
+  })
+}
+
 type StaffName = lab | lab2 | lab3
 data Restart { lab_name: StaffName, revoked: StaffName?, is_after_power_loss: Bool }
 type Restarts = List<Restart> where it.size <= 5

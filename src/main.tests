@@ -12,6 +12,7 @@ import server/two_worlds
 import ./allowance { Balance, Policy }
 import ./optics { Diopters, Lens, Lenses }
 import ./products { PriceList, Product, Specification }
+import ./review { Status }
 import ./samples {
   coated, lens, lenses, off_axis, prices, product, right_axis, specification, stronger,
 }
@@ -1054,6 +1055,77 @@ test "a proposal is accepted as it stands, and its max_price covers later inspec
 
     expect standing(inspect(lab, 2, bad)) == "201 inspected lab_error free 0.00"
     expect standing(inspect(lab, 2, lenses)) == "201 inspected no_fault_found price 60.00"
+  })
+}
+
+// ## Remakes that wait
+
+// A `waits_for` that's null is refused, since it has to be left out.
+data SeenRemake { job: Int, sequence: Int, status: Status, waits_for: Int? }
+SeenRemake is json.Json { null_is_none = false }
+
+fn shown(reply: Reply) -> SeenRemake { json.decode<SeenRemake>(reply.body) }
+fn listed(page: Reply) -> List<SeenRemake> { json.decode<List<SeenRemake>>(page.json_at("items")) }
+
+// The sequence of each remake on this page that waits, with the one that it waits for.
+fn waiting(page: Reply) -> List<(Int, Int)> {
+  listed(page).filter_map(it => it.waits_for.map(held => (it.sequence, held)))
+}
+
+test "a remake waits while the one that it replaces is held" with scenarios {
+  with_ten_jobs((lab, ann) => {
+    first = ann.submit(1, with_max_price(remake_body(bad, lenses, coated), "30.50"))
+    second = ann.submit(1, remake_body(lenses, lenses, coated, replaces: 1))
+    expect verdict(first) == "lab_error price 30.50"
+    expect verdict(second) == "no_fault_found allowance 0.00"
+
+    held = inspect(lab, 1, lenses)
+    expect held.text_at("status") == "held" and held.json_at("proposed.price") == "90.50"
+    for reply in [first, second, held] { expect shown(reply).waits_for is none }
+
+    lists = ["/jobs/1/remakes", "/shops/{ann.id}/remakes"]
+    uninspected = "/remakes?status=uninspected"
+    for is_restarted in [false, true] {
+      if is_restarted {
+        kill()
+        start([])
+      }
+
+      for path in lists { expect waiting(ann.client.get(path)) == [(2, 1)] }
+      expect waiting(lab.get(uninspected)) == [(2, 1)]
+      expect lab.get(uninspected).json_at("items.0").replace(`"waits_for":1,`, "") == second.body
+    }
+
+    inspected = inspect(lab, 1, lenses, 2)
+    expect standing(inspected) == "201 inspected no_fault_found allowance 0.00"
+    expect shown(inspected).waits_for == 1
+
+    expect shown(accept(ann.client, 1, "90.50")).waits_for is none
+    for path in lists { expect waiting(ann.client.get(path)).is_empty() }
+  })
+}
+
+fn free_if_faulty(replaces: Int) -> Text {
+  with_max_price(remake_body(bad, lenses, replaces: replaces), "0")
+}
+
+test "a remake waits for the first of its own job's earlier remakes that's held" with scenarios {
+  with_ten_jobs((lab, ann) => {
+    expect verdict(ann.submit(10, good_pair())) == "no_fault_found allowance 0.00"
+    for (number, replaces) in [(1, 0), (1, 1), (1, 2), (2, 0)] {
+      expect ann.submit(number, free_if_faulty(replaces)).status() == 201
+    }
+
+    steps: List<(Int, Lenses, List<(Int, Int)>)> = [
+      (2, lenses, [(3, 2)]),
+      (1, lenses, [(2, 1), (3, 1)]),
+      (1, bad, [(3, 2)]),
+    ]
+    for (sequence, measured, expected) in steps {
+      expect inspect(lab, 1, measured, sequence).status() == 201
+      expect waiting(lab.get("/jobs/1/remakes")) == expected
+      expect waiting(lab.get("/jobs/2/remakes")).is_empty()
+    }
   })
 }
 

@@ -1129,6 +1129,54 @@ test "a remake waits for the first of its own job's earlier remakes that's held"
   })
 }
 
+type TwoJobs = Int where 1 <= it <= 2
+type FourRemakes = Int where 1 <= it <= 4
+type HoldAction = find_good | find_faulty | accept
+data HoldStep { number: TwoJobs, sequence: FourRemakes, action: HoldAction }
+type HoldSteps = List<HoldStep> where it.size <= 8
+
+test "wherever a remake is shown, it waits just while an earlier one of its job is held" (
+  steps: HoldSteps,
+) with scenarios {
+  with_ten_jobs((lab, ann) => {
+    expect verdict(ann.submit(10, good_pair())) == "no_fault_found allowance 0.00"
+    for number in 1..=2 {
+      for replaces in 0..4 {
+        expect ann.submit(number, free_if_faulty(replaces)).status() == 201
+      }
+    }
+
+    // Drawn steps seldom accept a remake that waits, so this starts by doing that.
+    opening = [(1, HoldAction.find_good), (3, :find_good), (3, :accept)].map(
+      ((sequence, action)) => HoldStep { number: 1, sequence, action }
+    )
+    for HoldStep { number, sequence, action } in opening + steps {
+      reply = match action {
+        :find_good => inspect(lab, number, lenses, sequence)
+        :find_faulty => inspect(lab, number, bad, sequence)
+        :accept => accept(ann.client, number, "60", sequence)
+      }
+
+      if reply.status() == 409 { continue }
+      own = listed(ann.client.get("/shops/{ann.id}/remakes"))
+      var seen = own + [shown(reply)]
+      for path in [
+        "/jobs/{number}/remakes",
+        "/shops/{ann.id}/remakes?status=inspected",
+        "/remakes?status=uninspected",
+        "/remakes?status=held",
+      ] {
+        seen.append(listed(lab.get(path)))
+      }
+
+      for remake in seen {
+        held = own.filter(it => it.job == remake.job and it.status == :held).map(it => it.sequence)
+        expect remake.waits_for == held.filter(earlier => earlier < remake.sequence).min()
+      }
+    }
+  })
+}
+
 // ## The deadline
 
 const readme_prices = PriceList { ..prices, standard: 0 }

@@ -21,13 +21,14 @@
 15. A remake that was submitted in time costs what it would with no deadline, however long afterwards it's inspected.
 16. Whether a remake is late is settled when it's submitted, and never changes.
 17. A revoked account can never read or change anything again.
+18. A remake shows that it waits just while an earlier remake of its job is held.
 
 ## Other rules
 - LAB_REVOKE ignores case, as a login does. It names one account, which has to be there before that start, and may be the lab's only one. A start that it stops adds nobody by LAB_NAME.
 - A revoked account's name can't be used again, even by a shop.
 - The lab records each original job, since orders earn allowance. A shop names the job by its number.
 - A shop's measurements stand until the lab inspects the pair. A shop can't dispute an inspection.
-- Any of a job's remakes can be inspected, however old it is, and even once its own pair has come back. Holding it doesn't hold the remakes that came after it.
+- Any of a job's remakes can be inspected, however old it is, and even once its own pair has come back. Holding it makes the remakes that came after it wait, but doesn't hold them.
 - An inspection that holds a remake, or changes nothing, still counts as one of its five.
 - Allowance that comes back, or is earned later, doesn't go to a remake that already has a price. A held remake gets it only if it was in time and the lab inspects it again, and not by being accepted.
 - Accepting a closed remake gets 409 `not_held`.

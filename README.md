@@ -81,6 +81,10 @@ The pair is judged by its own tolerances, and at the prices in force when the re
 
 If the new price is above the remake's `max_price`, the remake is `held`, and the lab shouldn't make it. Its `decision` stays, and `proposed` has the new one, until the shop accepts that or the lab inspects again. Meanwhile, a quote or a remake of that job gets 409 `on_hold`. A remake without a `max_price` is never held.
 
+The job may already have later remakes. Wherever one of those is shown, it has `waits_for`: the lowest `sequence` among its job's earlier remakes that are held now. With none, that's left out. **Don't make a remake that waits.** Its status, decision and allowance stay as they were, and it can be inspected and accepted as usual.
+
+**Inspect a pair before making its remake,** since a held remake is never charged more unless its shop accepts.
+
 ## Routes
 
 | Route | Who | What |
@@ -152,6 +156,7 @@ These are about the functions that the routes call. That a route passes on what 
 - The remake is held just when the new price is above its `max_price`.
 - A held remake's shop, and nobody else, can accept it, just when the new `max_price` covers the proposal. That proposal becomes the decision.
 - A refused inspection or acceptance changes nothing.
+- A remake waits just while an earlier remake of its job is held, and it's for the first of those.
 
 **The allowance and the terms**
 - The right orders and uses are picked out for a shop's allowance: its own jobs from the last `days` days, and its own remakes that took allowance in that time and still use it. Counting them is only tested.

@@ -11,9 +11,9 @@ pub data Wanted is http.Query { from: Text = "", limit: PageSize = 50 }
 pub data Page<T> { items: List<T>, next: Text? }
 pub Page<T: Json> is Json { writes_null = true }
 
-pub fn respond<Row: Owned, Item: Owned>(
+pub fn respond<Row: Owned, Item: Owned, E>(
   page: store.Page<Row>,
-  to_item: fn(Row) -> Item,
+  to_item: fn(Row) -> Item fails E,
 ) -> Page<Item> {
   Page { items: page.items.map(row => to_item(row)), next: page.next }
 }

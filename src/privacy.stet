@@ -30,6 +30,7 @@ pub proof fn job_refusals_keep_secrets(
   b: State,
   viewer: Viewer,
   number: JobNumber,
+  sequence: Int,
   wanted: Wanted,
 ) {
   require differ_only_in_others(a, b, viewer)
@@ -38,6 +39,10 @@ pub proof fn job_refusals_keep_secrets(
   claim identical(
     refusal(() => a.remakes_of_job(viewer, number, wanted)),
     refusal(() => b.remakes_of_job(viewer, number, wanted)),
+  )
+  claim identical(
+    refusal(() => a.waits_for(viewer, number, sequence)),
+    refusal(() => b.waits_for(viewer, number, sequence)),
   )
 }
 

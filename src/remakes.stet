@@ -2,13 +2,13 @@
 import json { Json }
 import server/http { Created, Reply, Request, Response, SignedIn, Staff }
 import server/verbs { Verbs }
-import ./access
+import ./access { Viewer }
 import ./decision { Decision, MaxPrice, Submission }
 import ./optics { Lenses }
 import ./paging { Page, Wanted }
 import ./products { Specification }
 import ./review { Inspection, Status }
-import ./state { database, JobNumber, Remake, Sequence }
+import ./state { database, JobNumber, Remake, RemakePage, Sequence, State }
 import ./tolerances { Tolerances }
 
 pub fn add_routes(edit router: http.Router<Text>) {
@@ -42,6 +42,7 @@ data RemakeResponse is Json {
   shop: Text,
   submitted_at: Moment,
   status: Status,
+  waits_for: Int?,
   decision: Decision,
   first_decision: Decision,
   proposed: Decision?,
@@ -51,13 +52,14 @@ data RemakeResponse is Json {
   inspections: List<Inspection>,
 }
 
-fn remake_response(job: Int, sequence: Int, remake: Remake) -> RemakeResponse {
+fn remake_response(job: Int, sequence: Int, remake: Remake, waits_for: Int?) -> RemakeResponse {
   RemakeResponse {
     job,
     sequence,
     shop: remake.shop,
     submitted_at: remake.submitted_at,
     status: remake.status(),
+    waits_for,
     decision: remake.decision,
     first_decision: remake.review?.first_decision else remake.decision,
     proposed: remake.review?.proposed,
@@ -66,6 +68,12 @@ fn remake_response(job: Int, sequence: Int, remake: Remake) -> RemakeResponse {
     tolerances: remake.pair.tolerances,
     inspections: remake.review?.inspections else [],
   }
+}
+
+fn page_response(state: State, viewer: Viewer, page: RemakePage) -> Page<RemakeResponse> {
+  paging.respond(page, (((number, sequence), remake)) => {
+    remake_response(number, sequence, remake, state.waits_for(viewer, number, sequence))
+  })
 }
 
 fn quote(caller: SignedIn<Text>, request: Request, number: JobNumber, new: NewRemake) -> Decision {
@@ -77,8 +85,11 @@ fn quote(caller: SignedIn<Text>, request: Request, number: JobNumber, new: NewRe
 
 fn submit(caller: SignedIn<Text>, request: Request, number: JobNumber, new: NewRemake) -> Response {
   database.write(request, caller, (state, tx) => {
-    remake = state.add_remake(access.writer_for(tx), number, new.replaces, new.submission(), tx.now)
-    Created(remake_response(number, new.replaces + 1, remake)).respond()
+    viewer = access.writer_for(tx)
+    remake = state.add_remake(viewer, number, new.replaces, new.submission(), tx.now)
+    sequence = new.replaces + 1
+    waits_for = state.waits_for(viewer, number, sequence)
+    Created(remake_response(number, sequence, remake, waits_for)).respond()
   })
 }
 
@@ -92,8 +103,10 @@ fn inspect(
   new: NewInspection,
 ) -> Response {
   database.write(request, caller, (state, tx) => {
-    remake = state.inspect(access.writer_for(tx), number, sequence, new.measured, tx.now)
-    Created(remake_response(number, sequence, remake)).respond()
+    viewer = access.writer_for(tx)
+    remake = state.inspect(viewer, number, sequence, new.measured, tx.now)
+    waits_for = state.waits_for(viewer, number, sequence)
+    Created(remake_response(number, sequence, remake, waits_for)).respond()
   })
 }
 
@@ -107,8 +120,10 @@ fn accept(
   sent: Acceptance,
 ) -> Response {
   database.write(request, caller, (state, tx) => {
-    remake = state.accept(access.writer_for(tx), number, sequence, sent.max_price)
-    http.json_of(200, remake_response(number, sequence, remake))
+    viewer = access.writer_for(tx)
+    remake = state.accept(viewer, number, sequence, sent.max_price)
+    waits_for = state.waits_for(viewer, number, sequence)
+    http.json_of(200, remake_response(number, sequence, remake, waits_for))
   })
 }
 
@@ -118,9 +133,10 @@ fn list_for_job(
   number: JobNumber,
   wanted: Wanted,
 ) -> Page<RemakeResponse> {
-  page =
-    database.read(request, state => state.remakes_of_job(access.viewer_for(caller), number, wanted))
-  paging.respond(page, ((key, remake)) => remake_response(key.0, key.1, remake))
+  viewer = access.viewer_for(caller)
+  database.read(request, state => {
+    page_response(state, viewer, state.remakes_of_job(viewer, number, wanted))
+  })
 }
 
 data ShopFilter is http.Query { status: Status? }
@@ -132,11 +148,10 @@ fn list_for_shop(
   filter: ShopFilter,
   wanted: Wanted,
 ) -> Page<RemakeResponse> {
-  page = database.read(
-    request,
-    state => state.remakes_of_shop(access.viewer_for(caller), shop, wanted, filter.status),
-  )
-  paging.respond(page, ((key, remake)) => remake_response(key.0, key.1, remake))
+  viewer = access.viewer_for(caller)
+  database.read(request, state => {
+    page_response(state, viewer, state.remakes_of_shop(viewer, shop, wanted, filter.status))
+  })
 }
 
 data LabFilter is http.Query { status: Status }
@@ -147,9 +162,8 @@ fn list_for_lab(
   filter: LabFilter,
   wanted: Wanted,
 ) -> Page<RemakeResponse> {
-  page = database.read(
-    request,
-    state => state.remakes_in(access.viewer_for_staff(caller), filter.status, wanted),
-  )
-  paging.respond(page, ((key, remake)) => remake_response(key.0, key.1, remake))
+  viewer = access.viewer_for_staff(caller)
+  database.read(request, state => {
+    page_response(state, viewer, state.remakes_in(viewer, filter.status, wanted))
+  })
 }

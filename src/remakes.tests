@@ -18,7 +18,7 @@ test "a remake from before inspections is closed, and its decision is its first"
     decision: used,
   }
 
-  shown = remake_response(1, 1, saved)
+  shown = remake_response(1, 1, saved, waits_for: none)
   expect shown.status == :closed and shown.inspections.is_empty()
   expect shown.decision == used and shown.first_decision == used
 }

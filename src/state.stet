@@ -107,14 +107,16 @@ data RemakeIndexes {
   shop_and_status: store.Index<ShopAndStatus>,
   status_and_place: store.Index<StatusAndPlace>,
   allowance_used: store.Index<ShopAndDay>,
+  held_in_job: store.Index<Int>,
 }
 
 RemakeIndexes is store.Indexes<(Int, Int), Remake> {
-  fn add_keys(edit self, _key: (Int, Int), remake: Remake) {
+  fn add_keys(edit self, key: (Int, Int), remake: Remake) {
     status = remake.status().name
     @shop_and_place.add((remake.shop, remake.place, remake.submitted_at))
     @shop_and_status.add((remake.shop, status, remake.place, remake.submitted_at))
     @status_and_place.add((status, remake.lab_place, remake.submitted_at, remake.place))
+    if remake.status() == :held { @held_in_job.add(key.0) }
     if remake.used_at() is some(used_at) {
       @allowance_used.add((remake.shop, time.date(used_at).day_number()))
     }
@@ -683,9 +685,30 @@ fn State.is_on_hold(self, number: Int) -> Bool {
 }
 
 spec fn State.has_held_remake(self, number: Int) -> Bool {
-  any sequence: Int {
-    @remakes.row((number, sequence))?.review?.proposed is not none
+  any sequence: Int { @is_held(number, sequence) }
+}
+
+spec fn State.is_held(self, number: Int, sequence: Int) -> Bool {
+  @remakes.row((number, sequence))?.review?.proposed is not none
+}
+
+// The first of this job's remakes that's held, if it comes before this one. It's worked out each
+// time, so a hold changes no other remake.
+pub fn State.waits_for(self, viewer: Viewer, number: JobNumber, sequence: Int) -> Int? {
+  claim succeeds == @shows_job(viewer, number)
+  claim if succeeds and result is some(first) { first < sequence and @is_held(number, first) }
+  claim if succeeds {
+    every earlier: Int {
+      if earlier < sequence and @is_held(number, earlier) {
+        result is some(first) and first <= earlier
+      }
+    }
   }
+
+  _ = @job(viewer, number)
+  held = @remakes.all_with_key(it => it.held_in_job, number).keys()
+  first = try held.map(key => key.1).min()
+  if first < sequence { first } else { none }
 }
 
 // Whether this is the latest pair of one of that shop's jobs, the job may have another remake and

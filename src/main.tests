@@ -951,6 +951,81 @@ test "only the lab inspects, and only a remake that exists" with scenarios {
   })
 }
 
+// ## Uses that are given back
+
+const on_allowance = "201 inspected no_fault_found allowance 0.00"
+
+test "a use that was given back is restored, whatever the shop has left" with scenarios {
+  with_ten_jobs((lab, ann) => {
+    expect verdict(ann.submit(1, with_max_price(good_pair(), "0")))
+      == "no_fault_found allowance 0.00"
+    expect lab.delete("/jobs/10").status() == 204
+    spent = Balance { orders: 9, earned: 0, used: 1, remaining: 0 }
+    expect ann.balance() == spent
+    expect verdict(inspect(lab, 1, bad)) == "lab_error free 0.00" and ann.balance().used == 0
+
+    if each(false, true) {
+      bo = open_shop(lab, "bo")
+      record_jobs(lab, bo, 11, 20)
+      expect verdict(bo.submit(11, good_pair())) == "no_fault_found allowance 0.00"
+    }
+
+    kill()
+    start([])
+    expect standing(inspect(lab, 1, lenses)) == on_allowance
+    expect ann.balance() == spent
+  })
+}
+
+test "a use that's restored keeps its date" with scenarios {
+  with_ten_jobs((_, ann) => {
+    expect verdict(ann.submit(1, good_pair())) == "no_fault_found allowance 0.00"
+    wait(day * 90)
+    lab = log_in("lab")
+    expect verdict(inspect(lab, 1, bad)) == "lab_error free 0.00"
+    expect standing(inspect(lab, 1, lenses)) == on_allowance
+    expect TestShop { ..ann, client: log_in("ann") }.balance()
+      == Balance { orders: 0, earned: 0, used: 0, remaining: 0 }
+  })
+}
+
+test "a use isn't restored once its shop has taken a new one, even if that was given back"
+    with scenarios {
+  with_ten_jobs((lab, ann) => {
+    // The order of these mustn't depend on the clock.
+    step = each(0s, -30s, -1h)
+    for number in 1..=2 {
+      expect verdict(ann.submit(number, good_pair())) == "no_fault_found allowance 0.00"
+      expect verdict(inspect(lab, number, bad)) == "lab_error free 0.00"
+      move_clock(step)
+    }
+
+    expect standing(inspect(lab, 1, lenses)) == on_allowance
+    expect standing(inspect(lab, 2, lenses)) == "201 inspected no_fault_found price 60.00"
+    expect ann.balance().used == 1
+  })
+}
+
+test "restoring a use doesn't stop another, and nor does a remake that takes none" with scenarios {
+  with_ten_jobs((lab, ann) => {
+    record_jobs(lab, ann, 11, 20)
+    for number in 1..=2 { expect ann.submit(number, good_pair()).status() == 201 }
+    set_terms(lab, Terms { prices, allowance: Policy { percent: 0, days: 90 } })
+    for round in 0..2 {
+      for number in 1..=2 {
+        expect verdict(inspect(lab, number, bad)) == "lab_error free 0.00"
+      }
+
+      expect verdict(ann.submit(3 + round, good_pair())) == "no_fault_found price 60.00"
+      for number in 1..=2 {
+        expect standing(inspect(lab, number, lenses)) == on_allowance
+      }
+    }
+
+    expect ann.balance().used == 2
+  })
+}
+
 // ## Held remakes
 
 // Job 1's remake takes the allowance. Job 2's is to cost nothing, but its pair is found good.

@@ -723,6 +723,9 @@ type ReviewStep =
 
 type ReviewSteps = List<ReviewStep> where it.size <= 40
 
+// The day of a use, and how many new uses had been taken by the time that it was given back.
+data GivenBack { used_on: Int, after: Size }
+
 data ModelRemake {
   shop: ModelShop,
   number: JobNumber,
@@ -733,6 +736,7 @@ data ModelRemake {
   is_good: Bool = false,  // as its decision says
   price: Money = 0,
   used_on: Int? = none,
+  given_back: GivenBack? = none,
   inspections: Int = 0,
   is_held: Bool = false,
 }
@@ -762,6 +766,7 @@ const model_policy = Policy { percent: 50, days: 3 }
 data Model {
   orders: List<Event> = [],
   remakes: List<ModelRemake> = [],
+  takers: List<ModelShop> = [],  // the shop of each new use, in order
   day: Int = 0,
   is_dearer: Bool = false,
   deadline: Int = 0,
@@ -849,6 +854,7 @@ fn Model.step(edit self, edit state: State, step: ReviewStep) {
 
       expect refused == if made.is_agreed() { none } else { "price_too_high" }
       if made.is_agreed() { @remakes.push(made) }
+      if made.used_on is not none { @takers.push(shop) }
     }
     :inspect(back, is_good) => {
       at = @remakes.size - 1 - back
@@ -863,9 +869,16 @@ fn Model.step(edit self, edit state: State, step: ReviewStep) {
 
       made.inspections += 1
       made.is_held = false
-      if is_good != made.is_good {
+      if is_good and made.given_back is some(use) and not @takers[use.after..].has(made.shop) {
+        made = ModelRemake { ..made, is_good, used_on: use.used_on, given_back: none }
+      } else if is_good != made.is_good {
+        if made.used_on is some(used_on) {
+          made.given_back = GivenBack { used_on, after: @takers.size }
+        }
+
         next = made.decided(is_good, @has_one(made.shop), @day)
         if next.is_agreed() { made = next } else { made.is_held = true }
+        if made.used_on is not none { @takers.push(made.shop) }
       }
 
       @remakes[at] = made
@@ -904,6 +917,7 @@ fn Model.expect_to_match(self, state: State) {
     saved = state.remakes.get((made.number, 1)) else panic("a remake is never removed")
     expect (saved.decision.reason != :lab_error) == made.is_good
     expect (saved.decision.outcome == :allowance) == (made.used_on is not none)
+    expect saved.used_at() == made.used_on.map(day => Moment.epoch() + 24h * day)
     expect saved.decision.price == made.price and saved.status() == made.status()
     expect saved.decision.late == made.is_late and saved.latest_decision().late == made.is_late
   }
@@ -935,6 +949,80 @@ test "inspections and acceptances match a plain model, and break no rule" (steps
       own = state.remakes_of_shop(viewer_of(shop.id), shop.id, Wanted {}, status)
       expect own.items.map(((key, _)) => key.0)
         == expected.filter(it => it.shop == shop).map(it => it.number).reversed()
+    }
+  }
+}
+
+// ## Uses that are given back
+// The steps above seldom inspect a remake that has a use, so these do little else.
+
+type UseStep = submit(ModelShop) | find_faulty(Back) | find_good(Back) | order(ModelShop) | next_day
+
+type UseSteps = List<UseStep> where it.size <= 30
+
+fn UseStep.as_review_step(self) -> ReviewStep {
+  match self {
+    :submit(shop) => :submit(shop, true, false, none, 3)  // Its job is too old to earn anything.
+    :find_faulty(back) => :inspect(back, false)
+    :find_good(back) => :inspect(back, true)
+    :order(shop) => :order(shop)
+    :next_day => :next_day
+  }
+}
+
+// Each shop earns two uses. Ann takes both and gives both back, and her orders are about to lapse.
+const giving_back: List<UseStep> = List.filled(4, UseStep.order(:ann))
+  + List.filled(4, UseStep.order(:anna))
+  + [:submit(:ann), :submit(:ann), :find_faulty(0), :find_faulty(1), :next_day, :next_day]
+
+test "giving back and restoring uses matches the plain model" (steps: UseSteps) {
+  var state = model_state(model_policy), model = Model {}
+  for step in giving_back + steps {
+    model.step(edit state, step.as_review_step())
+    model.expect_to_match(state)
+  }
+}
+
+// This doesn't go by the rule on which uses are restored, or run the rules on the data. Each step
+// has a moment of its own, so a use's date says which step first took it.
+test "a shop never has more uses than it had earned when each was first taken" (steps: UseSteps) {
+  var state = model_state(model_policy), now = Moment.epoch()
+  var remade = List<JobNumber>(), earned = Map<(ModelShop, Int), Int>()
+  for index, step in giving_back + steps {
+    now += if step is :next_day { 24h } else { 1s }
+    for shop in ModelShop.all {
+      earned[(shop, now.ms())] = state.balance(lab_viewer(), shop.id, time.date(now)).earned
+    }
+
+    match step.as_review_step() {
+      :order(shop) =>
+        state.add_job(index + 1, Job { shop: shop.id, ordered_on: time.date(now), pair })
+      :submit(shop, _, _, _, age) => {
+        ordered_on = time.date(now - 24h * age)
+        state.add_job(index + 1, Job { shop: shop.id, ordered_on, pair })
+        submission = Submission { measured: lenses, specification }
+        _ = state.add_remake(viewer_of(shop.id), index + 1, 0, submission, now)
+        remade.push(index + 1)
+      }
+      :inspect(back, is_good) => {
+        number = remade.get(remade.size - 1 - back) else continue
+        measured = if is_good { lenses } else { off_axis }
+        _ = state.inspect(lab_viewer(), number, 1, measured, now) catch e {
+          expect e.code == "too_many_inspections"
+          continue
+        }
+      }
+      else => {}
+    }
+
+    for shop in ModelShop.all {
+      own = state.remakes.all().values().filter(it => it.shop == shop.id)
+      uses = own.filter_map(it => it.used_at())
+      for taken in uses {
+        first_day = model_policy.first_day(time.date(taken))
+        expect uses.count(other => other <= taken and time.date(other) >= first_day)
+          <= (earned.get((shop, taken.ms())) else panic("a use is dated by a step"))
+      }
     }
   }
 }

@@ -6,7 +6,7 @@
 ## Rules that must always hold
 1. A lens made outside tolerance never costs the shop any allowance. That goes by the lab's latest inspection, or until there's one, by the shop's measurements.
 2. Angles wrap around, so 179 degrees and 1 degree are two degrees apart.
-3. A shop is never given more free remakes than its recent orders have earned, even by an inspection, going by the machine's clock.
+3. A shop never takes a new use beyond what its recent orders have earned, even by an inspection, going by the machine's clock. Giving back and restoring uses never leaves it more free remakes than its orders earned when each use was first taken.
 4. Remakes never earn allowance.
 5. Each remake belongs to exactly one original job, and no returned pair is paid for twice.
 6. A shop never sees another shop's jobs, or spends its allowance.
@@ -31,6 +31,7 @@
 - Any of a job's remakes can be inspected, however old it is, and even once its own pair has come back. Holding it makes the remakes that came after it wait, but doesn't hold them.
 - An inspection that holds a remake, or changes nothing, still counts as one of its five.
 - Allowance that comes back, or is earned later, doesn't go to a remake that already has a price. A held remake gets it only if it was in time and the lab inspects it again, and not by being accepted.
+- A use can be restored however old it is, and however often it was given back. An inspection that takes a new use ends the shop's other uses that were given back, as a new remake's does.
 - Accepting a closed remake gets 409 `not_held`.
 - The lab's list of remakes is in the order that they were submitted, whatever the clock did. Closed ones go by `submitted_at`.
 - A pair is a lab error if either lens is outside tolerance in any way, and both lenses are then remade.

@@ -77,7 +77,9 @@ The pair is judged by its own tolerances, and at the prices in force when the re
 |-|-|-|
 | the same as the lab | either | only `faults` changes |
 | good | a lab error | it's free, or costs the difference to a dearer product, and any allowance that it used comes back |
-| lab error | good | an upgrade costs the new pair's price. Anything else uses allowance if any is left now and the remake wasn't late, counted from that day, or else costs the new pair's price |
+| lab error | good | an upgrade costs the new pair's price. Anything else has its old use restored, if it can. Otherwise it uses allowance if any is left now and the remake wasn't late, counted from that day, or else costs the new pair's price |
+
+A use that an inspection gave back is restored with its old date, whatever the shop has left. It can't be once any of that shop's remakes has taken a new use since, even one that has been given back too. Restoring a use isn't taking a new one.
 
 If the new price is above the remake's `max_price`, the remake is `held`, and the lab shouldn't make it. Its `decision` stays, and `proposed` has the new one, until the shop accepts that or the lab inspects again. Meanwhile, a quote or a remake of that job gets 409 `on_hold`. A remake without a `max_price` is never held.
 
@@ -122,6 +124,7 @@ The job may already have later remakes. Wherever one of those is shown, it has `
 
 - Remakes from before there were inspections didn't keep their prices or `max_price`. They're `closed`: they still count as they did, and an inspection gets 409 `closed`. A build from that time won't start once this one has saved a remake.
 - A build from before there were deadlines won't start once the lab has set one.
+- A use that was given back by a build from before uses were restored isn't restored.
 - Until the lab inspects a pair, the shop's measurements stand.
 - The machine's clock is trusted. A use of the allowance that's made while it's slow gets that earlier date, so it stops counting early, and the same orders can earn another. Whether a remake is late goes by that clock too, and isn't corrected afterwards.
 - Only power, angle and centering make a lab error. A pair in the wrong material, or with a treatment missing, is paid for as a good one.
@@ -153,6 +156,7 @@ These are about the functions that the routes call. That a route passes on what 
 **Inspections**
 - The lab, and nobody else, can inspect any remake that isn't closed and has had fewer than five inspections.
 - An inspection decides whether the pair was a lab error, its `faults`, the `outcome` and the `price` as the table under Inspections says. When it overturns a decision, the new `changes` aren't proved, and nor is which `reason` a good pair gets.
+- A use that an inspection gives back is kept with its date, and an inspection that finds the pair good restores it. An inspection or a remake that takes a new use ends all of those for its own shop, and one that doesn't ends no other remake's.
 - The remake is held just when the new price is above its `max_price`.
 - A held remake's shop, and nobody else, can accept it, just when the new `max_price` covers the proposal. That proposal becomes the decision.
 - A refused inspection or acceptance changes nothing.
@@ -175,7 +179,8 @@ These rules are about each remake or job as it's added or changed. Remakes from 
 **Who pays**
 - A pair that measures outside tolerance never uses allowance. It costs just the difference to a dearer product, at the prices in force when its remake was submitted, and otherwise nothing.
 - A good pair is remade only out of the allowance, or for the full price of the new pair. For a held remake, that's true of its proposal.
-- A remake takes allowance, when it's submitted or inspected, only if that keeps the shop within its share, going by the count of its orders and uses.
+- A remake takes a new use, when it's submitted or inspected, only if that keeps the shop within its share, going by the count of its orders and uses.
+- A use is restored only to the remake that had it, with the same date, and never once its shop has taken a new one.
 - A remake that's free or uses allowance costs 0.
 - A remake's decision never costs more than its `max_price`.
 - A new remake is late just when its job's deadline has passed. That never changes, in its decision or in a proposal.
@@ -193,6 +198,7 @@ The proofs of these start from new data, or from data that was saved before ther
 
 ### Only tested
 - The store's count of a shop's recent orders and uses. It's compared with a plain count, and tried on thousands of orders in the built server.
+- That any series of uses that are taken, given back and restored stays within what the shop had earned when each was first taken. The rule for each step is proved.
 - That the lab's first terms are the ones that it sent, with the defaults for the rest.
 - The `reason` of a pair that an inspection finds good after all.
 - That a remake's `status` tells `uninspected`, `inspected` and `closed` apart, and so that it's in the right list.

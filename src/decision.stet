@@ -93,8 +93,8 @@ pub fn decide(
 }
 
 // The decision once the lab has measured the returned pair itself. `inspected` has the lab's
-// measurements, `prices` are those that `present` was made at, and `has_allowance` is as of now.
-// The remake is late just if it was when it was submitted.
+// measurements, `prices` are those that `present` was made at, and `has_allowance` is whether
+// it can have a use now. The remake is late just if it was when it was submitted.
 pub fn revise(
   present: Decision,
   returned: Pair,

@@ -18,32 +18,63 @@ pub fn State.inspect(
       and result.review?.inspections.last() == (Inspection { inspected_at: now, measured })
   }
 
-  // The finding is for the pair that came back, at the remake's prices and today's allowance. It
-  // becomes the decision, unless it costs more than the shop agreed.
+  spec old_use = (old self).use_to_restore(number, sequence)
+
+  // The finding is for the pair that came back, at the remake's prices, and with the use that it
+  // gave back or else today's allowance. It becomes the decision, unless it costs more than the
+  // shop agreed.
   claim if succeeds {
     (old @remakes).row((number, sequence)) is some(earlier)
       and earlier.review is some(was)
       and (old self).pair(number, sequence - 1) is some(replaced)
       and result.follows(
         earlier,
-        now,
+        old_use else now,
         decision.revise(
           earlier.decision,
           replaced,
           Submission { measured, specification: earlier.pair.specification },
           was.prices,
-          (old self).has_room(earlier.shop, time.date(now)),
+          old_use is not none or (old self).has_room(earlier.shop, time.date(now)),
         ),
       )
+  }
+
+  // A use that's given back can be restored until it is, or until its shop takes a new one.
+  claim if succeeds and (old @remakes).row((number, sequence)) is some(earlier) {
+    if (earlier.used_at() is none) == (result.used_at() is none) {
+      identical(@given_back, old @given_back)
+    } else if earlier.used_at() is none and old_use is none {
+      @has_forgotten(old self, earlier.shop)
+    } else {
+      @use_to_restore(number, sequence) == earlier.used_at()
+        and @given_back.differs_only_at(old @given_back, (earlier.shop, number, sequence))
+    }
   }
 
   if not viewer.is_lab { fail error.forbidden("Only the lab can inspect a pair.") }
   remake = error.found(@remakes.get((number, sequence)))
   returned = @pair(number, sequence - 1) else panic("a remake replaces a pair of its job")
-  has_allowance = @balance(viewer, remake.shop, time.date(now)).remaining > 0
-  inspected = remake.inspected(returned, Inspection { inspected_at: now, measured }, has_allowance)
+  has_one_left = @balance(viewer, remake.shop, time.date(now)).remaining > 0
+  use_key = (remake.shop, number, sequence)
+  restorable = @given_back.get(use_key)
+  offered_use = restorable else if has_one_left { some(now) } else { none }
+  inspected = remake.inspected(returned, Inspection { inspected_at: now, measured }, offered_use)
   @remakes.put((number, sequence), inspected)
+  match (remake.used_at(), inspected.used_at()) {
+    (some(used_at), none) => @given_back.put(use_key, used_at)
+    (none, some(_)) if restorable is not none => @given_back.remove(use_key)
+    (none, some(_)) => @forget_given_back(remake.shop)
+    else => {}
+  }
+
   inspected
+}
+
+// The date of the use that this remake gave back, if it can still have that again.
+spec fn State.use_to_restore(self, number: Int, sequence: Int) -> Moment? {
+  remake = @remakes.row((number, sequence)) else return none
+  @given_back.row((remake.shop, number, sequence))
 }
 
 // Whether there's such a remake, and it's open and has had fewer than five inspections. The routes
@@ -56,15 +87,17 @@ spec fn State.may_inspect(self, number: Int, sequence: Int) -> Bool {
     and @terms is not none
 }
 
-// Whether this is what `earlier` becomes when an inspection at `now` leads to `finding`.
-spec fn Remake.follows(self, earlier: Remake, now: Moment, finding: Decision) -> Bool {
+// Whether this is what `earlier` becomes when an inspection leads to `finding`. If that gives it a
+// use, it's dated `use_date`.
+spec fn Remake.follows(self, earlier: Remake, use_date: Moment, finding: Decision) -> Bool {
   is_too_dear = earlier.review?.max_price is some(most) and finding.price > most
   @decision == (if is_too_dear { earlier.decision } else { finding })
     and @review?.proposed == (if is_too_dear { some(finding) } else { none })
-    and if @decision.outcome == :allowance { @used_at() == (earlier.used_at() else now) }
+    and if @decision.outcome == :allowance { @used_at() == (earlier.used_at() else use_date) }
 }
 
-fn Remake.inspected(self, returned: Pair, inspection: Inspection, has_allowance: Bool) -> Remake {
+// `offered_use` is the date of the use that it may have if it needs one.
+fn Remake.inspected(self, returned: Pair, inspection: Inspection, offered_use: Moment?) -> Remake {
   var next =
     @review else fail error.conflict("That remake is from before inspections.", code: "closed")
   if next.inspections.size >= max_inspections {
@@ -72,7 +105,7 @@ fn Remake.inspected(self, returned: Pair, inspection: Inspection, has_allowance:
   }
 
   found = Submission { measured: inspection.measured, specification: @pair.specification }
-  revised = decision.revise(@decision, returned, found, next.prices, has_allowance)
+  revised = decision.revise(@decision, returned, found, next.prices, offered_use is not none)
   next.inspections.push(inspection)
   if next.max_price is some(most) and revised.price > most {
     next.proposed = revised
@@ -81,7 +114,7 @@ fn Remake.inspected(self, returned: Pair, inspection: Inspection, has_allowance:
 
   next.proposed = none
   if revised.outcome == :allowance and @decision.outcome != :allowance {
-    next.used_at = inspection.inspected_at
+    next.used_at = offered_use
   }
 
   Remake { ..self, decision: revised, review: next }

@@ -1633,6 +1633,20 @@ test "when two inspections and a remake want the last of the allowance, one gets
   })
 }
 
+test "when a use is restored as another remake wants it, one gets it" with scenarios {
+  with_ten_jobs((lab, ann) => {
+    expect ann.submit(1, good_pair()).status() == 201
+    expect inspect(lab, 1, bad).status() == 201
+    replies = simulate(only: [], () => tasks.map_index(2, i => {
+      if i == 0 { inspect(lab, 1, lenses) } else { ann.submit(2, good_pair()) }
+    }))
+
+    expect replies.map(reply => reply.text_at("decision.outcome")).sorted()
+      == ["allowance", "price"]
+    expect ann.balance().used == 1
+  })
+}
+
 test "when the deadline is set as a remake is submitted, it either applies or doesn't"
     with scenarios {
   with_ten_jobs((lab, ann) => {

@@ -18,8 +18,8 @@ pub data Review {
   inspections: Inspections = [],  // oldest first
   proposed: Decision? = none,     // the decision that would cost more than `max_price`
 
-  // When an inspection last made the remake use allowance. Until then, a use is dated by its
-  // submission.
+  // The date of the use that an inspection last gave the remake, new or restored. Until then, a use
+  // is dated by its submission.
   used_at: Moment? = none,
 }
 

@@ -136,6 +136,10 @@ pub type State {
 
   // By job number and sequence. These are kept apart from the jobs, which alone earn allowance.
   remakes: store.Table<(Int, Int), Remake, store.InMemory, RemakeIndexes> = store.Table(),
+
+  // The date of each use that an inspection gave back and another may restore, by shop, job number
+  // and sequence. A shop's rows are removed when it takes a new use, which may be in their place.
+  given_back: store.Table<(Text, Int, Int), Moment> = store.Table(),
 }
 
 pub State is store.Tables
@@ -148,7 +152,7 @@ pub State is saved_state.Stored {
   // This runs after every change, whichever route made it. If a rule is broken, nothing is saved.
   fn rules(before: State, after: State, edit tx: Tx) {
     // A new table won't compile until it's listed here.
-    State { terms, shops, jobs, remakes } = after
+    State { terms, shops, jobs, remakes, given_back } = after
 
     only_lab = tx.role >= lab_role
       or (terms == before.terms
@@ -259,10 +263,12 @@ pub State is saved_state.Stored {
 
     tx.guard_rule("a lab error never uses allowance", only_good_pairs)
 
-    // A use that a remake already had, from the same date, takes no more.
-    takes_none = remakes.all_changes(before.remakes, (_, old_remake, new) => {
-      used_at = new?.used_at() else return true
+    // A use that a remake already had, or gave back, takes no more if it keeps its date.
+    takes_none = remakes.all_changes(before.remakes, ((number, sequence), old_remake, new) => {
+      remake = new else return true
+      used_at = remake.used_at() else return true
       old_remake?.used_at() == used_at
+        or before.given_back.get((remake.shop, number, sequence)) == used_at
     })
 
     has_room = remakes.all_changes(before.remakes, (_, _, new) => {
@@ -273,6 +279,23 @@ pub State is saved_state.Stored {
 
     is_within_share = takes_none or (is_alone and has_room)
     tx.guard_rule("a shop uses no more allowance than it has earned", is_within_share)
+
+    // By these two, a use that's restored was counted when each of its shop's later ones was taken.
+    was_in_use = given_back.all_changes(before.given_back, ((shop, number, sequence), _, new) => {
+      used_at = new else return true
+      before.remakes.get((number, sequence)) is some(earlier)
+        and earlier.shop == shop
+        and earlier.used_at() == used_at
+    })
+
+    kept_in_use = tx.keeps_rule("only a use that a remake had is given back", was_in_use)
+    proved require kept_in_use
+
+    leaves_none = takes_none or remakes.all_changes(before.remakes, (_, _, new) => {
+      new is some(remake) and given_back.count_under(remake.shop) == 0
+    })
+
+    tx.guard_rule("a new use leaves its shop none to restore", leaves_none)
 
     // Otherwise a route could get around the allowance by calling a remake free, or by pricing it
     // at 0. A held remake isn't made, so there it's the proposal that has to pay.
@@ -375,6 +398,7 @@ pub State is saved_state.Stored {
       proved require if before.is_valid() { after.is_valid() }
       proved require if before.is_valid() { only_good_pairs }
       proved require if before.is_valid() { is_within_share }
+      proved require if before.is_valid() { leaves_none }
       proved require if before.is_valid() { is_paid_for }
       proved require if before.is_valid() { is_just_difference }
       proved require if before.is_valid() { is_paid_once }
@@ -636,6 +660,16 @@ fn State.recent_uses(self, shop: Str, policy: Policy, today: Date) -> RemakeWalk
   @remakes.all_by(it => it.allowance_used).under(shop).from((shop, since))
 }
 
+// A shop that takes a new use can no longer have those that it gave back.
+fn State.forget_given_back(edit self, shop: Str) { _ = @given_back.remove_range(:under(shop)) }
+
+// Whether that shop has none left to restore, and every other has those that it had in `earlier`.
+spec fn State.has_forgotten(self, earlier: State, shop: Str) -> Bool {
+  every key: (Text, Int, Int) {
+    @given_back.row(key) == if key.0 == shop { none } else { earlier.given_back.row(key) }
+  }
+}
+
 // Whether this job counts toward that shop's allowance today.
 spec fn Job.earns(self, shop: Str, policy: Policy, today: Date) -> Bool {
   @shop == shop and policy.counts(@ordered_on, today)
@@ -856,6 +890,15 @@ pub fn State.add_remake(
   claim if succeeds and submission.max_price is some(most) { result.decision.price <= most }
   claim if fails { identical(self, old self) }
 
+  // Only a new use ends those that its shop gave back.
+  claim if succeeds {
+    if result.decision.outcome == :allowance {
+      @has_forgotten(old self, viewer.id)
+    } else {
+      identical(@given_back, old @given_back)
+    }
+  }
+
   // No pair is remade twice, and no remake is an order.
   claim if (old @remakes).has((number, replaces + 1)) { fails }
   claim identical(@jobs, old @jobs) and identical(@terms, old @terms)
@@ -878,6 +921,7 @@ pub fn State.add_remake(
   }
 
   @remakes.insert((number, replaces + 1), remake)
+  if quoted.outcome == :allowance { @forget_given_back(viewer.id) }
   remake
 }
 

@@ -341,6 +341,45 @@ test "an inspection uses only allowance that's left, and from its own date" {
   expect broken_rule_by_change("lab", use, confirmed.with_review(it => it.used_at = none)) == rule
 }
 
+// Job 10's remake gave back a use from yesterday, which it can have again.
+const yesterday = Moment.epoch() - 24h
+
+fn state_with_use_given_back() -> State {
+  var state = sample_state()
+  state.given_back.put(("ann", 10, 1), yesterday)
+  state
+}
+
+test "a use is restored with no room, but only to its own remake and with its own date" {
+  rule = "a shop uses no more allowance than it has earned"
+  free = remake(off_axis, :free)
+  var before = state_with_use_given_back()
+  before.remakes.insert((1, 1), remake(lenses, :allowance))
+  before.remakes.insert((2, 1), free)
+  (number, used_at) = (each(10, 2), each(yesterday, yesterday - 1ms, Moment.epoch()))
+  restored = overturned(free, lenses, :allowance).with_review(it => it.used_at = used_at)
+  expect broken_rule_from(before, "lab", state => state.remakes.put((number, 1), restored))
+    == if number == 10 and used_at == yesterday { none } else { rule }
+}
+
+test "only a use that a remake had is given back" {
+  (shop, number, used_at) = (each("ann", "bo"), each(1, 2, 10), each(Moment.epoch(), yesterday))
+  is_right = shop == "ann" and number == 1 and used_at == Moment.epoch()
+  expect broken_rule_from(
+    state_with_remakes(1, remake(lenses, :allowance)),
+    "lab",
+    state => state.given_back.put((shop, number, 1), used_at),
+  ) == if is_right { none } else { "only a use that a remake had is given back" }
+}
+
+test "a new use leaves its shop none to restore" {
+  is_forgotten = each(true, false)
+  expect broken_rule_from(state_with_use_given_back(), "ann", state => {
+    state.remakes.insert((1, 1), remake(lenses, :allowance))
+    if is_forgotten { state.forget_given_back("ann") }
+  }) == if is_forgotten { none } else { "a new use leaves its shop none to restore" }
+}
+
 test "a remake costs no more than its max_price" {
   most: Money = each(59.99, 60)
   expected: Text? = if most == 60 { none } else { "a remake costs no more than its max_price" }
@@ -615,6 +654,18 @@ test "a remake from before deadlines isn't late, still counts, and can be inspec
   inspected = state.inspect(lab_viewer(), 1, 1, lenses, Moment.epoch())
   expect inspected.decision.outcome == :allowance and not inspected.decision.late
   expect state.balance(viewer_of("ann"), "ann", today).used == 1
+}
+
+test "a use that was given back before they were kept isn't restored" {
+  use = Remake { ..remake(lenses, :allowance), submitted_at: yesterday }
+  var state = state_with_remakes(1, overturned(use, off_axis, :free))
+  _ = state.remakes.update((1, 1), it => it.decision.reason = :lab_error)
+  has_one_left = each(true, false)
+  if not has_one_left { state.remove_job(2) }
+
+  inspected = state.inspect(lab_viewer(), 1, 1, lenses, Moment.epoch())
+  expect inspected.used_at() == if has_one_left { some(Moment.epoch()) } else { none }
+  expect inspected.decision.price == if has_one_left { 0 } else { 60 }
 }
 
 // ## The order of a shop's remakes

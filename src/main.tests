@@ -1133,6 +1133,28 @@ test "a proposal is accepted as it stands, and its max_price covers later inspec
   })
 }
 
+// ## Changes after an inspection
+
+test "an overturned decision and a proposal still list their changes" with scenarios {
+  with_ten_jobs((lab, ann) => {
+    wanted = Lenses { ..lenses, right: Lens { ..lens, sphere: -3.00 } }
+    right_sphere = `[{"eye":"right","property":"sphere"}]`
+    expect ann.submit(1, remake_body(bad, wanted)).status() == 201
+    for (measured, expected) in [
+      (lenses, "changed_prescription allowance 0.00"),
+      (bad, "lab_error free 0.00"),
+    ] {
+      reply = inspect(lab, 1, measured)
+      expect verdict(reply) == expected and reply.json_at("decision.changes") == right_sphere
+    }
+
+    expect ann.submit(2, with_max_price(remake_body(bad, wanted, coated), "30.50")).status() == 201
+    held = inspect(lab, 2, lenses)
+    expect ruling(held, "proposed.") == "upgrade price 90.50 late=false"
+    expect held.json_at("proposed.changes") == right_sphere
+  })
+}
+
 // ## Remakes that wait
 
 // A `waits_for` that's null is refused, since it has to be left out.

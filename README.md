@@ -155,7 +155,7 @@ These are about the functions that the routes call. That a route passes on what 
 
 **Inspections**
 - The lab, and nobody else, can inspect any remake that isn't closed and has had fewer than five inspections.
-- An inspection decides whether the pair was a lab error, its `faults`, the `outcome` and the `price` as the table under Inspections says. When it overturns a decision, the new `changes` aren't proved, and nor is which `reason` a good pair gets.
+- An inspection decides whether the pair was a lab error, its `faults`, the `outcome` and the `price` as the table under Inspections says. If it agrees with the decision, `changes` stays as it was. If not, the new decision or proposal has `changes` that name each eye and property of the new specification that's outside tolerance once, and no other. Which `reason` a good pair then gets isn't proved.
 - A use that an inspection gives back is kept with its date, and an inspection that finds the pair good restores it. An inspection or a remake that takes a new use ends all of those for its own shop, and one that doesn't ends no other remake's.
 - The remake is held just when the new price is above its `max_price`.
 - A held remake's shop, and nobody else, can accept it, just when the new `max_price` covers the proposal. That proposal becomes the decision.
@@ -207,5 +207,3 @@ The proofs of these start from new data, or from data that was saved before ther
 - That a shop's account doesn't have the lab's role, and that only the lab lists shops and resets their passwords.
 - That a revoked account is shut out of every route, through restarts and crashes.
 - Passwords and JSON, and that races, crashes and retries don't lose or repeat a decision.
-
-No test checks that a decision still lists its `changes` once an inspection has overturned it.

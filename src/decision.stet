@@ -111,6 +111,10 @@ pub fn revise(
   claim (result.reason != :lab_error) == is_good
   claim result.late == present.late
   claim if was_good == is_good { result == (Decision { ..present, faults: result.faults }) }
+  claim if was_good != is_good {
+    returned.is_report(result.changes, inspected.specification.lenses)
+  }
+
   claim if was_good and not is_good {
     result.outcome == (if new_price > old_price { :price } else { :free })
       and result.price == max(new_price - old_price, 0)

@@ -1155,6 +1155,36 @@ test "an overturned decision and a proposal still list their changes" with scena
   })
 }
 
+// The lab's measurements, or none for a pair that's just as it was ordered.
+type Findings = List<Lenses?> where it.size <= 2
+
+test "no inspection or acceptance alters a remake's changes" (
+  wanted: Specification,
+  later: Tolerances,
+  findings: Findings,
+  is_capped: Bool,
+) with scenarios {
+  with_ten_jobs((lab, ann) => {
+    if is_capped { expect lab.delete("/jobs/10").status() == 204 }  // so that it's held
+    set_terms(lab, Terms { prices, tolerances: later })
+    body = remake_body(bad, wanted.lenses, wanted.product)
+    quote = ann.quote(1, body)
+    sent = if is_capped { with_max_price(body, quote.json_at("price")) } else { body }
+    expect ann.submit(1, sent).status() == 201
+
+    var replies = findings.map(found => inspect(lab, 1, found else lenses))
+    for measured in [bad, lenses] { replies.push(inspect(lab, 1, measured)) }
+    if is_capped { replies.push(accept(ann.client, 1, "1000")) }
+    expect lab.get("/jobs/1/remakes").json_at("items.0") == replies.last()?.body
+    for reply in replies {
+      for at in ["decision", "first_decision", "proposed"] {
+        if at == "proposed" and reply.text_at("status") != "held" { continue }
+        expect reply.json_at("{at}.changes") == quote.json_at("changes")
+      }
+    }
+  })
+}
+
 // ## Remakes that wait
 
 // A `waits_for` that's null is refused, since it has to be left out.

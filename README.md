@@ -118,7 +118,15 @@ The job may already have later remakes. Wherever one of those is shown, it has `
 - A product has a `design` and a `material`, and may set `anti_reflective`, `photochromic` or `polarized`. A pair costs the sum of their prices.
 - By default a power may be off by 0.13 diopters or 2%, whichever is more, and centering by 1 mm. An axis may be off by 2 degrees, or up to 14 for a weak cylinder. A lens exactly at a limit is good. The allowance is 10% of the last 90 days' orders.
 - A list has `items` and `next`. Pass `next` as `?from=` for the following page, and `limit` for up to 200 items.
-- An error has an `error` code and a `message`. A write that repeats an `idempotency-key` header within a day gets the first reply. If it opened a shop or reset a password, it gets 409 `already_done` instead.
+- An error has an `error` code and a `message`.
+
+## Repeating a request
+
+A write that succeeded, and is repeated under the same `idempotency-key` header within a day, isn't done again. It gets the first reply, so a remake's `status` and `waits_for` are as they were then. **Each different request needs its own key.** Under a used one it gets 409 `key_reused`, and isn't done. The exceptions are:
+
+- Opening a shop again under the same key gets 409 `already_done`, and so does resetting a password again. That's so even for a different shop or password, and then it wasn't done.
+- A repeat of a successful `PUT /password` gets 401 with the old token, or 403 with the new one, though the password was changed.
+- A repeated `POST /login` gets a new token, and a repeated `POST /logout` gets 401.
 
 ## Limits
 

@@ -152,6 +152,50 @@ test "opening a shop or resetting its password isn't done again under the same k
   })
 }
 
+test "another shop isn't opened or reset under a used key, though it gets already_done"
+    with scenarios {
+  with_server(() => {
+    lab = log_in("lab")
+    opening = lab.with_header("idempotency-key", "open")
+    ann_id = opening.post("/shops", credentials("ann")).text_at("id")
+    expect refusal(opening.post("/shops", credentials("bo"))) == "409 already_done"
+    expect lab.get("/shops").int_at("items.size") == 1
+
+    bo = open_shop(lab, "bo")
+    (resetting, body) = (lab.with_header("idempotency-key", "reset"), `{"password":"another one"}`)
+    expect resetting.put("/shops/{ann_id}/password", body).status() == 204
+    expect refusal(resetting.put("/shops/{bo.id}/password", body)) == "409 already_done"
+    expect anonymous().post("/login", credentials("bo")).status() == 200
+  })
+}
+
+test "a different request under a used key is otherwise refused as such" with scenarios {
+  with_ten_jobs((lab, ann) => {
+    keyed = lab.with_header("idempotency-key", "key")
+    expect keyed.post("/jobs", job_body(ann, 11)).status() == 201
+    expect refusal(keyed.post("/jobs", job_body(ann, 12))) == "409 key_reused"
+    expect refusal(keyed.post("/shops", credentials("bo"))) == "409 key_reused"
+  })
+}
+
+test "a repeated login, change of password or logout doesn't get the first reply" with scenarios {
+  with_server(() => {
+    guest = anonymous().with_header("idempotency-key", "in")
+    login = guest.post("/login", credentials("lab"))
+    expect guest.post("/login", credentials("lab")).text_at("token") != login.text_at("token")
+
+    keyed = as_user("lab").with_header("idempotency-key", "change")
+    body = `{"password":"lab password","new_password":"another one"}`
+    changed = keyed.with_login(login).put("/password", body)
+    expect changed.status() == 200
+    expect keyed.with_login(login).put("/password", body).status() == 401
+    expect keyed.with_login(changed).put("/password", body).status() == 403
+
+    leaving = as_user("lab").with_login(changed).with_header("idempotency-key", "out")
+    for expected in [204, 401] { expect leaving.post("/logout", "").status() == expected }
+  })
+}
+
 // ## Staff who leave
 
 // Restarts the server with that LAB_NAME, whose password is the usual one, and that LAB_REVOKE.

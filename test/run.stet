@@ -16,7 +16,7 @@ data Shop is Json { id: Text }
 data Job is Json { number: Int }
 data Decision is Json { outcome: Text, price: Money, late: Bool = false }
 data Inspection is Json { inspected_at: Moment }
-data Remake is Json { decision: Decision, inspections: List<Inspection> }
+data Remake is Json { decision: Decision, inspections: List<Inspection>, waits_for: Int? }
 data Remakes is Json { items: List<Remake> }
 data Balance is Json { orders: Int, used: Int, remaining: Int }
 
@@ -136,6 +136,39 @@ fn inspect_many(lab: web.Client) {
   }
 }
 
+// This fills the largest page with held remakes, which are late and so can't use allowance. Every
+// one but a job's first waits.
+const held_jobs = 10
+
+fn hold_many(lab: web.Client, lenses: json.Tree, specification: json.Tree) {
+  shop = log_in(busy_login)
+  weakest = json.parse(weakest_lens).root().tree()
+  for number in (recent_orders + 1)..=(recent_orders + held_jobs) {
+    for replaces in 0..max_remakes {
+      body = json.object()
+        .put("replaces", replaces)
+        .object("measured", json.object().put("right", weakest).put("left", weakest))
+        .put("specification", specification)
+        .put("max_price", 0)
+      _ = shop.post_json<Remake>("/jobs/{number}/remakes", body.finish())
+    }
+
+    for sequence in 1..=max_remakes {
+      body = json.object().put("measured", lenses).finish()
+      _ = lab.post_json<Remake>("/jobs/{number}/remakes/{sequence}/inspection", body)
+    }
+  }
+}
+
+fn check_many_held(lab: web.Client) {
+  held = lab.get_json<Remakes>("/remakes?status=held&limit=200").items
+  if held.size != 200 { panic("holds are lost") }
+  for i, remake in held {
+    expected: Int? = if i % max_remakes == 0 { none } else { 1 }
+    if remake.waits_for != expected { panic("a remake has the wrong waits_for") }
+  }
+}
+
 fn main() {
   var server = start()
   lab = log_in(lab_login)
@@ -176,6 +209,7 @@ fn main() {
   ordered = json.parse(specification.finish()).root().tree()
   record_many_orders(lab, busy_id, ordered)
   remake_oldest_order(lenses, ordered)
+  hold_many(lab, lenses, ordered)
   check_many_orders(lab, busy_id)
 
   // It's all really on the disk.
@@ -187,6 +221,7 @@ fn main() {
   }
 
   check_many_orders(lab, busy_id)
+  check_many_held(lab)
   page = shop.get_json<Remakes>("/shops/{shop_id}/remakes?limit=200")
   if page.items.size != 200 { panic("remakes are lost") }
 

@@ -1,7 +1,7 @@
 # Notes
 
 ## Open questions
-- **Should a shop pay for a lab error that it reports after the deadline?** The deadline's ticket says that a late remake pays the whole price of the new pair, and doesn't mention lab errors. Rule 11 says that a lab error never costs more than the difference to a dearer product. The rule stands, so a late lab error is marked `late`, but is still free or costs just that difference. To charge for it, rule 11 has to change.
+None.
 
 ## Rules that must always hold
 1. A lens made outside tolerance never costs the shop any allowance. That goes by the lab's latest inspection, or until there's one, by the shop's measurements.
@@ -14,7 +14,7 @@
 8. A term that the lab didn't send never changes.
 9. A shop is never charged more than the `max_price` that it last sent for a remake, even by an inspection, and a refused remake changes nothing.
 10. A job gets no remake after its 20th.
-11. A remake never costs both allowance and money, and a lab error never costs more than the difference to a dearer product.
+11. A remake never costs both allowance and money, and a lab error never costs more than the difference to a dearer product, even if it's late.
 12. Only an inspection, or its shop's acceptance, changes a remake. Neither changes another remake, or alters the shop's measurements, the specification, the first decision or an earlier inspection.
 13. A job gets no remake while one of its remakes is held.
 14. A late remake never uses allowance, even by an inspection.
@@ -24,7 +24,7 @@
 18. A remake shows that it waits just while an earlier remake of its job is held.
 
 ## Other rules
-- LAB_REVOKE ignores case, as a login does. It names one account, which has to be there before that start, and may be the lab's only one. A start that it stops adds nobody by LAB_NAME.
+- LAB_REVOKE ignores case and surrounding spaces, as a login does. It names one account, which has to be there before that start, and may be the lab's only one. A start that it stops adds nobody by LAB_NAME.
 - A revoked account's name can't be used again, even by a shop.
 - The lab records each original job, since orders earn allowance. A shop names the job by its number.
 - A shop's measurements stand until the lab inspects the pair. A shop can't dispute an inspection.

@@ -18,8 +18,6 @@ NOTES.md has the finer rules.
 
 It listens on 127.0.0.1:8080 and keeps its data in data/. HOST, PORT and DATA change those, and HOSTS lists the names that it answers to. LAB_NAME and LAB_PASSWORD add an account for the lab's staff, the first time that each name is used.
 
-When someone leaves, restart it with LAB_REVOKE set to their account's name. That ends the account's access for good, before any request is answered. Its tokens get 401 and its password gets 403 `shut_out`, even if LAB_NAME names it. What it entered stays. Revoking it again is harmless, and an empty LAB_REVOKE is as if unset. Any name that isn't a staff account's stops the start, with a message that gives it. Shops' accounts aren't touched, so reset any shop's password that the leaver knows.
-
 In another shell, the lab sets its prices, opens a shop's account and records an order:
 
     field() { python3 -c "import json, sys; print(json.load(sys.stdin)['$1'])"; }
@@ -56,6 +54,12 @@ When that pair arrives, the lab finds that it measures 1 degree after all:
 The remake is now `inspected`. Its `first_decision` is the one above, and its `decision` is:
 
     {"reason":"no_fault_found","outcome":"price","price":60.00,"faults":[],"changes":[],"late":false}
+
+## When someone leaves
+
+Restart the server with LAB_REVOKE set to their account's name. That ends the account's access for good, before any request is answered. Its tokens get 401 and its password gets 403 `shut_out`, even if LAB_NAME names it. What it entered stays.
+
+Revoking it again is harmless, and an empty LAB_REVOKE is as if unset. Any name that isn't a staff account's stops the start, with a message that gives it. Shops' accounts aren't touched, so reset any shop's password that the leaver knows.
 
 ## The deadline
 
@@ -132,7 +136,7 @@ A write that succeeded, and is repeated under the same `idempotency-key` header 
 
 - Remakes from before there were inspections didn't keep their prices or `max_price`. They're `closed`: they still count as they did, and an inspection gets 409 `closed`. A build from that time won't start once this one has saved a remake.
 - A build from before there were deadlines won't start once the lab has set one.
-- A use that was given back by a build from before uses were restored isn't restored.
+- Uses that were given back before they could be restored are decided afresh. A build from that time won't start while there's a use to restore.
 - Until the lab inspects a pair, the shop's measurements stand.
 - The machine's clock is trusted. A use of the allowance that's made while it's slow gets that earlier date, so it stops counting early, and the same orders can earn another. Whether a remake is late goes by that clock too, and isn't corrected afterwards.
 - Only power, angle and centering make a lab error. A pair in the wrong material, or with a treatment missing, is paid for as a good one.
@@ -164,7 +168,7 @@ These are about the functions that the routes call. That a route passes on what 
 **Inspections**
 - The lab, and nobody else, can inspect any remake that isn't closed and has had fewer than five inspections.
 - An inspection decides whether the pair was a lab error, its `faults`, the `outcome` and the `price` as the table under Inspections says. If it agrees with the decision, `changes` stays as it was. If not, the new decision or proposal has `changes` that name each eye and property of the new specification that's outside tolerance once, and no other. Which `reason` a good pair then gets isn't proved.
-- A use that an inspection gives back is kept with its date, and an inspection that finds the pair good restores it. An inspection or a remake that takes a new use ends all of those for its own shop, and one that doesn't ends no other remake's.
+- An inspection that gives back a use saves its date. While that's saved, a later one decides as if there were allowance, and dates the use as before. An inspection or a remake that takes a new use forgets all such dates for its own shop, and otherwise none is forgotten until it's restored. That no other request forgets one isn't proved.
 - The remake is held just when the new price is above its `max_price`.
 - A held remake's shop, and nobody else, can accept it, just when the new `max_price` covers the proposal. That proposal becomes the decision.
 - A refused inspection or acceptance changes nothing.
@@ -188,7 +192,7 @@ These rules are about each remake or job as it's added or changed. Remakes from 
 - A pair that measures outside tolerance never uses allowance. It costs just the difference to a dearer product, at the prices in force when its remake was submitted, and otherwise nothing.
 - A good pair is remade only out of the allowance, or for the full price of the new pair. For a held remake, that's true of its proposal.
 - A remake takes a new use, when it's submitted or inspected, only if that keeps the shop within its share, going by the count of its orders and uses.
-- A use is restored only to the remake that had it, with the same date, and never once its shop has taken a new one.
+- A use is restored only to the remake that had it, with the same date, and never if its shop has taken a new one since it was given back.
 - A remake that's free or uses allowance costs 0.
 - A remake's decision never costs more than its `max_price`.
 - A new remake is late just when its job's deadline has passed. That never changes, in its decision or in a proposal.

@@ -6,6 +6,7 @@
 // - inspections.stet corrects who pays once the lab has measured a pair, or holds the remake.
 // - `State.rules` in state.stet refuses a change that breaks a rule, whichever route makes it.
 // - access.stet says who may see a shop's rows, and privacy.stet proves that refusals hide them.
+// - staff.stet ends the access of someone who has left.
 
 import cores
 import settings

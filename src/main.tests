@@ -281,6 +281,18 @@ test "an account is revoked by its name in any case, and nothing brings it back"
   })
 }
 
+test "LAB_REVOKE ignores the spaces around a name, and a space alone stops the start"
+    with scenarios {
+  with_server(() => {
+    lab = log_in("lab")
+    restart("lab2", " LAB ")
+    expect_shut_out("lab", lab)
+
+    send_sigterm()
+    expect run_command("'LAB_REVOKE= '").exit_code == 2
+  })
+}
+
 type StaffName = lab | lab2 | lab3
 data Restart { lab_name: StaffName, revoked: StaffName?, is_after_power_loss: Bool }
 type Restarts = List<Restart> where it.size <= 5
@@ -475,6 +487,24 @@ test "a job needs the lab, a shop, a new number and a date that has come" with s
   })
 }
 
+test "a job's null date and tolerances are taken as left out" with scenarios {
+  with_ten_jobs((lab, ann) => {
+    body = job_body(ann, 11).replace(`"shop"`, `"ordered_on":null,"tolerances":null,"shop"`)
+    job = lab.post("/jobs", body)
+    expect job.status() == 201 and job.text_at("ordered_on") == "2027-03-01"
+    expect job.json_at("tolerances") == json.encode(tolerances.usual)
+  })
+}
+
+test "a job's number is at least 1, and has up to 15 digits" with scenarios {
+  with_ten_jobs((lab, ann) => {
+    for number in [0, 1_000_000_000_000_000] {
+      expect lab.post("/jobs", job_body(ann, number)).status() == 400
+      expect lab.get("/jobs/{number}").status() == 404
+    }
+  })
+}
+
 test "a job can't hold a patient's name" with scenarios {
   with_ten_jobs((lab, ann) => {
     body = job_body(ann, 11).replace(`"shop"`, `"patient":"Pat","shop"`)
@@ -590,6 +620,20 @@ test "an allowance is shown to its shop and the lab, and counts no other shop's 
     // Bo has none left, and doesn't get Ann's.
     expect bo.submit(13, new_prescription()).text_at("decision.outcome") == "price"
     expect ann.balance() == anns
+  })
+}
+
+test "until the lab has terms, a shop has no allowance to show, and its lists are empty"
+    with scenarios {
+  with_server(() => {
+    lab = log_in("lab")
+    (ann, bo) = (open_shop(lab, "ann"), open_shop(lab, "bo"))
+    expect refusal(ann.client.get("/shops/{ann.id}/allowance")) == "409 no_terms"
+    expect ann.client.get("/shops/{bo.id}/allowance").status() == 404
+    for list in ["jobs", "remakes"] {
+      page = ann.client.get("/shops/{ann.id}/{list}")
+      expect page.status() == 200 and page.body == `{"items":[],"next":null}`
+    }
   })
 }
 
@@ -726,6 +770,20 @@ test "a job can be remade 20 times" with scenarios {
     // Older data may have such a pair, so naming it isn't a malformed request.
     expect refusal(ann.submit(1, remake_body(lenses, lenses, replaces: 1_000)))
       == "409 unknown_pair"
+  })
+}
+
+test "going back to a dearer product after a cheaper one is an upgrade" with scenarios {
+  with_ten_jobs((lab, ann) => {
+    set_terms(lab, Terms { prices: readme_prices })
+    cheaper = Product { ..product, material: :standard }
+    for number in 1..=2 {
+      expect verdict(ann.submit(number, remake_body(bad, lenses, cheaper))) == "lab_error free 0.00"
+    }
+
+    expect verdict(ann.submit(1, remake_body(bad, lenses, replaces: 1))) == "lab_error price 20.00"
+    expect verdict(ann.submit(2, remake_body(lenses, lenses, replaces: 1))) == "upgrade price 60.00"
+    expect ann.balance().used == 0
   })
 }
 
@@ -1070,6 +1128,21 @@ test "restoring a use doesn't stop another, and nor does a remake that takes non
   })
 }
 
+test "another remake's hold and acceptance leave a use to be restored" with scenarios {
+  with_ten_jobs((lab, ann) => {
+    expect verdict(ann.submit(1, good_pair())) == "no_fault_found allowance 0.00"
+    expect verdict(inspect(lab, 1, bad)) == "lab_error free 0.00"
+    set_terms(lab, Terms { prices, allowance: Policy { percent: 0, days: 90 } })
+
+    expect ann.submit(2, free_if_faulty(0)).status() == 201
+    expect standing(inspect(lab, 2, lenses)) == "201 held lab_error free 0.00"
+    expect standing(accept(ann.client, 2, "60.00")) == "200 inspected no_fault_found price 60.00"
+
+    expect standing(inspect(lab, 1, lenses)) == on_allowance
+    expect ann.balance() == Balance { orders: 10, earned: 0, used: 1, remaining: 0 }
+  })
+}
+
 // ## Held remakes
 
 // Job 1's remake takes the allowance. Job 2's is to cost nothing, but its pair is found good.
@@ -1174,6 +1247,24 @@ test "a proposal is accepted as it stands, and its max_price covers later inspec
 
     expect standing(inspect(lab, 2, bad)) == "201 inspected lab_error free 0.00"
     expect standing(inspect(lab, 2, lenses)) == "201 inspected no_fault_found price 60.00"
+  })
+}
+
+test "a fifth inspection can hold a remake, and accepting it doesn't allow a sixth" with scenarios {
+  with_ten_jobs((lab, ann) => {
+    expect verdict(ann.submit(10, good_pair())) == "no_fault_found allowance 0.00"
+    expect ann.submit(1, free_if_faulty(0)).status() == 201
+    for _ in 0..4 {
+      expect standing(inspect(lab, 1, bad)) == "201 inspected lab_error free 0.00"
+    }
+
+    held = inspect(lab, 1, lenses)
+    expect standing(held) == "201 held lab_error free 0.00"
+    expect held.json_at("proposed.price") == "60.00"
+    expect refusal(inspect(lab, 1, lenses)) == "409 too_many_inspections"
+
+    expect standing(accept(ann.client, 1, "60.00")) == "200 inspected no_fault_found price 60.00"
+    expect refusal(inspect(lab, 1, lenses)) == "409 too_many_inspections"
   })
 }
 
@@ -1297,6 +1388,30 @@ test "a remake waits for the first of its own job's earlier remakes that's held"
       expect waiting(lab.get("/jobs/1/remakes")) == expected
       expect waiting(lab.get("/jobs/2/remakes")).is_empty()
     }
+  })
+}
+
+test "a job with two held remakes stays on hold until both are accepted" with scenarios {
+  with_ten_jobs((lab, ann) => {
+    expect verdict(ann.submit(10, good_pair())) == "no_fault_found allowance 0.00"
+    for replaces in 0..2 {
+      expect ann.submit(1, free_if_faulty(replaces)).status() == 201
+    }
+
+    for sequence in 1..=2 {
+      expect shown(inspect(lab, 1, lenses, sequence)).status == :held
+    }
+
+    expect waiting(lab.get("/jobs/1/remakes")) == [(2, 1)]
+
+    next = remake_body(bad, lenses, replaces: 2)
+    expect accept(ann.client, 1, "60.00").status() == 200
+    expect listed(lab.get("/jobs/1/remakes"))[1]
+      == SeenRemake { job: 1, sequence: 2, status: :held, waits_for: none }
+    expect refusal(ann.quote(1, next)) == "409 on_hold"
+
+    expect accept(ann.client, 1, "60.00", 2).status() == 200
+    expect ann.quoted(1, next) == "lab_error free 0.00 late=false"
   })
 }
 
@@ -1549,6 +1664,24 @@ test "a shop's jobs are listed a page at a time, newest first" with scenarios {
     expect last.int_at("items.size") == 1 and last.int_at("items.0.number") == 12
     expect last.json_at("next") == "null"
     expect bo.client.get("/shops/{ann.id}/jobs").status() == 404
+  })
+}
+
+test "a page has 50 items, unless its limit asks for 1 to 200" with scenarios {
+  with_ten_jobs((lab, ann) => {
+    record_jobs(lab, ann, 11, 51)
+    path = "/shops/{ann.id}/jobs"
+    first = ann.client.get(path)
+    expect first.int_at("items.size") == 50
+    for i in 0..50 { expect first.int_at("items.{i}.number") == 51 - i }
+    last = ann.client.get("{path}?from={first.text_at("next")}")
+    expect last.int_at("items.size") == 1 and last.int_at("items.0.number") == 1
+
+    for limit in [0, 201] {
+      expect ann.client.get("{path}?limit={limit}").status() == 400
+    }
+
+    expect ann.client.get("{path}?limit=200").int_at("items.size") == 51
   })
 }
 

@@ -1,8 +1,5 @@
 # Notes
 
-## Open questions
-None.
-
 ## Rules that must always hold
 1. A lens made outside tolerance never costs the shop any allowance. That goes by the lab's latest inspection, or until there's one, by the shop's measurements.
 2. Angles wrap around, so 179 degrees and 1 degree are two degrees apart.
@@ -16,43 +13,40 @@ None.
 10. A job gets no remake after its 20th.
 11. A remake never costs both allowance and money, and a lab error never costs more than the difference to a dearer product, even if it's late.
 12. Only an inspection, or its shop's acceptance, changes a remake. Neither changes another remake, or alters the shop's measurements, the specification, the first decision or an earlier inspection.
-13. A job gets no remake while one of its remakes is held.
-14. A late remake never uses allowance, even by an inspection.
-15. A remake that was submitted in time costs what it would with no deadline, however long afterwards it's inspected.
-16. Whether a remake is late is settled when it's submitted, and never changes.
-17. A revoked account can never read or change anything again.
-18. A remake shows that it waits just while an earlier remake of its job is held.
+13. A job gets no remake while one of its remakes is held, and a remake shows that it waits just while an earlier one of its job is held.
+14. Whether a remake is late is settled when it's submitted, and never changes. A late one never uses allowance, and one that was in time costs what it would with no deadline, whenever either is inspected.
+15. A revoked account can never read or change anything again.
 
 ## Other rules
-- LAB_REVOKE ignores case and surrounding spaces, as a login does. It names one account, which has to be there before that start, and may be the lab's only one. A start that it stops adds nobody by LAB_NAME.
-- A revoked account's name can't be used again, even by a shop.
-- The lab records each original job, since orders earn allowance. A shop names the job by its number.
-- A shop's measurements stand until the lab inspects the pair. A shop can't dispute an inspection.
-- Any of a job's remakes can be inspected, however old it is, and even once its own pair has come back. Holding it makes the remakes that came after it wait, but doesn't hold them.
-- An inspection that holds a remake, or changes nothing, still counts as one of its five.
-- Allowance that comes back, or is earned later, doesn't go to a remake that already has a price. A held remake gets it only if it was in time and the lab inspects it again, and not by being accepted.
-- A use can be restored however old it is, and however often it was given back. An inspection that takes a new use ends the shop's other uses that were given back, as a new remake's does.
-- Accepting a closed remake gets 409 `not_held`.
-- The lab's list of remakes is in the order that they were submitted, whatever the clock did. Closed ones go by `submitted_at`.
+**Jobs**
+- A job number is unique across the lab, and has up to 15 digits.
+- A job can't be entered until the lab has set its terms, even with tolerances of its own. Those may be narrower or wider than the lab's, and needn't ever have been in force.
+- A single vision lens can't be ordered with an addition.
+
+**Lenses and prices**
 - A pair is a lab error if either lens is outside tolerance in any way, and both lenses are then remade.
-- A pair is judged by the tolerances that were in force when its job or remake was entered, unless the lab gave the job others. Those may be narrower or wider, and needn't ever have been in force.
-- A job can't be entered until the lab has set its terms, even with tolerances of its own.
 - Powers are compared in the minus form, even when the order is written in the plus form, and a percentage is of the minus form's power. So an order of -3.75 +1.75 x 89 that measures -3.63 +1.87 x 89 is a lab error, and one that measures -4.00 +1.88 x 89 is good.
 - An axis isn't compared if the ordered or the measured cylinder is 0.
 - A new specification that's within tolerance of the old one isn't a changed prescription.
 - An upgrade is a product that costs more than the returned pair's, with both at the prices in force when the remake is submitted. A cheaper product earns no refund, and going back to the dearer one later is an upgrade.
-- An upgrade of a good pair costs the whole price of the new pair, even if the prescription changed too. After a lab error, it costs only the difference in price.
-- If nothing was wrong and nothing changed, as with a scratched lens, the remake is paid for as a changed prescription is.
-- The lab sets how many free remakes there are, and how recent an order has to be. Unless it says otherwise, it's 10% of the last 90 days' orders, rounded down.
-- One use of the allowance covers a whole pair, whatever it costs.
-- Days are in UTC, and today is one of the days that count. A use counts for that many days from its own date, even once the orders that earned it have dropped out.
-- If the clock is set back, orders and uses that are then in the future still count.
-- A change to the allowance's percent or days applies at once, to past orders too. It doesn't itself change a decision that has been made.
 - A quote reserves nothing, so the allowance or the prices may have changed, or the deadline passed, by the time that the remake is submitted.
+
+**The allowance**
+- What a shop has earned is rounded down, and one use covers a whole pair, whatever it costs.
+- Days are in UTC, and today is one of the days that count. A use counts for that many days from its own date, even once the orders that earned it have dropped out. If the clock is set back, orders and uses that are then in the future still count.
+- A change to the allowance or the deadline applies at once, even partway through a day, and to jobs that are already entered. It doesn't itself change a decision that has been made.
+- Allowance that comes back, or is earned later, doesn't go to a remake that already has a price. A held remake gets it only if it was in time and the lab inspects it again, and not by being accepted.
+- A use can be restored however old it is, and however often it was given back.
+
+**Inspections**
+- Any of a job's remakes can be inspected, however old it is, and even once its own pair has come back. An inspection that holds it, or changes nothing, still counts as one of its five.
+- A shop can't dispute an inspection.
+- Accepting a closed remake gets 409 `not_held`.
+
+**Requests and lists**
 - A null `max_price`, or a null in `PUT /terms`, gets 400. A job's null `ordered_on` or `tolerances` is taken as left out, and so is an empty `status` on a shop's list.
-- A job number is unique across the lab, and has up to 15 digits. A job can't be dated in the future, or edited: the lab removes it and enters it again.
-- A job is never too old to remake. But a remake is late if it's submitted more than `deadline` days after its job's `ordered_on`, and a good pair then costs the whole price of the new one.
-- A change to the deadline applies at once, even partway through a day, and to jobs that are already entered.
-- A late lab error that the lab finds good costs the whole price, or is held if that's above its `max_price`.
-- A remake can't be withdrawn.
-- A single vision lens can't be ordered with an addition.
+- The lab's list of remakes is in the order that they were submitted, whatever the clock did. Closed ones go by `submitted_at`.
+
+**Staff**
+- LAB_REVOKE ignores case and surrounding spaces, as a login does. It names one account, which has to be there before that start, and may be the lab's only one. A start that it stops adds nobody by LAB_NAME.
+- A revoked account's name can't be used again, even by a shop.

@@ -9,7 +9,7 @@ An HTTP service for an eyeglass lens laboratory. The lab records each shop's ord
 | is good | costs more | `upgrade` | `price`: the new pair's |
 | is good | costs no more | `changed_prescription` or `no_fault_found` | `allowance` if any is left and the remake isn't late, or else `price`: the new pair's |
 
-NOTES.md has the finer rules.
+**A remake can't be withdrawn.** NOTES.md has the finer rules.
 
 ## Running it
 

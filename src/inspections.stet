@@ -178,72 +178,3 @@ fn State.accepted(
 
   fail error.conflict("That remake isn't held.", code: "not_held")
 }
-
-// ## What's true of every saved remake
-// An inspection that agrees keeps the decision, and an acceptance takes the proposal as it stands.
-// So the rules on who pays hold afterwards only because those were right before. `State.rules`
-// proves that every change keeps them so.
-
-spec fn State.is_valid(self) -> Bool {
-  every key: (Int, Int) {
-    if @remakes.row(key) is some(remake) and remake.review is some(opened) {
-      key.1 > 0
-        and @pair(key.0, key.1 - 1) is some(returned)
-        and remake.is_settled(opened, returned)
-    }
-  }
-}
-
-spec fn Remake.is_settled(self, opened: Review, returned: Pair) -> Bool {
-  whole = opened.prices.price_of(@pair.specification.product)
-  difference = max(whole - opened.prices.price_of(returned.specification.product), 0)
-  is_good = returned.accepts(@latest_measured())
-  is_agreed = if opened.max_price is some(most) { @decision.price <= most }
-  is_right = if @decision.reason == :lab_error {
-    @decision.price == difference
-      and @decision.outcome == (if difference > 0 { :price } else { :free })
-  } else if @decision.outcome == :allowance {
-    @decision.price == 0 and difference == 0
-  } else {
-    @decision.price == whole and @decision.outcome == :price
-  }
-
-  is_agreed and is_right and match opened.proposed {
-    none => is_good == (@decision.reason != :lab_error)
-    some(proposed) => is_good
-      and @decision.reason == :lab_error
-      and proposed.reason != :lab_error
-      and proposed.outcome == :price
-      and proposed.price == whole
-  }
-}
-
-// That's so of a new server's data, and of data from before there were inspections.
-pub proof fn first_state_is_valid(earlier: State) {
-  require every key: (Int, Int) { earlier.remakes.row(key)?.review is none }
-
-  claim State {}.is_valid() and earlier.is_valid()
-}
-
-// The rules on late remakes rest on this in the same way.
-spec fn State.has_valid_lateness(self) -> Bool {
-  every key: (Int, Int) {
-    if @remakes.row(key) is some(remake) {
-      remake.latest_decision().late == remake.decision.late
-        and if remake.decision.late {
-          remake.decision.outcome != :allowance and remake.latest_decision().outcome != :allowance
-        }
-    }
-  }
-}
-
-// That's so of a new server's data, and of data from before there were deadlines.
-pub proof fn first_lateness_is_valid(earlier: State) {
-  require every key: (Int, Int) {
-    if earlier.remakes.row(key) is some(remake) {
-      not remake.decision.late and not remake.latest_decision().late
-    }
-  }
-
-  claim State {}.has_valid_lateness() and earlier.has_valid_lateness()
-}

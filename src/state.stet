@@ -1,6 +1,6 @@
 // The stored data, and the rules that it follows. Rows are kept in memory, and each change is
 // synced to a log on disk before its response is sent.
-part inspections, privacy
+part inspections, privacy, state/checks, state/invariants, state/rules
 
 import error
 import json { Json }
@@ -14,7 +14,7 @@ import ./deadline { Deadline }
 import ./decision { Decision, MaxPrice, Pair, Submission }
 import ./optics { Lenses }
 import ./paging { Wanted }
-import ./products { PriceList }
+import ./products { PriceList, Product }
 import ./review { Inspection, Review, Status, max_inspections }
 import ./tolerances { Tolerances }
 
@@ -145,295 +145,6 @@ pub type State {
 pub State is store.Tables
 
 pub const database = saved_state.Database<State>.new()
-
-pub State is saved_state.Stored {
-  keeps_members = true
-
-  // This runs after every change, whichever route made it. If a rule is broken, nothing is saved.
-  fn rules(before: State, after: State, edit tx: Tx) {
-    // A new table won't compile until it's listed here.
-    State { terms, shops, jobs, remakes, given_back } = after
-
-    only_lab = tx.role >= lab_role
-      or (terms == before.terms
-        and shops.all_changes(before.shops, (_, _, _) => false)
-        and jobs.all_changes(before.jobs, (_, _, _) => false))
-    kept_only_lab = tx.keeps_rule("only the lab changes terms, shops and jobs", only_lab)
-    proved require kept_only_lab
-
-    are_jobs_fixed =
-      jobs.all_changes(before.jobs, (_, old_job, new_job) => old_job is none or new_job is none)
-    kept_jobs_fixed = tx.keeps_rule("a job is never changed", are_jobs_fixed)
-    proved require kept_jobs_fixed
-
-    is_history_fixed = remakes.all_changes(before.remakes, (_, old_remake, new) => {
-      earlier = old_remake else return true
-      new is some(remake) and remake.keeps_history_of(earlier)
-    })
-
-    kept_history = tx.keeps_rule("a remake's history is never changed", is_history_fixed)
-    proved require kept_history
-
-    is_reviewed = remakes.all_changes(before.remakes, (_, old_remake, new) => {
-      earlier = old_remake else return true
-      remake = new else return false
-      (tx.role >= lab_role and remake.is_inspection_of(earlier, tx.now))
-        or (tx.user_id == earlier.shop and remake.is_acceptance_of(earlier))
-    })
-
-    kept_reviewed = tx.keeps_rule(
-      "only the lab's inspection or the shop's acceptance changes a remake",
-      is_reviewed,
-    )
-    proved require kept_reviewed
-
-    is_alone = remakes.all_changes(before.remakes, (key, _, _) => {
-      remakes.all_changes(before.remakes, (other, _, _) => other == key)
-    })
-
-    changes_no_other = is_alone or remakes.all_old_rows(before.remakes, _ => false)
-    kept_no_other = tx.keeps_rule("a change to a remake changes no other", changes_no_other)
-    proved require kept_no_other
-
-    // An inspection goes by these, and a remake without them would escape it.
-    starts_open = remakes.all_changes(before.remakes, (_, old_remake, new) => {
-      if old_remake is not none { return true }
-      remake = new else return true
-      remake.review is some(opened)
-        and opened.prices == before.terms?.prices
-        and opened.first_decision == remake.decision
-        and opened.status() == :uninspected
-    })
-
-    kept_open = tx.keeps_rule("a new remake keeps its prices and its first decision", starts_open)
-    proved require kept_open
-
-    has_one_job = remakes.all_changes(before.remakes, ((number, sequence), old_remake, remake) => {
-      if old_remake is not none { return true }
-      jobs.get(number) is some(job)
-        and remake?.shop == job.shop
-        and job.shop == tx.user_id
-        and sequence > 0
-        and before.pair(number, sequence - 1) is not none
-    })
-
-    kept_one_job = tx.keeps_rule("a remake replaces a pair of the shop's own job", has_one_job)
-    proved require kept_one_job
-
-    // Only the lab adds jobs, so this bounds what a shop can store.
-    is_within_quota = remakes.all_changes(
-      before.remakes,
-      ((_, sequence), old_remake, _) => old_remake is not none or sequence <= 20,
-    )
-    kept_quota = tx.keeps_rule("a job gets no remake after its 20th", is_within_quota)
-    proved require kept_quota
-
-    waits_for_hold = remakes.all_changes(before.remakes, ((number, _), old_remake, _) => {
-      old_remake is not none or not before.is_on_hold(number)
-    })
-
-    kept_hold =
-      tx.keeps_rule("a job gets no remake while one of its remakes is held", waits_for_hold)
-    proved require kept_hold
-
-    no_orphans = jobs.all_changes(
-      before.jobs,
-      (number, _, _) => remakes.count_under(number) == 0 or jobs.has(number),
-    )
-    kept_no_orphans = tx.keeps_rule("a job that has a remake is never removed", no_orphans)
-    proved require kept_no_orphans
-
-    // `remakes_earn_nothing` shows why this is enough.
-    earns_nothing = remakes.all_changes(before.remakes, (_, _, _) => false)
-      or (terms == before.terms and jobs.all_changes(before.jobs, (_, _, _) => false))
-    kept_earns_nothing =
-      tx.keeps_rule("a remake leaves the jobs and the terms as they were", earns_nothing)
-    proved require kept_earns_nothing
-
-    only_good_pairs = remakes.all_changes(before.remakes, ((number, sequence), _, new) => {
-      remake = new else return true
-      remake.decision.outcome != :allowance
-        or (sequence > 0
-          and before.pair(number, sequence - 1) is some(returned)
-          and returned.tolerances.deviations(
-            returned.specification.lenses,
-            remake.latest_measured(),
-          ).is_empty())
-    })
-
-    tx.guard_rule("a lab error never uses allowance", only_good_pairs)
-
-    // A use that a remake already had, or gave back, takes no more if it keeps its date.
-    takes_none = remakes.all_changes(before.remakes, ((number, sequence), old_remake, new) => {
-      remake = new else return true
-      used_at = remake.used_at() else return true
-      old_remake?.used_at() == used_at
-        or before.given_back.get((remake.shop, number, sequence)) == used_at
-    })
-
-    has_room = remakes.all_changes(before.remakes, (_, _, new) => {
-      new is some(remake)
-        and remake.used_at() == tx.now
-        and before.has_room(remake.shop, time.date(tx.now))
-    })
-
-    is_within_share = takes_none or (is_alone and has_room)
-    tx.guard_rule("a shop uses no more allowance than it has earned", is_within_share)
-
-    // By these two, a use that's restored was counted when each of its shop's later ones was taken.
-    was_in_use = given_back.all_changes(before.given_back, ((shop, number, sequence), _, new) => {
-      used_at = new else return true
-      before.remakes.get((number, sequence)) is some(earlier)
-        and earlier.shop == shop
-        and earlier.used_at() == used_at
-    })
-
-    kept_in_use = tx.keeps_rule("only a use that a remake had is given back", was_in_use)
-    proved require kept_in_use
-
-    leaves_none = takes_none or remakes.all_changes(before.remakes, (_, _, new) => {
-      new is some(remake) and given_back.count_under(remake.shop) == 0
-    })
-
-    tx.guard_rule("a new use leaves its shop none to restore", leaves_none)
-
-    // Otherwise a route could get around the allowance by calling a remake free, or by pricing it
-    // at 0. A held remake isn't made, so there it's the proposal that has to pay.
-    is_paid_for = remakes.all_changes(before.remakes, ((number, sequence), _, new) => {
-      remake = new else return true
-      Decision { outcome, price, .. } = remake.latest_decision()
-      outcome == :allowance
-        or (outcome == :price
-          and price == remake.review?.prices.price_of(remake.pair.specification.product))
-        or (sequence > 0
-          and before.pair(number, sequence - 1) is some(returned)
-          and not returned.tolerances.deviations(
-            returned.specification.lenses,
-            remake.latest_measured(),
-          ).is_empty())
-    })
-
-    tx.guard_rule("a good pair uses allowance or costs the full price", is_paid_for)
-
-    // This goes by the measurements, whatever reason the decision gives.
-    is_just_difference = remakes.all_changes(before.remakes, ((number, sequence), _, new) => {
-      remake = new else return true
-      if sequence <= 0 { return false }
-      Pair { specification: ordered, tolerances: limits } =
-        before.pair(number, sequence - 1) else return false
-      if limits.deviations(ordered.lenses, remake.latest_measured()).is_empty() { return true }
-
-      prices = remake.review?.prices else return false
-      extra = prices.price_of(remake.pair.specification.product) - prices.price_of(ordered.product)
-      remake.decision.price == max(extra, 0)
-    })
-
-    tx.guard_rule("a lab error costs just the difference to a dearer product", is_just_difference)
-
-    is_paid_once = remakes.all_changes(before.remakes, (_, _, new) => {
-      remake = new else return true
-      remake.decision.outcome == :price or remake.decision.price == 0
-    })
-
-    tx.guard_rule("a remake that's free or uses allowance costs nothing", is_paid_once)
-
-    is_agreed = remakes.all_changes(before.remakes, (_, _, new) => {
-      remake = new else return true
-      most = remake.review?.max_price else return true
-      remake.decision.price <= most
-    })
-
-    tx.guard_rule("a remake costs no more than its max_price", is_agreed)
-
-    // Otherwise a route could spend allowance on an old job by calling its remake in time, or
-    // charge for a new one by calling it late.
-    starts_late = remakes.all_changes(before.remakes, ((number, _), old_remake, new) => {
-      old_remake is not none
-        or new?.decision.late == before.is_past_deadline(number, time.date(tx.now))
-    })
-
-    kept_starts_late =
-      tx.keeps_rule("a new remake is late just if its job's deadline has passed", starts_late)
-    proved require kept_starts_late
-
-    stays_late = remakes.all_changes(before.remakes, (_, old_remake, new) => {
-      was_late = old_remake?.decision.late else return true
-      new is some(remake)
-        and remake.decision.late == was_late
-        and remake.latest_decision().late == was_late
-    })
-
-    tx.guard_rule("whether a remake is late never changes", stays_late)
-
-    only_in_time = remakes.all_changes(before.remakes, (_, _, new) => {
-      remake = new else return true
-      not (remake.decision.late and remake.decision.outcome == :allowance)
-    })
-
-    tx.guard_rule("a late remake never uses allowance", only_in_time)
-
-    // An order in the future would count for longer than it should.
-    is_dated = jobs.all_changes(before.jobs, (_, _, new) => {
-      job = new else return true
-      job.ordered_on <= time.date(tx.now)
-    })
-
-    kept_dated = tx.keeps_rule("a job isn't dated in the future", is_dated)
-    proved require kept_dated
-
-    has_terms =
-      before.terms is not none or jobs.all_changes(before.jobs, (_, _, new) => new is none)
-    kept_has_terms = tx.keeps_rule("a job is entered only once the lab has terms", has_terms)
-    proved require kept_has_terms
-
-    // With wider ones, a lab error could pass as a good pair.
-    in_force = before.terms?.tolerances
-    has_tolerances =
-      remakes.all_new_values(before.remakes, made => made.pair.tolerances, new => new == in_force)
-    kept_tolerances = tx.keeps_rule("a remake has the tolerances in force", has_tolerances)
-    proved require kept_tolerances
-
-    // The rules on who pays are proved too, given that the saved remakes were right.
-    if not tx.skips_proof {
-      proved require if before.is_valid() { after.is_valid() }
-      proved require if before.is_valid() { only_good_pairs }
-      proved require if before.is_valid() { is_within_share }
-      proved require if before.is_valid() { leaves_none }
-      proved require if before.is_valid() { is_paid_for }
-      proved require if before.is_valid() { is_just_difference }
-      proved require if before.is_valid() { is_paid_once }
-      proved require if before.is_valid() { is_agreed }
-
-      proved require if before.has_valid_lateness() { after.has_valid_lateness() }
-      proved require if before.has_valid_lateness() { stays_late }
-      proved require if before.has_valid_lateness() { only_in_time }
-    }
-  }
-}
-
-// Whether this has all that `earlier` was submitted with, and begins with its inspections. A field
-// that's added to either record is fixed too, unless it's listed here.
-fn Remake.keeps_history_of(self, earlier: Remake) -> Bool {
-  (was, now) = (earlier.review else return false, @review else return false)
-  Review { max_price, inspections, proposed, used_at, .. } = now
-  self == (Remake { ..earlier, decision: @decision, review: now })
-    and now == (Review { ..was, max_price, inspections, proposed, used_at })
-    and inspections.first_items(was.inspections.size) == was.inspections
-}
-
-fn Remake.is_inspection_of(self, earlier: Remake, inspected_at: Moment) -> Bool {
-  (was, now) = (earlier.review else return false, @review else return false)
-  now.inspections.size == was.inspections.size + 1
-    and now.inspections.last()?.inspected_at == inspected_at
-    and now.max_price == was.max_price
-}
-
-fn Remake.is_acceptance_of(self, earlier: Remake) -> Bool {
-  (was, now) = (earlier.review else return false, @review else return false)
-  was.proposed == @decision
-    and now.max_price is not none
-    and now == (Review { ..was, max_price: now.max_price, proposed: none })
-}
 
 // ## Terms
 

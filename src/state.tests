@@ -1,4 +1,4 @@
-import ./products { Money, Product, Specification }
+import ./products { Money, Specification }
 import ./samples { coated, lenses, off_axis, prices, product, right_axis, specification }
 
 // ## The rules

@@ -1,6 +1,8 @@
 # Notes
 
 ## Rules that must always hold
+Comments in src/ give a rule's number beside its check and its proof, so `git grep -iw 'rule 3' src` finds them. Most are in src/state/rules.stet.
+
 1. A lens made outside tolerance never costs the shop any allowance. That goes by the lab's latest inspection, or until there's one, by the shop's measurements.
 2. Angles wrap around, so 179 degrees and 1 degree are two degrees apart.
 3. A shop never takes a new use beyond what its recent orders have earned, even by an inspection, going by the machine's clock. Giving back and restoring uses never leaves it more free remakes than its orders earned when each use was first taken.

@@ -1,4 +1,5 @@
-// Who may see what. The methods of State that return a shop's rows all take a Viewer.
+// Who may see what (NOTES.md, rule 6). The methods of State that return a shop's rows all take a
+// Viewer.
 import server/http { SignedIn, Staff }
 import server/saved_state { Tx }
 

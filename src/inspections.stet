@@ -10,6 +10,7 @@ pub fn State.inspect(
   measured: Lenses,
   now: Moment,
 ) -> Remake {
+  // Only the lab inspects (NOTES.md, rule 7).
   claim succeeds == (viewer.is_lab and (old self).may_inspect(number, sequence))
   claim if fails { identical(self, old self) }
   claim if succeeds {

@@ -197,6 +197,7 @@ test "a repeated login, change of password or logout doesn't get the first reply
 }
 
 // ## Staff who leave
+// Rule 15 of NOTES.md has no proof, so it rests on these.
 
 // Restarts the server with that LAB_NAME, whose password is the usual one, and that LAB_REVOKE.
 fn restart(lab_name: Str, revoked: Str) {

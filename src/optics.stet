@@ -24,7 +24,7 @@ pub data Lens is Json {
 
 pub data Lenses is Json { right: Lens, left: Lens }
 
-// How far one axis has to turn to lie on the other, going the shorter way.
+// How far one axis has to turn to lie on the other, going the shorter way (NOTES.md, rule 2).
 pub fn degrees_apart(a: Axis, b: Axis) -> Int {
   claim 0 <= result <= 90
   claim (a + result) % 180 == b % 180 or (b + result) % 180 == a % 180

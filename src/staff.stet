@@ -12,7 +12,8 @@ pub fn update_from_settings() {
   members.add_admin_from_env("LAB_NAME", "LAB_PASSWORD", database, lab_role)
 }
 
-// The account is disabled and not removed, so that its name stays taken.
+// The account is disabled and not removed, so that its name stays taken. The library then shuts it
+// out, and package.stet lets nothing enable it again (NOTES.md, rule 15).
 fn revoke(name: Str) {
   if database.members().by_name(name) is some(member) and member.role >= lab_role {
     return database.change(rules.no_caller(), (_, tx) => {

@@ -152,7 +152,7 @@ pub fn State.current_terms(self) -> Terms {
   @terms else fail error.conflict("The lab hasn't set its terms yet.", code: "no_terms")
 }
 
-// What's left out stays as it was. In the first terms, it takes its default.
+// What's left out stays as it was (NOTES.md, rule 8). In the first terms, it takes its default.
 pub fn State.change_terms(edit self, sent: TermsChange) {
   claim succeeds == (old @terms is not none or sent.prices is not none)
   claim if old @terms is some(earlier) {
@@ -329,7 +329,8 @@ fn State.count_uses(self, shop: Str, policy: Policy, today: Date) -> Size {
   @recent_uses(shop, policy, today).count()
 }
 
-// Whatever remakes there are, the same jobs and terms give every shop the same orders and share.
+// Whatever remakes there are, the same jobs and terms give every shop the same orders and share
+// (NOTES.md, rule 4).
 pub proof fn remakes_earn_nothing(a: State, b: State, viewer: Viewer, shop: Str, today: Date) {
   require identical(a.jobs, b.jobs), a.terms == b.terms
 
@@ -438,7 +439,7 @@ spec fn State.is_held(self, number: Int, sequence: Int) -> Bool {
 }
 
 // The first of this job's remakes that's held, if it comes before this one. It's worked out each
-// time, so a hold changes no other remake.
+// time, so a hold changes no other remake (NOTES.md, rule 13).
 pub fn State.waits_for(self, viewer: Viewer, number: JobNumber, sequence: Int) -> Int? {
   claim succeeds == @shows_job(viewer, number)
   claim if succeeds and result is some(first) { first < sequence and @is_held(number, first) }
@@ -540,7 +541,7 @@ pub fn State.quote(
 }
 
 // `b` is `a` with no deadline. A remake that's in time gets the same decision from both, or is
-// refused by both. `inspect` claims to go by that decision, and by no deadline.
+// refused by both (NOTES.md, rule 14). `inspect` claims to go by that decision, and by no deadline.
 pub proof fn deadline_spares_remakes_in_time(
   a: State,
   b: State,
@@ -597,7 +598,8 @@ pub fn State.add_remake(
       and @remakes.differs_only_at(old @remakes, (number, replaces + 1))
   }
 
-  // A shop is never charged more than it said it would pay, and a refusal changes nothing.
+  // A shop is never charged more than it said it would pay, and a refusal changes nothing
+  // (NOTES.md, rule 9).
   claim if succeeds and submission.max_price is some(most) { result.decision.price <= most }
   claim if fails { identical(self, old self) }
 
@@ -610,7 +612,7 @@ pub fn State.add_remake(
     }
   }
 
-  // No pair is remade twice, and no remake is an order.
+  // No pair is remade twice, and no remake is an order (NOTES.md, rule 5 and rule 4).
   claim if (old @remakes).has((number, replaces + 1)) { fails }
   claim identical(@jobs, old @jobs) and identical(@terms, old @terms)
 

@@ -1034,8 +1034,9 @@ test "giving back and restoring uses matches the plain model" (steps: UseSteps) 
   }
 }
 
-// This doesn't go by the rule on which uses are restored, or run the rules on the data. Each step
-// has a moment of its own, so a use's date says which step first took it.
+// This tests the whole of rule 3 in NOTES.md, which is proved only a step at a time. It doesn't go
+// by the rule on which uses are restored, or run the rules on the data. Each step has a moment of
+// its own, so a use's date says which step first took it.
 test "a shop never has more uses than it had earned when each was first taken" (steps: UseSteps) {
   var state = model_state(model_policy), now = Moment.epoch()
   var remade = List<JobNumber>(), earned = Map<(ModelShop, Int), Int>()

@@ -3,10 +3,10 @@
 // - optics.stet and tolerances.stet say whether a lens is within tolerance.
 // - decision.stet says who pays, and allowance.stet how many free remakes a shop has.
 // - deadline.stet says when a remake is too late to use one of those.
-// - inspections.stet corrects who pays once the lab has measured a pair, or holds the remake.
-// - `State.rules` in state/rules.stet refuses a change that breaks a rule, whichever route makes
-//   it.
-// - access.stet says who may see a shop's rows, and privacy.stet proves that refusals hide them.
+// - state/inspections.stet corrects who pays once the lab has measured a pair, or holds the remake.
+// - state/rules.stet refuses a change that breaks a rule, whichever route makes it.
+// - access.stet says who may see a shop's rows, and state/privacy.stet proves that refusals hide
+//   them.
 // - staff.stet ends the access of someone who has left.
 
 import cores

@@ -2009,7 +2009,7 @@ test "each route keeps shops apart" with scenarios {
   access_test.run(with_server, set_up_customer, [:shared_reply("GET /terms")])
 }
 
-// This sends thousands of generated requests, and fails if one breaks a rule in state.stet, causes
+// This sends thousands of generated requests, and fails if one breaks a rule on the data, causes
 // a panic or gets a 500.
 test "no sequence of requests breaks a rule" (seed: request_search.Seed) with scenarios {
   request_search.run(with_server, seed, set_up_customer)

@@ -1,4 +1,5 @@
-// The only ways in which a remake changes once it's saved.
+// The lab's inspection of a returned pair. This and an acceptance, in holds.stet, are the only ways
+// in which a remake changes once it's saved.
 part of state
 
 // Records the lab's measurements of the pair that this remake replaced, and corrects who pays.
@@ -72,12 +73,6 @@ pub fn State.inspect(
   inspected
 }
 
-// The date of the use that this remake gave back, if it can still have that again.
-spec fn State.use_to_restore(self, number: Int, sequence: Int) -> Moment? {
-  remake = @remakes.row((number, sequence)) else return none
-  @given_back.row((remake.shop, number, sequence))
-}
-
 // Whether there's such a remake, and it's open and has had fewer than five inspections. The routes
 // never save one without its shop or the lab's terms.
 spec fn State.may_inspect(self, number: Int, sequence: Int) -> Bool {
@@ -119,63 +114,4 @@ fn Remake.inspected(self, returned: Pair, inspection: Inspection, offered_use: M
   }
 
   Remake { ..self, decision: revised, review: next }
-}
-
-// The shop agrees to what a held remake's inspection proposed, if that's no more than `max_price`.
-pub fn State.accept(
-  edit self,
-  viewer: Viewer,
-  number: JobNumber,
-  sequence: Sequence,
-  max_price: MaxPrice,
-) -> Remake {
-  claim succeeds
-    == ((old @remakes).row((number, sequence)) is some(earlier)
-      and (old self).shows_job(viewer, number)
-      and earlier.shop == viewer.id
-      and earlier.review?.proposed is some(proposed)
-      and proposed.price <= max_price)
-
-  claim if (old self).accepted(viewer, number, sequence, max_price) fails expected {
-    fails failure and identical(failure, expected)
-  }
-
-  claim if fails { identical(self, old self) }
-  claim if succeeds {
-    @remakes.row((number, sequence)) == result
-      and @remakes.differs_only_at(old @remakes, (number, sequence))
-      and result.decision == (old @remakes).row((number, sequence))?.review?.proposed
-      and result.review?.max_price == max_price
-      and result.status() != :held
-  }
-
-  accepted = @accepted(viewer, number, sequence, max_price)
-  @remakes.put((number, sequence), accepted)
-  accepted
-}
-
-// The remake as it would be once it's accepted.
-fn State.accepted(
-  self,
-  viewer: Viewer,
-  number: JobNumber,
-  sequence: Sequence,
-  max_price: MaxPrice,
-) -> Remake {
-  _ = @job(viewer, number)
-  remake = error.found(@remakes.get((number, sequence)))
-  if remake.shop != viewer.id {
-    fail error.forbidden("Only the job's shop can accept a price.")
-  }
-
-  if remake.review is some(held) and held.proposed is some(proposed) {
-    check_price(proposed, max_price)
-    return Remake {
-      ..remake,
-      decision: proposed,
-      review: Review { ..held, max_price, proposed: none },
-    }
-  }
-
-  fail error.conflict("That remake isn't held.", code: "not_held")
 }

@@ -39,7 +39,7 @@ pub type State {
   remakes: store.Table<(Int, Int), Remake, store.InMemory, RemakeIndexes> = store.Table(),
 
   // The date of each use that an inspection gave back and another may restore, by shop, job number
-  // and sequence. A shop's rows are removed when it takes a new use, which may be in their place.
+  // and sequence. state/given_back.stet explains it.
   given_back: store.Table<(Text, Int, Int), Moment> = store.Table(),
 }
 

@@ -42,34 +42,17 @@ pub fn State.inspect(
       )
   }
 
-  // A use that's given back can be restored until it is, or until its shop takes a new one.
-  claim if succeeds and (old @remakes).row((number, sequence)) is some(earlier) {
-    if (earlier.used_at() is none) == (result.used_at() is none) {
-      identical(@given_back, old @given_back)
-    } else if earlier.used_at() is none and old_use is none {
-      @has_forgotten(old self, earlier.shop)
-    } else {
-      @use_to_restore(number, sequence) == earlier.used_at()
-        and @given_back.differs_only_at(old @given_back, (earlier.shop, number, sequence))
-    }
-  }
+  claim if succeeds { @has_tracked_use(old self, number, sequence, result) }
 
   if not viewer.is_lab { fail error.forbidden("Only the lab can inspect a pair.") }
   remake = error.found(@remakes.get((number, sequence)))
   returned = @pair(number, sequence - 1) else panic("a remake replaces a pair of its job")
   has_one_left = @balance(viewer, remake.shop, time.date(now)).remaining > 0
-  use_key = (remake.shop, number, sequence)
-  restorable = @given_back.get(use_key)
+  restorable = @restorable_use(remake.shop, number, sequence)
   offered_use = restorable else if has_one_left { some(now) } else { none }
   inspected = remake.inspected(returned, Inspection { inspected_at: now, measured }, offered_use)
   @remakes.put((number, sequence), inspected)
-  match (remake.used_at(), inspected.used_at()) {
-    (some(used_at), none) => @given_back.put(use_key, used_at)
-    (none, some(_)) if restorable is not none => @given_back.remove(use_key)
-    (none, some(_)) => @forget_given_back(remake.shop)
-    else => {}
-  }
-
+  @track_use(number, sequence, remake, inspected)
   inspected
 }
 

@@ -1,6 +1,6 @@
 import ./optics { Lens }
 import ./products { Product }
-import ./samples { coated, lens, lenses, off_axis, prices, product, specification, stronger }
+import ./samples { coated, faulty, lens, lenses, prices, product, specification, stronger }
 
 const returned = Pair { specification, tolerances: tolerances.usual }
 
@@ -20,7 +20,7 @@ fn verdict(
 }
 
 test "a lab error is free, even if the prescription has changed too" {
-  expect verdict(off_axis, each(lenses, stronger), product, each(true, false))
+  expect verdict(faulty, each(lenses, stronger), product, each(true, false))
     == (:lab_error, :free, 0)
 }
 
@@ -41,17 +41,17 @@ test "an upgrade of a good pair costs a new pair, and never uses the allowance" 
 }
 
 test "an upgrade after a lab error costs only the difference" {
-  expect verdict(off_axis, lenses, coated, each(true, false)) == (:lab_error, :price, 30.50)
+  expect verdict(faulty, lenses, coated, each(true, false)) == (:lab_error, :price, 30.50)
 }
 
 test "a cheaper product, or another at the same price, is no upgrade and earns no refund" {
   cheaper = Product { ..product, material: :standard }
-  expect verdict(off_axis, lenses, cheaper, true) == (:lab_error, :free, 0)
+  expect verdict(faulty, lenses, cheaper, true) == (:lab_error, :free, 0)
   expect verdict(lenses, stronger, cheaper, false) == (:changed_prescription, :price, 45)
 
   flat = PriceList { ..prices, anti_reflective: 0 }
   submission = Submission {
-    measured: off_axis,
+    measured: faulty,
     specification: Specification { lenses, product: coated },
   }
 
@@ -60,7 +60,7 @@ test "a cheaper product, or another at the same price, is no upgrade and earns n
 
 test "measurements are compared with the old order, and not with the new one" {
   submission = Submission {
-    measured: off_axis,
+    measured: Lenses { ..lenses, left: Lens { ..lens, axis: 10 } },
     specification: Specification { lenses: stronger, product },
   }
 
@@ -93,20 +93,20 @@ fn revised(
 
 test "an inspection that agrees changes only the faults, whatever allowance is left now" {
   has_allowance = each(true, false)
-  expect revised(off_axis, stronger, product, true, has_allowance) == (:lab_error, :free, 0)
+  expect revised(faulty, stronger, product, true, has_allowance) == (:lab_error, :free, 0)
   expect revised(lenses, lenses, product, true, has_allowance) == (:no_fault_found, :allowance, 0)
   expect revised(lenses, lenses, product, false, has_allowance) == (:no_fault_found, :price, 60)
 }
 
 test "a good pair that's found faulty is free, or costs the difference" {
   (had, has) = (each(true, false), each(true, false))
-  expect revised(lenses, off_axis, product, had, has) == (:lab_error, :free, 0)
-  expect revised(lenses, off_axis, coated, had, has) == (:lab_error, :price, 30.50)
+  expect revised(lenses, faulty, product, had, has) == (:lab_error, :free, 0)
+  expect revised(lenses, faulty, coated, had, has) == (:lab_error, :price, 30.50)
 }
 
 test "a lab error that's found good uses the allowance that's left now, or costs a new pair" {
   had = each(true, false)
-  expect revised(off_axis, lenses, product, had, true) == (:no_fault_found, :allowance, 0)
-  expect revised(off_axis, lenses, product, had, false) == (:no_fault_found, :price, 60)
-  expect revised(off_axis, lenses, coated, had, true) == (:upgrade, :price, 90.50)
+  expect revised(faulty, lenses, product, had, true) == (:no_fault_found, :allowance, 0)
+  expect revised(faulty, lenses, product, had, false) == (:no_fault_found, :price, 60)
+  expect revised(faulty, lenses, coated, had, true) == (:upgrade, :price, 90.50)
 }

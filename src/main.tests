@@ -14,7 +14,7 @@ import ./optics { Diopters, Lens, Lenses }
 import ./products { PriceList, Product, Specification }
 import ./review { Status }
 import ./samples {
-  coated, lens, lenses, off_axis, prices, product, right_axis, specification, stronger,
+  coated, faulty, lens, lenses, prices, product, right_axis, specification, stronger,
 }
 import ./state { Terms, TermsChange }
 import ./tolerances { Degrees, Tolerances }
@@ -22,6 +22,30 @@ import ./tolerances { Degrees, Tolerances }
 const lab_settings: List<Text> = ["LAB_NAME=lab", "LAB_PASSWORD=lab password"]
 
 fn with_server(scenario: fn()) { scenarios.run(main, settings: lab_settings, scenario) }
+
+// Runs a scene on 2027-03-01, in which the lab has set its terms, and Ann's shop has jobs 1 to 10.
+fn with_ten_jobs(scene: fn(TestClient, TestShop)) {
+  with_server(() => {
+    lab = log_in("lab")
+    ann = open_shop(lab, "ann")
+    set_terms(lab)
+    record_jobs(lab, ann, 1, 10)
+    scene(lab, ann)
+  })
+}
+
+fn crash_and_restart() {
+  kill()
+  start([])
+}
+
+fn before_and_after_crash(look: fn()) {
+  look()
+  crash_and_restart()
+  look()
+}
+
+// ## Accounts
 
 fn credentials(name: Str) -> Text {
   json.object().put("name", name).put("password", "{name} password").finish()
@@ -31,15 +55,31 @@ fn log_in(name: Str) -> TestClient {
   as_user(name).with_login(anonymous().post("/login", credentials(name)))
 }
 
-data TestShop { id: Text, client: TestClient }
+data TestShop { id: Text, name: Text, client: TestClient }
 
 fn open_shop(lab: TestClient, name: Str) -> TestShop {
-  TestShop { id: lab.post("/shops", credentials(name)).text_at("id"), client: log_in(name) }
+  TestShop { id: lab.post("/shops", credentials(name)).text_at("id"), name, client: log_in(name) }
 }
+
+// For a scene that waits so long that the shop's session ends.
+fn TestShop.logged_in_again(self) -> TestShop { TestShop { ..self, client: log_in(@name) } }
+
+// ## The lab's terms and jobs
+
+// The samples have a price for the standard material, so that a sum can't leave it out unnoticed.
+const readme_prices = PriceList { ..prices, standard: 0 }
+
+fn axis_limit(axis: Degrees) -> Tolerances { Tolerances { ..tolerances.usual, axis } }
 
 fn set_terms(lab: TestClient, given: Terms = Terms { prices }) {
   expect lab.put("/terms", json.encode(given)).status() == 200
 }
+
+fn set_deadline(lab: TestClient, days: Int) {
+  expect lab.put("/terms", json.object().put("deadline", days).finish()).int_at("deadline") == days
+}
+
+fn days_ago(days: Int) -> Text { "{time.date(Clock.now() - day * days)}" }
 
 fn job_body(shop: TestShop, number: Int, ordered_on: Str? = none) -> Text {
   var body =
@@ -54,9 +94,7 @@ fn record_jobs(lab: TestClient, shop: TestShop, first: Int, last: Int, ordered_o
   }
 }
 
-fn TestShop.balance(self) -> Balance {
-  json.decode<Balance>(@client.get("/shops/{@id}/allowance").body)
-}
+// ## What a shop sends with a returned pair
 
 fn remake_body(
   measured: Lenses,
@@ -71,35 +109,68 @@ fn remake_body(
     .finish()
 }
 
-fn lab_error() -> Text { remake_body(off_axis, lenses) }
+fn with_max_price(body: Str, amount: Str) -> Text {
+  body.replace(`"measured"`, `"max_price":` + amount + `,"measured"`)
+}
+
+fn good_pair(replaces: Int = 0) -> Text { remake_body(lenses, lenses, product, replaces) }
+fn faulty_pair(replaces: Int = 0) -> Text { remake_body(faulty, lenses, product, replaces) }
+fn free_if_faulty(replaces: Int = 0) -> Text { with_max_price(faulty_pair(replaces), "0") }
 fn new_prescription() -> Text { remake_body(lenses, stronger) }
 
-fn TestShop.submit(self, number: Int, body: Str) -> Reply {
-  @client.post("/jobs/{number}/remakes", body)
-}
+// ## Requests about remakes
 
 fn TestShop.quote(self, number: Int, body: Str) -> Reply {
   @client.post("/jobs/{number}/quote", body)
 }
 
-// A reply's reason, outcome and price.
-fn verdict(reply: Reply) -> Text {
-  (reason, outcome) = (reply.text_at("decision.reason"), reply.text_at("decision.outcome"))
-  "{reason} {outcome} {reply.json_at("decision.price")}"
+fn TestShop.submit(self, number: Int, body: Str) -> Reply {
+  @client.post("/jobs/{number}/remakes", body)
+}
+
+fn TestShop.balance(self) -> Balance {
+  json.decode<Balance>(@client.get("/shops/{@id}/allowance").body)
+}
+
+fn inspect(client: TestClient, number: Int, measured: Lenses, sequence: Int = 1) -> Reply {
+  body = json.object().put("measured", measured).finish()
+  client.post("/jobs/{number}/remakes/{sequence}/inspection", body)
+}
+
+fn accept(client: TestClient, number: Int, amount: Str, sequence: Int = 1) -> Reply {
+  client.post("/jobs/{number}/remakes/{sequence}/accept", `{"max_price":` + amount + "}")
+}
+
+// Job 1's remake takes the allowance. Job 2's is to cost nothing, but its pair is found good.
+fn hold_job_2(lab: TestClient, ann: TestShop) -> Reply {
+  expect verdict(ann.submit(1, good_pair())) == "no_fault_found allowance 0.00"
+  expect ann.submit(2, free_if_faulty()).status() == 201
+  inspect(lab, 2, lenses)
+}
+
+// ## Reading replies
+
+// A decision's reason, outcome and price, and then "late" if it is. `at` is where the reply has it,
+// which is "" in a quote.
+fn verdict(reply: Reply, at: Str = "decision.") -> Text {
+  (reason, outcome) = (reply.text_at("{at}reason"), reply.text_at("{at}outcome"))
+  lateness = if json.decode<Bool>(reply.json_at("{at}late")) { " late" } else { "" }
+  "{reason} {outcome} {reply.json_at("{at}price")}{lateness}"
+}
+
+// The same, after the reply's status code and its remake's status.
+fn standing(reply: Reply) -> Text {
+  "{reply.status()} {reply.text_at("status")} {verdict(reply)}"
 }
 
 fn refusal(reply: Reply) -> Text { "{reply.status()} {reply.text_at("error")}" }
 
-// Runs a scene on 2027-03-01, in which the lab has set its terms, and Ann's shop has jobs 1 to 10.
-fn with_ten_jobs(scene: fn(TestClient, TestShop)) {
-  with_server(() => {
-    lab = log_in("lab")
-    ann = open_shop(lab, "ann")
-    set_terms(lab)
-    record_jobs(lab, ann, 1, 10)
-    scene(lab, ann)
-  })
-}
+// A `waits_for` that's null is refused, since it has to be left out.
+data SeenRemake { job: Int, sequence: Int, status: Status, waits_for: Int? }
+SeenRemake is json.Json { null_is_none = false }
+
+fn shown(reply: Reply) -> SeenRemake { json.decode<SeenRemake>(reply.body) }
+fn listed(page: Reply) -> List<SeenRemake> { json.decode<List<SeenRemake>>(page.json_at("items")) }
 
 // ## Shops
 
@@ -111,8 +182,7 @@ test "only the lab opens a shop, and its account survives a crash" with scenario
     expect ann.client.post("/shops", credentials("bo")).status() == 403
     expect lab.post("/shops", credentials("ann")).status() == 409
 
-    kill()
-    start([])
+    crash_and_restart()
     expect anonymous().post("/login", credentials("ann")).text_at("id") == ann.id
   })
 }
@@ -339,8 +409,6 @@ test "the lab sets the terms, and a shop can read them" with scenarios {
   })
 }
 
-fn axis_limit(axis: Degrees) -> Tolerances { Tolerances { ..tolerances.usual, axis } }
-
 test "terms that are left out stay as they were" with scenarios {
   with_server(() => {
     lab = log_in("lab")
@@ -361,8 +429,7 @@ test "terms that are left out stay as they were" with scenarios {
       expect reply.status() == 200 and reply.body == json.encode(expected)
       expect ann.client.get("/terms").body == reply.body
 
-      kill()
-      start([])
+      crash_and_restart()
       expect ann.client.get("/terms").body == reply.body
       expect ann.balance().remaining == remaining
     }
@@ -399,10 +466,6 @@ test "a term that's given has to be whole" with scenarios {
   })
 }
 
-fn set_deadline(lab: TestClient, days: Int) {
-  expect lab.put("/terms", json.object().put("deadline", days).finish()).int_at("deadline") == days
-}
-
 test "the deadline is set alone, and stays when it's left out" with scenarios {
   with_ten_jobs((lab, ann) => {
     first = Terms { prices, tolerances: axis_limit(1), allowance: Policy { percent: 50, days: 30 } }
@@ -412,8 +475,7 @@ test "the deadline is set alone, and stays when it's left out" with scenarios {
     expect lab.put("/terms", json.object().put("prices", prices).finish()).body == expected
     expect ann.client.put("/terms", `{"deadline": 0}`).status() == 403
 
-    kill()
-    start([])
+    crash_and_restart()
     expect ann.client.get("/terms").body == expected
   })
 }
@@ -520,7 +582,7 @@ test "the lab can remove a job until it's remade, and it then earns nothing" wit
     expect ann.client.delete("/jobs/2").status() == 403
     expect lab.delete("/jobs/2").status() == 204
     expect lab.delete("/jobs/2").status() == 404
-    expect ann.submit(2, lab_error()).status() == 404
+    expect ann.submit(2, faulty_pair()).status() == 404
     expect ann.balance() == Balance { orders: 9, earned: 0, used: 1, remaining: 0 }
   })
 }
@@ -650,25 +712,17 @@ test "the lab sets the share and the number of days" with scenarios {
 
 test "a remake is free, uses the allowance or has a price" with scenarios {
   with_ten_jobs((_, ann) => {
-    expect verdict(ann.submit(1, lab_error())) == "lab_error free 0.00"
+    expect verdict(ann.submit(1, faulty_pair())) == "lab_error free 0.00"
     expect verdict(ann.submit(2, remake_body(lenses, lenses, coated))) == "upgrade price 90.50"
-    expect verdict(ann.submit(3, remake_body(off_axis, lenses, coated))) == "lab_error price 30.50"
+    expect verdict(ann.submit(3, remake_body(faulty, lenses, coated))) == "lab_error price 30.50"
     expect ann.balance() == Balance { orders: 10, earned: 1, used: 0, remaining: 1 }
 
-    expect verdict(ann.submit(4, new_prescription())) == "changed_prescription allowance 0.00"
-    expect verdict(ann.submit(5, new_prescription())) == "changed_prescription price 60.00"
-    expect verdict(ann.submit(6, lab_error())) == "lab_error free 0.00"
+    (good, reason) =
+      each((new_prescription(), "changed_prescription"), (good_pair(), "no_fault_found"))
+    expect verdict(ann.submit(4, good)) == "{reason} allowance 0.00"
+    expect verdict(ann.submit(5, good)) == "{reason} price 60.00"
+    expect verdict(ann.submit(6, faulty_pair())) == "lab_error free 0.00"
     expect ann.balance() == Balance { orders: 10, earned: 1, used: 1, remaining: 0 }
-  })
-}
-
-test "a lab error costs only the difference, and a use of the allowance costs nothing"
-    with scenarios {
-  with_ten_jobs((_, ann) => {
-    faulty = right_axis(5)
-    expect verdict(ann.submit(1, remake_body(faulty, lenses))) == "lab_error free 0.00"
-    expect verdict(ann.submit(2, remake_body(faulty, lenses, coated))) == "lab_error price 30.50"
-    expect verdict(ann.submit(3, remake_body(lenses, lenses))) == "no_fault_found allowance 0.00"
   })
 }
 
@@ -691,8 +745,8 @@ test "a reply names each fault and each change, by its eye and its property" wit
 test "remakes never earn allowance" with scenarios {
   with_ten_jobs((_, ann) => {
     for replaces in 0..10 {
-      expect ann.submit(1, remake_body(off_axis, lenses, replaces: replaces)).status() == 201
-      expect ann.submit(2, remake_body(lenses, lenses, replaces: replaces)).status() == 201
+      expect ann.submit(1, faulty_pair(replaces)).status() == 201
+      expect ann.submit(2, good_pair(replaces)).status() == 201
     }
 
     expect ann.balance() == Balance { orders: 10, earned: 1, used: 1, remaining: 0 }
@@ -702,9 +756,8 @@ test "remakes never earn allowance" with scenarios {
 test "a remade pair is judged by its own specification, and comes back only once" with scenarios {
   with_ten_jobs((_, ann) => {
     expect ann.submit(1, new_prescription()).int_at("sequence") == 1
-    expect ann.submit(1, lab_error()).text_at("error") == "already_remade"
-    expect ann.submit(1, remake_body(lenses, lenses, replaces: 2)).text_at("error")
-      == "unknown_pair"
+    expect ann.submit(1, faulty_pair()).text_at("error") == "already_remade"
+    expect ann.submit(1, good_pair(replaces: 2)).text_at("error") == "unknown_pair"
 
     // The lab made the old prescription again by mistake, and then got it right.
     expect verdict(ann.submit(1, remake_body(lenses, stronger, replaces: 1)))
@@ -717,9 +770,8 @@ test "a remade pair is judged by its own specification, and comes back only once
 test "a pair is judged by the tolerances that it was made under" with scenarios {
   with_ten_jobs((lab, ann) => {
     set_terms(lab, Terms { prices, tolerances: Tolerances { ..tolerances.usual, axis: 90 } })
-    expect verdict(ann.submit(1, lab_error())) == "lab_error free 0.00"
-    expect verdict(ann.submit(1, remake_body(off_axis, lenses, replaces: 1)))
-      == "no_fault_found allowance 0.00"
+    expect verdict(ann.submit(1, faulty_pair())) == "lab_error free 0.00"
+    expect verdict(ann.submit(1, faulty_pair(replaces: 1))) == "no_fault_found allowance 0.00"
   })
 }
 
@@ -745,7 +797,7 @@ test "an order in the plus form is judged in the minus form" with scenarios {
 test "a job is never too old to remake" with scenarios {
   with_ten_jobs((lab, ann) => {
     record_jobs(lab, ann, 11, 12, "1969-12-31")
-    expect verdict(ann.submit(11, lab_error())) == "lab_error free 0.00"
+    expect verdict(ann.submit(11, faulty_pair())) == "lab_error free 0.00"
     expect verdict(ann.submit(12, new_prescription())) == "changed_prescription allowance 0.00"
     expect ann.balance() == Balance { orders: 10, earned: 1, used: 1, remaining: 0 }
   })
@@ -753,11 +805,9 @@ test "a job is never too old to remake" with scenarios {
 
 test "a job can be remade 20 times" with scenarios {
   with_ten_jobs((_, ann) => {
-    for replaces in 0..20 {
-      expect ann.submit(1, remake_body(lenses, lenses, replaces: replaces)).status() == 201
-    }
+    for replaces in 0..20 { expect ann.submit(1, good_pair(replaces)).status() == 201 }
 
-    next = remake_body(lenses, lenses, replaces: 20)
+    next = good_pair(replaces: 20)
     for body in [next, with_max_price(next, "0")] {
       for reply in [ann.quote(1, body), ann.submit(1, body)] {
         expect reply.status() == 409
@@ -766,11 +816,10 @@ test "a job can be remade 20 times" with scenarios {
     }
 
     expect ann.client.get("/jobs/1/remakes").int_at("items.size") == 20
-    expect ann.submit(2, lab_error()).status() == 201
+    expect ann.submit(2, faulty_pair()).status() == 201
 
     // Older data may have such a pair, so naming it isn't a malformed request.
-    expect refusal(ann.submit(1, remake_body(lenses, lenses, replaces: 1_000)))
-      == "409 unknown_pair"
+    expect refusal(ann.submit(1, good_pair(replaces: 1_000))) == "409 unknown_pair"
   })
 }
 
@@ -779,11 +828,12 @@ test "going back to a dearer product after a cheaper one is an upgrade" with sce
     set_terms(lab, Terms { prices: readme_prices })
     cheaper = Product { ..product, material: :standard }
     for number in 1..=2 {
-      expect verdict(ann.submit(number, remake_body(bad, lenses, cheaper))) == "lab_error free 0.00"
+      expect verdict(ann.submit(number, remake_body(faulty, lenses, cheaper)))
+        == "lab_error free 0.00"
     }
 
-    expect verdict(ann.submit(1, remake_body(bad, lenses, replaces: 1))) == "lab_error price 20.00"
-    expect verdict(ann.submit(2, remake_body(lenses, lenses, replaces: 1))) == "upgrade price 60.00"
+    expect verdict(ann.submit(1, faulty_pair(replaces: 1))) == "lab_error price 20.00"
+    expect verdict(ann.submit(2, good_pair(replaces: 1))) == "upgrade price 60.00"
     expect ann.balance().used == 0
   })
 }
@@ -791,7 +841,7 @@ test "going back to a dearer product after a cheaper one is an upgrade" with sce
 test "a rise in prices doesn't make the same product an upgrade" with scenarios {
   with_ten_jobs((lab, ann) => {
     set_terms(lab, Terms { prices: PriceList { ..prices, single_vision: 50 } })
-    expect verdict(ann.submit(1, lab_error())) == "lab_error free 0.00"
+    expect verdict(ann.submit(1, faulty_pair())) == "lab_error free 0.00"
   })
 }
 
@@ -802,7 +852,7 @@ test "a use of the allowance counts for 90 days, and only against its own shop" 
     expect bo.balance().used == 0
 
     wait(day * 89)
-    later = TestShop { ..ann, client: log_in("ann") }
+    later = ann.logged_in_again()
     expect later.balance().used == 1
     wait(day)
     expect later.balance().used == 0
@@ -833,9 +883,9 @@ test "a new share applies to past orders, and changes no decision" with scenario
 
 test "only the job's shop can ask for a remake" with scenarios {
   with_ten_jobs((lab, ann) => {
-    expect open_shop(lab, "bo").submit(1, lab_error()).status() == 404
-    expect ann.submit(11, lab_error()).status() == 404
-    expect lab.post("/jobs/1/remakes", lab_error()).status() == 403
+    expect open_shop(lab, "bo").submit(1, faulty_pair()).status() == 404
+    expect ann.submit(11, faulty_pair()).status() == 404
+    expect lab.post("/jobs/1/remakes", faulty_pair()).status() == 403
   })
 }
 
@@ -843,7 +893,7 @@ test "a quote gives the same decision as a remake, and uses nothing" with scenar
   with_ten_jobs((_, ann) => {
     for number in 1..=2 {
       before = ann.balance()
-      quote = ann.client.post("/jobs/{number}/quote", new_prescription())
+      quote = ann.quote(number, new_prescription())
       expect quote.text_at("outcome") == if number == 1 { "allowance" } else { "price" }
       expect ann.balance() == before
       expect ann.submit(number, new_prescription()).json_at("decision") == quote.body
@@ -853,13 +903,9 @@ test "a quote gives the same decision as a remake, and uses nothing" with scenar
 
 // ## The most that a shop will pay
 
-fn with_max_price(body: Str, amount: Str) -> Text {
-  body.replace(`"measured"`, `"max_price":` + amount + `,"measured"`)
-}
-
 test "a remake that was quoted as free isn't charged above its max_price" with scenarios {
   with_ten_jobs((_, ann) => {
-    good = remake_body(lenses, lenses)
+    good = good_pair()
     if_free = with_max_price(good, "0")
     quote = ann.quote(1, if_free)
     expect quote.status() == 200
@@ -884,7 +930,7 @@ test "a remake that was quoted as free isn't charged above its max_price" with s
 
 test "max_price covers an upgrade after a lab error, and is the last refusal" with scenarios {
   with_ten_jobs((lab, ann) => {
-    upgrade = remake_body(right_axis(5), lenses, coated)
+    upgrade = remake_body(faulty, lenses, coated)
     if_free = with_max_price(upgrade, "0")
     expect ann.submit(1, with_max_price(upgrade, "-1")).status() == 400
     expect refusal(ann.submit(1, if_free)) == "409 price_too_high"
@@ -900,29 +946,14 @@ test "max_price covers an upgrade after a lab error, and is the last refusal" wi
 test "max_price has to be an amount, which may be above any price" with scenarios {
   with_ten_jobs((_, ann) => {
     for amount in ["null", "-0.01", "0.001", `"free"`] {
-      expect ann.submit(1, with_max_price(lab_error(), amount)).status() == 400
+      expect ann.submit(1, with_max_price(faulty_pair(), amount)).status() == 400
     }
 
-    expect ann.submit(1, with_max_price(lab_error(), "999999999999")).status() == 201
+    expect ann.submit(1, with_max_price(faulty_pair(), "999999999999")).status() == 201
   })
 }
 
 // ## Inspections
-
-const bad = right_axis(5)
-
-fn good_pair() -> Text { remake_body(lenses, lenses) }
-fn bad_pair() -> Text { remake_body(bad, lenses) }
-
-fn inspect(client: TestClient, number: Int, measured: Lenses, sequence: Int = 1) -> Reply {
-  body = json.object().put("measured", measured).finish()
-  client.post("/jobs/{number}/remakes/{sequence}/inspection", body)
-}
-
-// A reply's status code, and its remake's status and verdict.
-fn standing(reply: Reply) -> Text {
-  "{reply.status()} {reply.text_at("status")} {verdict(reply)}"
-}
 
 test "a new remake is uninspected, and shows its shop and its first decision" with scenarios {
   with_ten_jobs((_, ann) => {
@@ -940,30 +971,25 @@ test "a pair that the lab finds faulty gives its allowance back" with scenarios 
     other = ann.submit(2, good_pair())
     expect verdict(other) == "no_fault_found price 60.00"
 
-    reply = inspect(lab, 1, bad)
+    reply = inspect(lab, 1, faulty)
     expect standing(reply) == "201 inspected lab_error free 0.00"
     expect reply.json_at("decision.faults") == `[{"eye":"right","property":"axis"}]`
     expect reply.json_at("first_decision") == made.json_at("decision")
     expect reply.text_at("first_decision.outcome") == "allowance"
     expect reply.int_at("measured.right.axis") == 179
 
-    for is_restarted in [false, true] {
-      if is_restarted {
-        kill()
-        start([])
-      }
-
+    before_and_after_crash(() => {
       expect ann.balance() == Balance { orders: 10, earned: 1, used: 0, remaining: 1 }
       expect ann.client.get("/shops/{ann.id}/remakes").json_at("items")
         == "[{other.body},{reply.body}]"
-    }
+    })
   })
 }
 
 test "a pair that the lab finds good is paid for at the prices of its submission" with scenarios {
   with_ten_jobs((lab, ann) => {
-    expect verdict(ann.submit(1, bad_pair())) == "lab_error free 0.00"
-    expect verdict(ann.submit(2, remake_body(bad, stronger))) == "lab_error free 0.00"
+    expect verdict(ann.submit(1, faulty_pair())) == "lab_error free 0.00"
+    expect verdict(ann.submit(2, remake_body(faulty, stronger))) == "lab_error free 0.00"
     set_terms(lab, Terms { prices: PriceList { ..prices, single_vision: 45 } })
 
     reply = inspect(lab, 1, right_axis(1))
@@ -981,13 +1007,13 @@ test "an inspection goes by the pair's own tolerances, and the latest one counts
     dearer = PriceList { ..prices, anti_reflective: 40 }
     set_terms(lab, Terms { prices: dearer, tolerances: axis_limit(10) })
 
-    first = inspect(lab, 1, bad)
+    first = inspect(lab, 1, faulty)
     expect standing(first) == "201 inspected lab_error price 30.50" and ann.balance().used == 0
     second = inspect(lab, 1, lenses)
     expect standing(second) == "201 inspected upgrade price 90.50" and ann.balance().used == 0
     expect second.int_at("inspections.size") == 2
     expect second.json_at("inspections.0") == first.json_at("inspections.0")
-    expect second.json_at("inspections.0.measured") == json.encode(bad)
+    expect second.json_at("inspections.0.measured") == json.encode(faulty)
     expect second.json_at("inspections.1.measured") == json.encode(lenses)
     expect second.text_at("inspections.1.inspected_at").starts_with("2027-03-01T09:")
   })
@@ -997,10 +1023,10 @@ test "an inspection is of the pair that came back, and not of the one that repla
     with scenarios {
   with_ten_jobs((lab, ann) => {
     set_terms(lab, Terms { prices, tolerances: axis_limit(10) })
-    expect ann.submit(1, remake_body(lenses, lenses)).status() == 201
+    expect ann.submit(1, good_pair()).status() == 201
     expect ann.submit(1, remake_body(lenses, stronger, replaces: 1)).status() == 201
-    expect verdict(inspect(lab, 1, bad, 1)) == "lab_error free 0.00"
-    expect verdict(inspect(lab, 1, bad, 2)) == "changed_prescription price 60.00"
+    expect verdict(inspect(lab, 1, faulty, 1)) == "lab_error free 0.00"
+    expect verdict(inspect(lab, 1, faulty, 2)) == "changed_prescription price 60.00"
   })
 }
 
@@ -1012,7 +1038,7 @@ test "an inspection that agrees changes only the faults, and there may be five" 
     expect standing(inspect(lab, 2, lenses)) == "201 inspected no_fault_found price 60.00"
     expect ann.balance().remaining == 1
 
-    expect ann.submit(3, bad_pair()).status() == 201
+    expect ann.submit(3, faulty_pair()).status() == 201
     too_high = Lenses { ..lenses, left: Lens { ..lens, height: 22 } }
     for _ in 0..5 {
       reply = inspect(lab, 3, too_high)
@@ -1029,7 +1055,7 @@ test "an inspection that agrees changes only the faults, and there may be five" 
 test "a use counts from the inspection that led to it, and not from one that confirms it"
     with scenarios {
   with_ten_jobs((_, ann) => {
-    (body, last_day) = each((bad_pair(), 99), (good_pair(), 89))
+    (body, last_day) = each((faulty_pair(), 99), (good_pair(), 89))
     expect ann.submit(1, body).status() == 201
     for _ in 0..2 {
       wait(day * 10)
@@ -1037,7 +1063,7 @@ test "a use counts from the inspection that led to it, and not from one that con
     }
 
     wait(day * (last_day - 20))
-    later = TestShop { ..ann, client: log_in("ann") }
+    later = ann.logged_in_again()
     expect later.balance().used == 1
     wait(day)
     expect later.balance().used == 0
@@ -1046,10 +1072,10 @@ test "a use counts from the inspection that led to it, and not from one that con
 
 test "only the lab inspects, and only a remake that exists" with scenarios {
   with_ten_jobs((lab, ann) => {
-    expect ann.submit(1, bad_pair()).status() == 201
-    expect inspect(ann.client, 1, bad).status() == 403
-    for sequence in [0, 2, -1, 1_001] { expect inspect(lab, 1, bad, sequence).status() == 404 }
-    for number in [2, 11] { expect inspect(lab, number, bad).status() == 404 }
+    expect ann.submit(1, faulty_pair()).status() == 201
+    expect inspect(ann.client, 1, faulty).status() == 403
+    for sequence in [0, 2, -1, 1_001] { expect inspect(lab, 1, faulty, sequence).status() == 404 }
+    for number in [2, 11] { expect inspect(lab, number, faulty).status() == 404 }
     expect lab.post("/jobs/1/remakes/1/inspection", `{}`).status() == 400
   })
 }
@@ -1065,7 +1091,7 @@ test "a use that was given back is restored, whatever the shop has left" with sc
     expect lab.delete("/jobs/10").status() == 204
     spent = Balance { orders: 9, earned: 0, used: 1, remaining: 0 }
     expect ann.balance() == spent
-    expect verdict(inspect(lab, 1, bad)) == "lab_error free 0.00" and ann.balance().used == 0
+    expect verdict(inspect(lab, 1, faulty)) == "lab_error free 0.00" and ann.balance().used == 0
 
     if each(false, true) {
       bo = open_shop(lab, "bo")
@@ -1073,8 +1099,7 @@ test "a use that was given back is restored, whatever the shop has left" with sc
       expect verdict(bo.submit(11, good_pair())) == "no_fault_found allowance 0.00"
     }
 
-    kill()
-    start([])
+    crash_and_restart()
     expect standing(inspect(lab, 1, lenses)) == on_allowance
     expect ann.balance() == spent
   })
@@ -1085,9 +1110,9 @@ test "a use that's restored keeps its date" with scenarios {
     expect verdict(ann.submit(1, good_pair())) == "no_fault_found allowance 0.00"
     wait(day * 90)
     lab = log_in("lab")
-    expect verdict(inspect(lab, 1, bad)) == "lab_error free 0.00"
+    expect verdict(inspect(lab, 1, faulty)) == "lab_error free 0.00"
     expect standing(inspect(lab, 1, lenses)) == on_allowance
-    expect TestShop { ..ann, client: log_in("ann") }.balance()
+    expect ann.logged_in_again().balance()
       == Balance { orders: 0, earned: 0, used: 0, remaining: 0 }
   })
 }
@@ -1099,7 +1124,7 @@ test "a use isn't restored once its shop has taken a new one, even if that was g
     step = each(0s, -30s, -1h)
     for number in 1..=2 {
       expect verdict(ann.submit(number, good_pair())) == "no_fault_found allowance 0.00"
-      expect verdict(inspect(lab, number, bad)) == "lab_error free 0.00"
+      expect verdict(inspect(lab, number, faulty)) == "lab_error free 0.00"
       move_clock(step)
     }
 
@@ -1116,7 +1141,7 @@ test "restoring a use doesn't stop another, and nor does a remake that takes non
     set_terms(lab, Terms { prices, allowance: Policy { percent: 0, days: 90 } })
     for round in 0..2 {
       for number in 1..=2 {
-        expect verdict(inspect(lab, number, bad)) == "lab_error free 0.00"
+        expect verdict(inspect(lab, number, faulty)) == "lab_error free 0.00"
       }
 
       expect verdict(ann.submit(3 + round, good_pair())) == "no_fault_found price 60.00"
@@ -1132,10 +1157,10 @@ test "restoring a use doesn't stop another, and nor does a remake that takes non
 test "another remake's hold and acceptance leave a use to be restored" with scenarios {
   with_ten_jobs((lab, ann) => {
     expect verdict(ann.submit(1, good_pair())) == "no_fault_found allowance 0.00"
-    expect verdict(inspect(lab, 1, bad)) == "lab_error free 0.00"
+    expect verdict(inspect(lab, 1, faulty)) == "lab_error free 0.00"
     set_terms(lab, Terms { prices, allowance: Policy { percent: 0, days: 90 } })
 
-    expect ann.submit(2, free_if_faulty(0)).status() == 201
+    expect ann.submit(2, free_if_faulty()).status() == 201
     expect standing(inspect(lab, 2, lenses)) == "201 held lab_error free 0.00"
     expect standing(accept(ann.client, 2, "60.00")) == "200 inspected no_fault_found price 60.00"
 
@@ -1145,13 +1170,6 @@ test "another remake's hold and acceptance leave a use to be restored" with scen
 }
 
 // ## Held remakes
-
-// Job 1's remake takes the allowance. Job 2's is to cost nothing, but its pair is found good.
-fn hold_job_2(lab: TestClient, ann: TestShop) -> Reply {
-  expect verdict(ann.submit(1, good_pair())) == "no_fault_found allowance 0.00"
-  expect ann.submit(2, with_max_price(bad_pair(), "0")).status() == 201
-  inspect(lab, 2, lenses)
-}
 
 fn is_proposing(reply: Reply) -> Bool { reply.body.contains(`"proposed"`) }
 
@@ -1163,12 +1181,12 @@ test "a remake that would cost more than its max_price is held, and so is its jo
     expect held.json_at("proposed")
       == `{"reason":"no_fault_found","outcome":"price","price":60.00,"faults":[],"changes":[],"late":false}`
 
-    next = remake_body(lenses, lenses, replaces: 1)
+    next = good_pair(replaces: 1)
     for (body, expected) in [
       (next, "409 on_hold"),
       (with_max_price(next, "0"), "409 on_hold"),
       (good_pair(), "409 already_remade"),
-      (remake_body(lenses, lenses, replaces: 2), "409 unknown_pair"),
+      (good_pair(replaces: 2), "409 unknown_pair"),
     ] {
       for reply in [ann.quote(2, body), ann.submit(2, body)] { expect refusal(reply) == expected }
     }
@@ -1184,20 +1202,19 @@ test "an earlier remake can hold its job, though too_many_remakes comes first" w
     (count, expected) = each((3, "409 on_hold"), (20, "409 too_many_remakes"))
     expect verdict(ann.submit(1, good_pair())) == "no_fault_found allowance 0.00"
     for replaces in 0..count {
-      body = with_max_price(remake_body(bad, lenses, replaces: replaces), "0")
-      expect ann.submit(2, body).status() == 201
+      expect ann.submit(2, free_if_faulty(replaces)).status() == 201
     }
 
     expect inspect(lab, 2, lenses, 1).text_at("status") == "held"
-    expect refusal(ann.submit(2, remake_body(bad, lenses, replaces: count))) == expected
+    expect refusal(ann.submit(2, faulty_pair(replaces: count))) == expected
   })
 }
 
 test "each inspection drops the earlier proposal, and starts afresh" with scenarios {
   with_ten_jobs((lab, ann) => {
     expect is_proposing(hold_job_2(lab, ann))
-    faulty = inspect(lab, 2, bad)
-    expect standing(faulty) == "201 inspected lab_error free 0.00" and not is_proposing(faulty)
+    freed = inspect(lab, 2, faulty)
+    expect standing(freed) == "201 inspected lab_error free 0.00" and not is_proposing(freed)
     expect not is_proposing(lab.get("/jobs/2/remakes"))
     expect standing(inspect(lab, 2, lenses)) == "201 held lab_error free 0.00"
 
@@ -1207,10 +1224,6 @@ test "each inspection drops the earlier proposal, and starts afresh" with scenar
       and not is_proposing(good)
     expect ann.balance().used == 2
   })
-}
-
-fn accept(client: TestClient, number: Int, amount: Str, sequence: Int = 1) -> Reply {
-  client.post("/jobs/{number}/remakes/{sequence}/accept", `{"max_price":` + amount + "}")
 }
 
 test "a held remake's shop accepts its price, and the job can then be remade" with scenarios {
@@ -1233,7 +1246,7 @@ test "a held remake's shop accepts its price, and the job can then be remade" wi
     expect not is_proposing(accepted)
     expect lab.get("/jobs/2/remakes").json_at("items.0") == accepted.body
     expect refusal(accept(ann.client, 2, "60.00")) == "409 not_held"
-    expect ann.submit(2, remake_body(lenses, lenses, replaces: 1)).status() == 201
+    expect ann.submit(2, good_pair(replaces: 1)).status() == 201
   })
 }
 
@@ -1246,7 +1259,7 @@ test "a proposal is accepted as it stands, and its max_price covers later inspec
     expect accept(ann.client, 2, "60").json_at("decision") == proposed
     expect verdict(ann.submit(3, good_pair())) == "no_fault_found allowance 0.00"
 
-    expect standing(inspect(lab, 2, bad)) == "201 inspected lab_error free 0.00"
+    expect standing(inspect(lab, 2, faulty)) == "201 inspected lab_error free 0.00"
     expect standing(inspect(lab, 2, lenses)) == "201 inspected no_fault_found price 60.00"
   })
 }
@@ -1254,9 +1267,9 @@ test "a proposal is accepted as it stands, and its max_price covers later inspec
 test "a fifth inspection can hold a remake, and accepting it doesn't allow a sixth" with scenarios {
   with_ten_jobs((lab, ann) => {
     expect verdict(ann.submit(10, good_pair())) == "no_fault_found allowance 0.00"
-    expect ann.submit(1, free_if_faulty(0)).status() == 201
+    expect ann.submit(1, free_if_faulty()).status() == 201
     for _ in 0..4 {
-      expect standing(inspect(lab, 1, bad)) == "201 inspected lab_error free 0.00"
+      expect standing(inspect(lab, 1, faulty)) == "201 inspected lab_error free 0.00"
     }
 
     held = inspect(lab, 1, lenses)
@@ -1275,18 +1288,19 @@ test "an overturned decision and a proposal still list their changes" with scena
   with_ten_jobs((lab, ann) => {
     wanted = Lenses { ..lenses, right: Lens { ..lens, sphere: -3.00 } }
     right_sphere = `[{"eye":"right","property":"sphere"}]`
-    expect ann.submit(1, remake_body(bad, wanted)).status() == 201
+    expect ann.submit(1, remake_body(faulty, wanted)).status() == 201
     for (measured, expected) in [
       (lenses, "changed_prescription allowance 0.00"),
-      (bad, "lab_error free 0.00"),
+      (faulty, "lab_error free 0.00"),
     ] {
       reply = inspect(lab, 1, measured)
       expect verdict(reply) == expected and reply.json_at("decision.changes") == right_sphere
     }
 
-    expect ann.submit(2, with_max_price(remake_body(bad, wanted, coated), "30.50")).status() == 201
+    expect ann.submit(2, with_max_price(remake_body(faulty, wanted, coated), "30.50")).status()
+      == 201
     held = inspect(lab, 2, lenses)
-    expect ruling(held, "proposed.") == "upgrade price 90.50 late=false"
+    expect verdict(held, at: "proposed.") == "upgrade price 90.50"
     expect held.json_at("proposed.changes") == right_sphere
   })
 }
@@ -1303,13 +1317,13 @@ test "no inspection or acceptance alters a remake's changes" (
   with_ten_jobs((lab, ann) => {
     if is_capped { expect lab.delete("/jobs/10").status() == 204 }  // so that it's held
     set_terms(lab, Terms { prices, tolerances: later })
-    body = remake_body(bad, wanted.lenses, wanted.product)
+    body = remake_body(faulty, wanted.lenses, wanted.product)
     quote = ann.quote(1, body)
     sent = if is_capped { with_max_price(body, quote.json_at("price")) } else { body }
     expect ann.submit(1, sent).status() == 201
 
     var replies = findings.map(found => inspect(lab, 1, found else lenses))
-    for measured in [bad, lenses] { replies.push(inspect(lab, 1, measured)) }
+    for measured in [faulty, lenses] { replies.push(inspect(lab, 1, measured)) }
     if is_capped { replies.push(accept(ann.client, 1, "1000")) }
     expect lab.get("/jobs/1/remakes").json_at("items.0") == replies.last()?.body
     for reply in replies {
@@ -1323,13 +1337,6 @@ test "no inspection or acceptance alters a remake's changes" (
 
 // ## Remakes that wait
 
-// A `waits_for` that's null is refused, since it has to be left out.
-data SeenRemake { job: Int, sequence: Int, status: Status, waits_for: Int? }
-SeenRemake is json.Json { null_is_none = false }
-
-fn shown(reply: Reply) -> SeenRemake { json.decode<SeenRemake>(reply.body) }
-fn listed(page: Reply) -> List<SeenRemake> { json.decode<List<SeenRemake>>(page.json_at("items")) }
-
 // The sequence of each remake on this page that waits, with the one that it waits for.
 fn waiting(page: Reply) -> List<(Int, Int)> {
   listed(page).filter_map(it => it.waits_for.map(held => (it.sequence, held)))
@@ -1337,7 +1344,7 @@ fn waiting(page: Reply) -> List<(Int, Int)> {
 
 test "a remake waits while the one that it replaces is held" with scenarios {
   with_ten_jobs((lab, ann) => {
-    first = ann.submit(1, with_max_price(remake_body(bad, lenses, coated), "30.50"))
+    first = ann.submit(1, with_max_price(remake_body(faulty, lenses, coated), "30.50"))
     second = ann.submit(1, remake_body(lenses, lenses, coated, replaces: 1))
     expect verdict(first) == "lab_error price 30.50"
     expect verdict(second) == "no_fault_found allowance 0.00"
@@ -1348,16 +1355,11 @@ test "a remake waits while the one that it replaces is held" with scenarios {
 
     lists = ["/jobs/1/remakes", "/shops/{ann.id}/remakes"]
     uninspected = "/remakes?status=uninspected"
-    for is_restarted in [false, true] {
-      if is_restarted {
-        kill()
-        start([])
-      }
-
+    before_and_after_crash(() => {
       for path in lists { expect waiting(ann.client.get(path)) == [(2, 1)] }
       expect waiting(lab.get(uninspected)) == [(2, 1)]
       expect lab.get(uninspected).json_at("items.0").replace(`"waits_for":1,`, "") == second.body
-    }
+    })
 
     inspected = inspect(lab, 1, lenses, 2)
     expect standing(inspected) == "201 inspected no_fault_found allowance 0.00"
@@ -1366,10 +1368,6 @@ test "a remake waits while the one that it replaces is held" with scenarios {
     expect shown(accept(ann.client, 1, "90.50")).waits_for is none
     for path in lists { expect waiting(ann.client.get(path)).is_empty() }
   })
-}
-
-fn free_if_faulty(replaces: Int) -> Text {
-  with_max_price(remake_body(bad, lenses, replaces: replaces), "0")
 }
 
 test "a remake waits for the first of its own job's earlier remakes that's held" with scenarios {
@@ -1382,7 +1380,7 @@ test "a remake waits for the first of its own job's earlier remakes that's held"
     steps: List<(Int, Lenses, List<(Int, Int)>)> = [
       (2, lenses, [(3, 2)]),
       (1, lenses, [(2, 1), (3, 1)]),
-      (1, bad, [(3, 2)]),
+      (1, faulty, [(3, 2)]),
     ]
     for (sequence, measured, expected) in steps {
       expect inspect(lab, 1, measured, sequence).status() == 201
@@ -1405,14 +1403,14 @@ test "a job with two held remakes stays on hold until both are accepted" with sc
 
     expect waiting(lab.get("/jobs/1/remakes")) == [(2, 1)]
 
-    next = remake_body(bad, lenses, replaces: 2)
+    next = faulty_pair(replaces: 2)
     expect accept(ann.client, 1, "60.00").status() == 200
     expect listed(lab.get("/jobs/1/remakes"))[1]
       == SeenRemake { job: 1, sequence: 2, status: :held, waits_for: none }
     expect refusal(ann.quote(1, next)) == "409 on_hold"
 
     expect accept(ann.client, 1, "60.00", 2).status() == 200
-    expect ann.quoted(1, next) == "lab_error free 0.00 late=false"
+    expect verdict(ann.quote(1, next), at: "") == "lab_error free 0.00"
   })
 }
 
@@ -1440,7 +1438,7 @@ test "wherever a remake is shown, it waits just while an earlier one of its job 
     for HoldStep { number, sequence, action } in opening + steps {
       reply = match action {
         :find_good => inspect(lab, number, lenses, sequence)
-        :find_faulty => inspect(lab, number, bad, sequence)
+        :find_faulty => inspect(lab, number, faulty, sequence)
         :accept => accept(ann.client, number, "60", sequence)
       }
 
@@ -1466,8 +1464,6 @@ test "wherever a remake is shown, it waits just while an earlier one of its job 
 
 // ## The deadline
 
-const readme_prices = PriceList { ..prices, standard: 0 }
-
 // Runs a scene on 2027-03-01, in which the deadline is 30 days, and Ann's shop has jobs 1 to 20.
 fn with_deadline(scene: fn(TestClient, TestShop)) {
   with_ten_jobs((lab, ann) => {
@@ -1477,36 +1473,21 @@ fn with_deadline(scene: fn(TestClient, TestShop)) {
   })
 }
 
-fn days_ago(days: Int) -> Text { "{time.date(Clock.now() - day * days)}" }
-
-// The reason, outcome, price and lateness of a quote, or of a remake's decision.
-fn ruling(reply: Reply, at: Str = "decision.") -> Text {
-  (reason, outcome) = (reply.text_at("{at}reason"), reply.text_at("{at}outcome"))
-  "{reason} {outcome} {reply.json_at("{at}price")} late={reply.json_at("{at}late")}"
-}
-
-fn TestShop.quoted(self, number: Int, body: Str) -> Text { ruling(@quote(number, body), "") }
-
 test "a remake after the deadline pays for the new pair, and leaves the allowance" with scenarios {
   with_deadline((lab, ann) => {
     record_jobs(lab, ann, 21, 21, days_ago(30))
     record_jobs(lab, ann, 22, 22, days_ago(31))
     in_time = ann.submit(21, good_pair())
-    expect ruling(in_time) == "no_fault_found allowance 0.00 late=false"
-    expect ann.quoted(22, good_pair()) == "no_fault_found price 60.00 late=true"
+    expect verdict(in_time) == "no_fault_found allowance 0.00"
+    expect verdict(ann.quote(22, good_pair()), at: "") == "no_fault_found price 60.00 late"
     late = ann.submit(22, good_pair())
-    expect ruling(late) == "no_fault_found price 60.00 late=true"
+    expect verdict(late) == "no_fault_found price 60.00 late"
 
-    for is_restarted in [false, true] {
-      if is_restarted {
-        kill()
-        start([])
-      }
-
+    before_and_after_crash(() => {
       expect ann.balance() == Balance { orders: 22, earned: 2, used: 1, remaining: 1 }
       expect ann.client.get("/shops/{ann.id}/remakes").json_at("items")
         == "[{late.body},{in_time.body}]"
-    }
+    })
   })
 }
 
@@ -1514,14 +1495,14 @@ test "a late remake has the usual reason and changes, and the new pair's price" 
   with_deadline((lab, ann) => {
     record_jobs(lab, ann, 21, 23, days_ago(31))
     changed = ann.submit(21, new_prescription())
-    expect ruling(changed) == "changed_prescription price 60.00 late=true"
+    expect verdict(changed) == "changed_prescription price 60.00 late"
     expect changed.json_at("decision.changes") == `[{"eye":"right","property":"sphere"}]`
-    expect ruling(ann.submit(22, remake_body(lenses, lenses, coated)))
-      == "upgrade price 90.50 late=true"
+    expect verdict(ann.submit(22, remake_body(lenses, lenses, coated)))
+      == "upgrade price 90.50 late"
 
     cheaper = Product { ..product, material: :standard }
-    expect ruling(ann.submit(23, remake_body(lenses, lenses, cheaper)))
-      == "no_fault_found price 40.00 late=true"
+    expect verdict(ann.submit(23, remake_body(lenses, lenses, cheaper)))
+      == "no_fault_found price 40.00 late"
     expect ann.balance().used == 0
   })
 }
@@ -1529,11 +1510,11 @@ test "a late remake has the usual reason and changes, and the new pair's price" 
 test "a late lab error is still free, or costs just the difference" with scenarios {
   with_deadline((lab, ann) => {
     record_jobs(lab, ann, 21, 22, days_ago(31))
-    free = ann.submit(21, with_max_price(bad_pair(), "0"))
-    expect ruling(free) == "lab_error free 0.00 late=true"
+    free = ann.submit(21, free_if_faulty())
+    expect verdict(free) == "lab_error free 0.00 late"
     expect free.json_at("decision.faults") == `[{"eye":"right","property":"axis"}]`
-    expect ruling(ann.submit(22, remake_body(bad, lenses, coated)))
-      == "lab_error price 30.50 late=true"
+    expect verdict(ann.submit(22, remake_body(faulty, lenses, coated)))
+      == "lab_error price 30.50 late"
     expect ann.balance().used == 0
   })
 }
@@ -1549,7 +1530,7 @@ test "a late remake keeps to its max_price, and stays late once the deadline is 
     set_deadline(lab, 0)
     reply = inspect(lab, 21, lenses)
     for at in ["decision.", "first_decision."] {
-      expect ruling(reply, at) == "no_fault_found price 60.00 late=true"
+      expect verdict(reply, at) == "no_fault_found price 60.00 late"
     }
 
     expect ann.balance().used == 0
@@ -1564,13 +1545,13 @@ test "the deadline in force applies to a job that was entered before it" with sc
     expect lab.put("/terms", only_prices).int_at("deadline") == 0
     record_jobs(lab, ann, 1, 20)
     record_jobs(lab, ann, 21, 21, "2022-01-07")
-    expect ann.quoted(21, good_pair()) == "no_fault_found allowance 0.00 late=false"
+    expect verdict(ann.quote(21, good_pair()), at: "") == "no_fault_found allowance 0.00"
 
     set_deadline(lab, 30)
-    expect ann.quoted(21, good_pair()) == "no_fault_found price 60.00 late=true"
+    expect verdict(ann.quote(21, good_pair()), at: "") == "no_fault_found price 60.00 late"
     expect lab.put("/terms", only_prices).int_at("deadline") == 30
     set_deadline(lab, 3_660)
-    expect ann.quoted(21, good_pair()) == "no_fault_found allowance 0.00 late=false"
+    expect verdict(ann.quote(21, good_pair()), at: "") == "no_fault_found allowance 0.00"
   })
 }
 
@@ -1578,20 +1559,19 @@ test "the deadline ends at midnight in UTC, and a remake doesn't restart it" wit
   with_deadline((_, ann) => {
     day_31 = time.parse("2027-04-01T00:00:00Z") else panic("that's a time")
     wait(day * 20)
-    expect ruling(TestShop { ..ann, client: log_in("ann") }.submit(1, good_pair()))
-      == "no_fault_found allowance 0.00 late=false"
+    expect verdict(ann.logged_in_again().submit(1, good_pair())) == "no_fault_found allowance 0.00"
 
     wait(day_31 - 1m - Clock.now())
-    later = TestShop { ..ann, client: log_in("ann") }
-    again = remake_body(lenses, lenses, replaces: 1)
+    later = ann.logged_in_again()
+    again = good_pair(replaces: 1)
 
     // A wait can end a fraction of a millisecond early, so these aim at the middle of each second.
     wait(day_31 - 500ms - Clock.now())
-    expect later.quoted(1, again) == "no_fault_found allowance 0.00 late=false"
+    expect verdict(later.quote(1, again), at: "") == "no_fault_found allowance 0.00"
     wait(day_31 + 500ms - Clock.now())
-    expect later.quoted(1, again) == "no_fault_found price 60.00 late=true"
+    expect verdict(later.quote(1, again), at: "") == "no_fault_found price 60.00 late"
     made = later.submit(1, again)
-    expect ruling(made) == "no_fault_found price 60.00 late=true"
+    expect verdict(made) == "no_fault_found price 60.00 late"
     expect made.text_at("submitted_at").starts_with("2027-04-01T00:00:00")
   })
 }
@@ -1599,12 +1579,11 @@ test "the deadline ends at midnight in UTC, and a remake doesn't restart it" wit
 test "a remake that was in time stays so, though it's inspected after the deadline" with scenarios {
   with_deadline((_, ann) => {
     wait(day * 30)
-    expect ruling(TestShop { ..ann, client: log_in("ann") }.submit(1, bad_pair()))
-      == "lab_error free 0.00 late=false"
+    expect verdict(ann.logged_in_again().submit(1, faulty_pair())) == "lab_error free 0.00"
 
     wait(day * 5)
     lab = log_in("lab")
-    expect ruling(inspect(lab, 1, lenses)) == "no_fault_found allowance 0.00 late=false"
+    expect verdict(inspect(lab, 1, lenses)) == "no_fault_found allowance 0.00"
     expect lab.get("/shops/{ann.id}/allowance").int_at("used") == 1
   })
 }
@@ -1613,12 +1592,12 @@ test "a late remake gets no allowance by an inspection, and isn't charged for a 
     with scenarios {
   with_deadline((lab, ann) => {
     record_jobs(lab, ann, 21, 21, days_ago(31))
-    expect ann.submit(21, each(bad_pair(), good_pair())).status() == 201
+    expect ann.submit(21, each(faulty_pair(), good_pair())).status() == 201
     set_deadline(lab, each(30, 0))
     for _ in 0..2 {
-      expect ruling(inspect(lab, 21, lenses)) == "no_fault_found price 60.00 late=true"
+      expect verdict(inspect(lab, 21, lenses)) == "no_fault_found price 60.00 late"
       expect ann.balance().used == 0
-      expect ruling(inspect(lab, 21, bad)) == "lab_error free 0.00 late=true"
+      expect verdict(inspect(lab, 21, faulty)) == "lab_error free 0.00 late"
     }
   })
 }
@@ -1627,14 +1606,14 @@ test "a late lab error that's found good is held above its max_price, whatever a
     with scenarios {
   with_deadline((lab, ann) => {
     record_jobs(lab, ann, 21, 21, days_ago(31))
-    expect ann.submit(21, with_max_price(bad_pair(), "0")).status() == 201
+    expect ann.submit(21, free_if_faulty()).status() == 201
     held = inspect(lab, 21, lenses)
     expect held.text_at("status") == "held"
-    expect ruling(held) == "lab_error free 0.00 late=true"
-    expect ruling(held, "proposed.") == "no_fault_found price 60.00 late=true"
+    expect verdict(held) == "lab_error free 0.00 late"
+    expect verdict(held, at: "proposed.") == "no_fault_found price 60.00 late"
 
     set_deadline(lab, 0)
-    expect ruling(accept(ann.client, 21, "60")) == "no_fault_found price 60.00 late=true"
+    expect verdict(accept(ann.client, 21, "60")) == "no_fault_found price 60.00 late"
     expect ann.balance() == Balance { orders: 21, earned: 2, used: 0, remaining: 2 }
   })
 }
@@ -1645,7 +1624,7 @@ test "a remake that was made with no deadline isn't late once there is one" with
     made = ann.submit(11, good_pair())
     set_deadline(lab, 30)
     expect ann.client.get("/jobs/11/remakes").json_at("items.0") == made.body
-    expect ruling(inspect(lab, 11, lenses)) == "no_fault_found allowance 0.00 late=false"
+    expect verdict(inspect(lab, 11, lenses)) == "no_fault_found allowance 0.00"
     expect ann.balance().used == 1
   })
 }
@@ -1696,7 +1675,7 @@ test "a day's jobs are listed by number, in whatever order they were entered" wi
 
 test "remakes are listed by job and by shop, as they were decided" with scenarios {
   with_ten_jobs((lab, ann) => {
-    first = ann.submit(2, lab_error())
+    first = ann.submit(2, faulty_pair())
     wait(1s)
     second = ann.submit(2, remake_body(lenses, lenses, coated, replaces: 1))
     wait(1s)
@@ -1732,9 +1711,7 @@ test "a shop's remakes are listed newest first, even if the clock stands still o
   })
 }
 
-fn listed_jobs(page: Reply) -> List<Int> {
-  List.filled_by(page.int_at("items.size"), i => page.int_at("items.{i}.job"))
-}
+fn job_numbers(page: Reply) -> List<Int> { listed(page).map(remake => remake.job) }
 
 test "the lab lists every shop's remakes by status, and a shop lists its own" with scenarios {
   with_ten_jobs((lab, ann) => {
@@ -1742,23 +1719,23 @@ test "the lab lists every shop's remakes by status, and a shop lists its own" wi
     record_jobs(lab, bo, 11, 11)
     step = each(1s, -30s, -1h)
     for (shop, number) in [(ann, 2), (bo, 11), (ann, 1)] {
-      expect shop.submit(number, bad_pair()).status() == 201
+      expect shop.submit(number, faulty_pair()).status() == 201
       move_clock(step)
     }
 
     first = lab.get("/remakes?status=uninspected&limit=2")
-    expect listed_jobs(first) == [2, 11]
+    expect job_numbers(first) == [2, 11]
     expect first.text_at("items.0.shop") == ann.id and first.text_at("items.1.shop") == bo.id
     last = lab.get("/remakes?status=uninspected&limit=2&from={first.text_at("next")}")
-    expect listed_jobs(last) == [1] and last.json_at("next") == "null"
+    expect job_numbers(last) == [1] and last.json_at("next") == "null"
 
-    inspected = inspect(lab, 11, bad)
-    expect listed_jobs(lab.get("/remakes?status=uninspected")) == [2, 1]
+    inspected = inspect(lab, 11, faulty)
+    expect job_numbers(lab.get("/remakes?status=uninspected")) == [2, 1]
     expect lab.get("/remakes?status=inspected").json_at("items") == "[{inspected.body}]"
     own = "/shops/{ann.id}/remakes"
     for client in [lab, ann.client] {
-      expect listed_jobs(client.get("{own}?status=uninspected")) == [1, 2]
-      expect listed_jobs(client.get("{own}?status=inspected")).is_empty()
+      expect job_numbers(client.get("{own}?status=uninspected")) == [1, 2]
+      expect job_numbers(client.get("{own}?status=inspected")).is_empty()
     }
 
     expect ann.client.get("/remakes?status=uninspected").status() == 403
@@ -1775,11 +1752,11 @@ test "a list's status has to be a known one, and the lab's list needs one" with 
     }
 
     for path in ["/remakes", own] {
-      expect listed_jobs(lab.get("{path}?status=held")) == [2]
-      expect listed_jobs(lab.get("{path}?status=closed")).is_empty()
+      expect job_numbers(lab.get("{path}?status=held")) == [2]
+      expect job_numbers(lab.get("{path}?status=closed")).is_empty()
     }
 
-    expect listed_jobs(lab.get("{own}?status=")) == [2, 1]
+    expect job_numbers(lab.get("{own}?status=")) == [2, 1]
   })
 }
 
@@ -1789,8 +1766,7 @@ test "a cursor from another shop's list shows none of that shop's rows" with sce
     record_jobs(lab, bo, 11, 12)
     for (shop, number) in [(ann, 1), (bo, 11)] {
       for replaces in 0..2 {
-        expect shop.submit(number, remake_body(off_axis, lenses, replaces: replaces)).status()
-          == 201
+        expect shop.submit(number, faulty_pair(replaces)).status() == 201
       }
     }
 
@@ -1842,7 +1818,7 @@ test "when a pair is returned twice at once, it's remade once" with scenarios {
 test "when a job is removed as it's being remade, only one of those happens" with scenarios {
   with_ten_jobs((lab, ann) => {
     statuses = simulate(only: [], () => tasks.map_index(2, i => {
-      if i == 0 { lab.delete("/jobs/1").status() } else { ann.submit(1, lab_error()).status() }
+      if i == 0 { lab.delete("/jobs/1").status() } else { ann.submit(1, faulty_pair()).status() }
     }))
 
     expect statuses == [204, 404] or statuses == [409, 201]
@@ -1852,7 +1828,7 @@ test "when a job is removed as it's being remade, only one of those happens" wit
 test "when two inspections and a remake want the last of the allowance, one gets it"
     with scenarios {
   with_ten_jobs((lab, ann) => {
-    for number in 1..=2 { expect ann.submit(number, bad_pair()).status() == 201 }
+    for number in 1..=2 { expect ann.submit(number, faulty_pair()).status() == 201 }
     replies = simulate(only: [], () => tasks.map_index(3, i => {
       if i < 2 { inspect(lab, i + 1, lenses) } else { ann.submit(3, good_pair()) }
     }))
@@ -1866,7 +1842,7 @@ test "when two inspections and a remake want the last of the allowance, one gets
 test "when a use is restored as another remake wants it, one gets it" with scenarios {
   with_ten_jobs((lab, ann) => {
     expect ann.submit(1, good_pair()).status() == 201
-    expect inspect(lab, 1, bad).status() == 201
+    expect inspect(lab, 1, faulty).status() == 201
     replies = simulate(only: [], () => tasks.map_index(2, i => {
       if i == 0 { inspect(lab, 1, lenses) } else { ann.submit(2, good_pair()) }
     }))
@@ -1886,10 +1862,8 @@ test "when the deadline is set as a remake is submitted, it either applies or do
     }))
 
     expect replies[0].int_at("deadline") == 30
-    expect (ruling(replies[1]), ann.balance().used) is (
-      "no_fault_found allowance 0.00 late=false",
-      1,
-    ) | ("no_fault_found price 60.00 late=true", 0)
+    expect (verdict(replies[1]), ann.balance().used) is ("no_fault_found allowance 0.00", 1)
+      | ("no_fault_found price 60.00 late", 0)
   })
 }
 
@@ -1897,7 +1871,7 @@ test "when a price is accepted as the lab finds a fault, the shop pays nothing" 
   with_ten_jobs((lab, ann) => {
     _ = hold_job_2(lab, ann)
     replies = simulate(only: [], () => tasks.map_index(2, i => {
-      if i == 0 { inspect(lab, 2, bad) } else { accept(ann.client, 2, "60") }
+      if i == 0 { inspect(lab, 2, faulty) } else { accept(ann.client, 2, "60") }
     }))
 
     expect standing(replies[0]) == "201 inspected lab_error free 0.00"
@@ -1930,7 +1904,7 @@ test "whatever fails, a decision stands and a retry costs nothing more" with sce
 fn inspect_and_accept(lab: TestClient, shop: TestShop) -> List<Reply> {
   tasks.map_index(2, i => {
     if i == 0 {
-      inspect(lab.with_header("idempotency-key", "inspect"), 1, bad)
+      inspect(lab.with_header("idempotency-key", "inspect"), 1, faulty)
     } else {
       accept(shop.client.with_header("idempotency-key", "accept"), 2, "60")
     }
@@ -1974,14 +1948,14 @@ fn set_up_customer(name: Str) -> Customer {
   // Each shop needs numbers of its own.
   first = 1_000_000 * (name.bytes.sum(byte => Int(byte)) + 1)
   record_jobs(lab, shop, first, first + 1)
-  expect shop.client.post("/jobs/{first + 1}/quote", lab_error()).status() == 200
-  expect shop.submit(first, lab_error()).status() == 201
-  expect inspect(lab, first, off_axis).status() == 201
+  expect shop.quote(first + 1, faulty_pair()).status() == 200
+  expect shop.submit(first, faulty_pair()).status() == 201
+  expect inspect(lab, first, faulty).status() == 201
 
   // One held remake is accepted, and another is left for the tests to accept.
   record_jobs(lab, shop, first + 2, first + 3)
   for number in (first + 2)..=(first + 3) {
-    expect shop.submit(number, with_max_price(lab_error(), "0")).status() == 201
+    expect shop.submit(number, free_if_faulty()).status() == 201
     expect inspect(lab, number, lenses).text_at("status") == "held"
   }
 
@@ -2050,7 +2024,7 @@ test "no other shop can tell that Ann placed an order" with scenarios {
 
     for number in [1, 2, 2, 3] {
       _ = bo.quote(number, with_max_price(new_prescription(), "0"))
-      _ = bo.client.post("/jobs/{number}/quote", new_prescription())
+      _ = bo.quote(number, new_prescription())
       _ = bo.submit(number, new_prescription())
       _ = accept(bo.client, number, "60")
     }
@@ -2075,7 +2049,7 @@ test "no other shop can tell that Ann's remake was held" with scenarios {
     set_terms(lab)
     record_jobs(lab, ann, 1, 1)
     record_jobs(lab, bo, 2, 3)
-    if_free = with_max_price(bad_pair(), "0")
+    if_free = free_if_faulty()
     _ = worlds.secretly(owner: ann.client, outsiders: [bo.client, anonymous()], () => {
       _ = ann.submit(1, if_free)
       inspect(lab, 1, lenses)
@@ -2083,7 +2057,7 @@ test "no other shop can tell that Ann's remake was held" with scenarios {
 
     for number in 1..=3 {
       _ = bo.submit(number, if_free)
-      _ = bo.quote(number, remake_body(lenses, lenses, replaces: 1))
+      _ = bo.quote(number, good_pair(replaces: 1))
       _ = accept(bo.client, number, "0")
     }
 

@@ -14,7 +14,7 @@ pub const lens = Lens {
 pub const lenses = Lenses { right: lens, left: lens }
 
 // Each of these is well outside tolerance of `lenses`, and of the other.
-pub const off_axis = Lenses { ..lenses, left: Lens { ..lens, axis: 10 } }
+pub const faulty = right_axis(5)
 pub const stronger = Lenses { ..lenses, right: Lens { ..lens, sphere: -2.50 } }
 
 pub fn right_axis(axis: Axis) -> Lenses { Lenses { ..lenses, right: Lens { ..lens, axis } } }

@@ -1,5 +1,5 @@
 import ./products { Money, Specification }
-import ./samples { coated, lenses, off_axis, prices, product, right_axis, specification }
+import ./samples { coated, faulty, lenses, prices, product, right_axis, specification }
 
 // ## The rules
 // These tests break each rule in `State.rules` on purpose. The routes never do, so nothing else
@@ -39,7 +39,7 @@ fn sample_state() -> State {
   for id in ["ann", "bo"] { state.add_shop(id, Shop { name: id }) }
   for number in 1..=10 { state.jobs.insert(number, anns_job) }
   state.jobs.insert(20, Job { ..anns_job, shop: "bo" })
-  state.remakes.insert((10, 1), remake(off_axis, :free))
+  state.remakes.insert((10, 1), remake(faulty, :free))
   state
 }
 
@@ -94,11 +94,11 @@ test "a remake's history is never changed" {
   expect broken_rule("ann", state => state.remakes.put((10, 1), remake(lenses, :price))) == rule
   expect broken_rule("ann", state => state.remakes.remove((10, 1))) == rule
 
-  once = remake(off_axis, :free).with_inspection(off_axis)
-  twice = once.with_inspection(off_axis)
+  once = remake(faulty, :free).with_inspection(faulty)
+  twice = once.with_inspection(faulty)
   expect broken_rule_by_change("lab", once, twice) is none
   for later in [
-    Remake { ..twice, measured: right_axis(5) },
+    Remake { ..twice, measured: right_axis(6) },
     Remake {
       ..twice,
       pair: Pair { ..pair, specification: Specification { lenses, product: coated } },
@@ -119,8 +119,8 @@ test "a remake's history is never changed" {
 
 test "only the lab's inspection or the shop's acceptance changes a remake" {
   rule = "only the lab's inspection or the shop's acceptance changes a remake"
-  free = remake(off_axis, :free)
-  inspected = free.with_inspection(off_axis)
+  free = remake(faulty, :free)
+  inspected = free.with_inspection(faulty)
   expect broken_rule_by_change("ann", free, inspected) == rule
   for later in [
     Remake { ..free, decision: Decision { ..free.decision, reason: :lab_error } },
@@ -132,17 +132,15 @@ test "only the lab's inspection or the shop's acceptance changes a remake" {
 }
 
 test "a change to a remake changes no other" {
-  free = remake(off_axis, :free)
+  free = remake(faulty, :free)
   expect broken_rule_from(state_with_remakes(1, free), "lab", state => {
-    for number in [1, 10] {
-      state.remakes.put((number, 1), free.with_inspection(off_axis))
-    }
+    for number in [1, 10] { state.remakes.put((number, 1), free.with_inspection(faulty)) }
   }) == "a change to a remake changes no other"
 }
 
 test "a remake replaces a pair of the shop's own job" {
   rule = "a remake replaces a pair of the shop's own job"
-  free = remake(off_axis, :free)
+  free = remake(faulty, :free)
   expect broken_rule("ann", state => state.remakes.insert(each((1, 1), (10, 2)), free)) is none
   expect broken_rule("ann", state => state.remakes.insert(each((11, 1), (1, 0), (1, 2)), free))
     == rule
@@ -160,7 +158,7 @@ fn state_with_remakes(count: Int, made: Remake) -> State {
 
 test "a job gets no remake after its 20th" {
   count = each(19, 20, 25)
-  free = remake(off_axis, :free)
+  free = remake(faulty, :free)
   expect broken_rule_from(
     state_with_remakes(count, free),
     "ann",
@@ -178,7 +176,7 @@ test "a job that has a remake is never removed" {
 fn broken_rule_with_remake(make_edit: fn(edit State)) -> Text? {
   before = sample_state()
   var after = copy before, tx = saved_state.fake_tx("ann", Moment.epoch(), lab_role)
-  after.remakes.insert((1, 1), remake(off_axis, :free))
+  after.remakes.insert((1, 1), remake(faulty, :free))
   make_edit(edit after)
   saved_state.run_rules(before, after, edit tx)
   tx.broken_rule.map(failure => "{failure.text()}")
@@ -201,7 +199,7 @@ test "a remake leaves the jobs and the terms as they were" {
 }
 
 test "a lab error never uses allowance" {
-  expect broken_rule("ann", state => state.remakes.insert((1, 1), remake(off_axis, :allowance)))
+  expect broken_rule("ann", state => state.remakes.insert((1, 1), remake(faulty, :allowance)))
     == "a lab error never uses allowance"
 }
 
@@ -248,10 +246,10 @@ test "a lab error costs just the difference to a dearer product" {
   cheaper = Product { ..product, material: :standard }
   (new_product, difference): (Product, Money) = each((product, 0), (coated, 30.50), (cheaper, 0))
   outcome: decision.Outcome = if difference == 0 { :free } else { :price }
-  expect broken_rule_at_price(right_axis(5), new_product, outcome, difference) is none
+  expect broken_rule_at_price(faulty, new_product, outcome, difference) is none
 
   wrong = each(prices.price_of(new_product), difference + 0.01, difference - 0.01)
-  expect broken_rule_at_price(right_axis(5), new_product, :price, wrong)
+  expect broken_rule_at_price(faulty, new_product, :price, wrong)
     == "a lab error costs just the difference to a dearer product"
 }
 
@@ -260,7 +258,7 @@ test "a remake that's free or uses allowance costs nothing" {
   expect broken_rule_at_price(lenses, product, :allowance, 0) is none
   price: Money = each(60, 0.01, -0.01)
   expect broken_rule_at_price(lenses, product, :allowance, price) == rule
-  expect broken_rule_at_price(right_axis(5), coated, :free, 30.50) == rule
+  expect broken_rule_at_price(faulty, coated, :free, 30.50) == rule
 }
 
 test "a job isn't dated in the future" {
@@ -278,13 +276,13 @@ test "a remake has the tolerances in force, though a job may have others" {
   rule = "a remake has the tolerances in force"
   lax = Pair { specification, tolerances: Tolerances { ..tolerances.usual, axis: 90 } }
   expect broken_rule("lab", state => state.jobs.insert(11, Job { ..anns_job, pair: lax })) is none
-  lax_remake = Remake { ..remake(off_axis, :free), pair: lax }
+  lax_remake = Remake { ..remake(faulty, :free), pair: lax }
   expect broken_rule("ann", state => state.remakes.insert((1, 1), lax_remake)) == rule
 }
 
 test "a new remake keeps its prices and its first decision" {
-  free = remake(off_axis, :free)
-  inspection = Inspection { inspected_at: Moment.epoch(), measured: off_axis }
+  free = remake(faulty, :free)
+  inspection = Inspection { inspected_at: Moment.epoch(), measured: faulty }
   for made in [
     Remake { ..free, review: none },
     free.with_review(it => it.prices.bifocal = 1),
@@ -312,12 +310,12 @@ fn overturned(
 
 test "the rules on who pays go by the lab's latest measurements" {
   (free, use, paid) =
-    (remake(off_axis, :free), remake(lenses, :allowance), remake(lenses, :price, 60))
-  expect broken_rule_by_change("lab", use, overturned(use, off_axis, :free)) is none
+    (remake(faulty, :free), remake(lenses, :allowance), remake(lenses, :price, 60))
+  expect broken_rule_by_change("lab", use, overturned(use, faulty, :free)) is none
   confirmed = use.with_inspection(lenses)
-  expect broken_rule_by_change("lab", confirmed, confirmed.with_inspection(off_axis))
+  expect broken_rule_by_change("lab", confirmed, confirmed.with_inspection(faulty))
     == "a lab error never uses allowance"
-  expect broken_rule_by_change("lab", paid, paid.with_inspection(off_axis))
+  expect broken_rule_by_change("lab", paid, paid.with_inspection(faulty))
     == "a lab error costs just the difference to a dearer product"
   expect broken_rule_by_change("lab", free, free.with_inspection(lenses))
     == "a good pair uses allowance or costs the full price"
@@ -325,7 +323,7 @@ test "the rules on who pays go by the lab's latest measurements" {
 
 test "an inspection uses only allowance that's left, and from its own date" {
   rule = "a shop uses no more allowance than it has earned"
-  free = Remake { ..remake(off_axis, :free), submitted_at: Moment.epoch() - 24h }
+  free = Remake { ..remake(faulty, :free), submitted_at: Moment.epoch() - 24h }
   backdated = overturned(free, lenses, :allowance)
   use = backdated.with_review(it => it.used_at = Moment.epoch())
   expect broken_rule_by_change("lab", free, use) is none
@@ -352,7 +350,7 @@ fn state_with_use_given_back() -> State {
 
 test "a use is restored with no room, but only to its own remake and with its own date" {
   rule = "a shop uses no more allowance than it has earned"
-  free = remake(off_axis, :free)
+  free = remake(faulty, :free)
   var before = state_with_use_given_back()
   before.remakes.insert((1, 1), remake(lenses, :allowance))
   before.remakes.insert((2, 1), free)
@@ -386,20 +384,20 @@ test "a remake costs no more than its max_price" {
   made = remake(lenses, :price, 60).with_review(it => it.max_price = most)
   expect broken_rule("ann", state => state.remakes.insert((1, 1), made)) == expected
 
-  free = remake(off_axis, :free).with_review(it => it.max_price = most)
+  free = remake(faulty, :free).with_review(it => it.max_price = most)
   expect broken_rule_by_change("lab", free, overturned(free, lenses, :price, 60)) == expected
 }
 
 // The shop said that its pair was faulty, and would pay nothing. The lab found that it was good.
 fn held_remake() -> Remake {
-  remake(off_axis, :free).with_inspection(lenses).with_review(it => {
+  remake(faulty, :free).with_inspection(lenses).with_review(it => {
     it.max_price = 0
     it.proposed = remake(lenses, :price, 60).decision
   })
 }
 
 test "a job gets no remake while one of its remakes is held" {
-  free = remake(off_axis, :free)
+  free = remake(faulty, :free)
   var before = state_with_remakes(2, free)
   before.remakes.put((1, each(1, 2)), held_remake())
   expect broken_rule_from(before, "ann", state => state.remakes.insert((2, 1), free)) is none
@@ -421,7 +419,7 @@ test "only its shop accepts a held remake, and only as it was proposed" {
     Remake { ..accepted, decision: held.decision },
     accepted.with_review(it => it.max_price = none),
     accepted.with_review(it => it.proposed = accepted.decision),
-    accepted.with_inspection(off_axis),
+    accepted.with_inspection(faulty),
   ] {
     expect broken_rule_by_change("ann", held, later) == rule
   }
@@ -458,9 +456,9 @@ test "a new remake is late just if its job's deadline has passed" {
 
 test "whether a remake is late never changes" {
   rule = "whether a remake is late never changes"
-  free = remake(off_axis, :free)
+  free = remake(faulty, :free)
   earlier = each(free, free.as_late())
-  var inspected = earlier.with_inspection(off_axis)
+  var inspected = earlier.with_inspection(faulty)
   expect broken_rule_by_change("lab", earlier, inspected) is none
 
   proposed = Decision { ..remake(lenses, :price, 60).decision, late: not earlier.decision.late }
@@ -475,7 +473,7 @@ test "a late remake never uses allowance" {
   rule = "a late remake never uses allowance"
   expect broken_rule_at_age(30, 31, remake(lenses, :allowance).as_late()) == rule
 
-  free = remake(off_axis, :free).as_late()
+  free = remake(faulty, :free).as_late()
   expect broken_rule_by_change("lab", free, overturned(free, lenses, :price, 60)) is none
   expect broken_rule_by_change("lab", free, overturned(free, lenses, :allowance)) == rule
 }
@@ -519,7 +517,7 @@ test "the allowance matches a count of the recent orders and free remakes" (step
       :return_good(shop) | :return_faulty(shop) => {
         number = (orders.find_where(order => order.shop == shop) else continue) + 1
         is_good = step is :return_good(_)
-        submission = Submission { measured: if is_good { lenses } else { off_axis }, specification }
+        submission = Submission { measured: if is_good { lenses } else { faulty }, specification }
         viewer = viewer_of(shop.id)
         replaces = remade.count(job => job == number)
         if replaces == 20 {
@@ -597,7 +595,7 @@ test "the counts are right for rows of any age" (
 test "a job's remakes stop at the quota" {
   var state = sample_state()
   viewer = viewer_of("ann")
-  submission = Submission { measured: off_axis, specification }
+  submission = Submission { measured: faulty, specification }
   for replaces in 0..20 {
     _ = state.add_remake(viewer, 1, replaces, submission, Moment.epoch())
   }
@@ -612,7 +610,7 @@ test "a job that's already past the quota keeps its remakes, and gets no more" {
   count = each(25, 1_000)
   var state = state_with_remakes(count, remake(lenses, :allowance))
   viewer = viewer_of("ann")
-  submission = Submission { measured: off_axis, specification }
+  submission = Submission { measured: faulty, specification }
   expect state.quote(viewer, 1, count, submission, Moment.epoch()) fails error.Error {
     status: 409,
     code: "too_many_remakes",
@@ -633,7 +631,7 @@ test "a job that's already past the quota keeps its remakes, and gets no more" {
 
 test "a remake from before inspections still counts, and can't be inspected" {
   var state = state_with_remakes(1, Remake { ..remake(lenses, :allowance), review: none })
-  expect state.inspect(lab_viewer(), 1, 1, off_axis, Moment.epoch()) fails error.Error {
+  expect state.inspect(lab_viewer(), 1, 1, faulty, Moment.epoch()) fails error.Error {
     status: 409,
     code: "closed",
     ..,
@@ -658,7 +656,7 @@ test "a remake from before deadlines isn't late, still counts, and can be inspec
 
 test "a use that was given back before they were kept isn't restored" {
   use = Remake { ..remake(lenses, :allowance), submitted_at: yesterday }
-  var state = state_with_remakes(1, overturned(use, off_axis, :free))
+  var state = state_with_remakes(1, overturned(use, faulty, :free))
   _ = state.remakes.update((1, 1), it => it.decision.reason = :lab_error)
   has_one_left = each(true, false)
   if not has_one_left { state.remove_job(2) }
@@ -706,7 +704,7 @@ test "a shop's list has each of its remakes once, from the last made to the firs
     now += 1m * clock_step
     number = shop.job_number(job)
     replaces = state.remakes.count_under(number)
-    submission = Submission { measured: if is_good { lenses } else { off_axis }, specification }
+    submission = Submission { measured: if is_good { lenses } else { faulty }, specification }
     _ = state.add_remake(viewer_of(shop.id), number, replaces, submission, now)
     made.push((shop, (number, replaces + 1)))
   }
@@ -720,11 +718,11 @@ test "a shop's list has each of its remakes once, from the last made to the firs
 test "remakes that were saved without a place are listed by time, below any new one" {
   var state = sample_state()
   for (number, age) in [(2, 2h), (3, 1h), (1, 3h)] {
-    saved = Remake { ..remake(off_axis, :free), submitted_at: Moment.epoch() - age }
+    saved = Remake { ..remake(faulty, :free), submitted_at: Moment.epoch() - age }
     state.remakes.insert((number, 1), saved)
   }
 
-  submission = Submission { measured: off_axis, specification }
+  submission = Submission { measured: faulty, specification }
   _ = state.add_remake(viewer_of("ann"), 4, 0, submission, Moment.epoch() - 4h)
   expect listed_remakes(state, "ann", 2) == [(4, 1), (10, 1), (3, 1), (2, 1), (1, 1)]
 }
@@ -734,7 +732,7 @@ test "closed remakes are listed by time, and then in the order that their shop m
   for (number, age, place) in [(3, 2h, 1), (2, 2h, 2), (4, 3h, 0), (1, 1h, 3)] {
     submitted_at = Moment.epoch() - age
     state.remakes.insert((number, 1), Remake {
-      ..remake(off_axis, :free),
+      ..remake(faulty, :free),
       submitted_at,
       place,
       review: none,
@@ -894,7 +892,7 @@ fn Model.step(edit self, edit state: State, step: ReviewStep) {
       }.decided(is_good, @has_one(shop), @day)
 
       submission = Submission {
-        measured: if is_good { lenses } else { off_axis },
+        measured: if is_good { lenses } else { faulty },
         specification: Specification { lenses, product: if is_upgrade { coated } else { product } },
         max_price: made.most,
       }
@@ -910,7 +908,7 @@ fn Model.step(edit self, edit state: State, step: ReviewStep) {
     :inspect(back, is_good) => {
       at = @remakes.size - 1 - back
       var made = @remakes.get(at) else return
-      measured = if is_good { lenses } else { off_axis }
+      measured = if is_good { lenses } else { faulty }
       refused = @try_as("lab", edit state, (it, viewer) => {
         _ = it.inspect(viewer, made.number, 1, measured, @now())
       })
@@ -1058,7 +1056,7 @@ test "a shop never has more uses than it had earned when each was first taken" (
       }
       :inspect(back, is_good) => {
         number = remade.get(remade.size - 1 - back) else continue
-        measured = if is_good { lenses } else { off_axis }
+        measured = if is_good { lenses } else { faulty }
         _ = state.inspect(lab_viewer(), number, 1, measured, now) catch e {
           expect e.code == "too_many_inspections"
           continue

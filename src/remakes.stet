@@ -164,6 +164,6 @@ fn list_for_lab(
 ) -> Page<RemakeResponse> {
   viewer = access.viewer_for_staff(caller)
   database.read(request, state => {
-    page_response(state, viewer, state.remakes_in(viewer, filter.status, wanted))
+    page_response(state, viewer, state.all_remakes_with_status(viewer, filter.status, wanted))
   })
 }

@@ -19,7 +19,8 @@ pub data Review {
   proposed: Decision? = none,     // the decision that would cost more than `max_price`
 
   // The date of the use that an inspection last gave the remake, new or restored. Until then, a use
-  // is dated by its submission.
+  // is dated by its submission. This stays once the use is given back, so to learn whether a remake
+  // has a use, ask `Remake.current_use_date`.
   used_at: Moment? = none,
 }
 

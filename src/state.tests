@@ -662,7 +662,7 @@ test "a use that was given back before they were kept isn't restored" {
   if not has_one_left { state.remove_job(2) }
 
   inspected = state.inspect(lab_viewer(), 1, 1, lenses, Moment.epoch())
-  expect inspected.used_at() == if has_one_left { some(Moment.epoch()) } else { none }
+  expect inspected.current_use_date() == if has_one_left { some(Moment.epoch()) } else { none }
   expect inspected.decision.price == if has_one_left { 0 } else { 60 }
 }
 
@@ -739,7 +739,8 @@ test "closed remakes are listed by time, and then in the order that their shop m
     })
   }
 
-  expect state.remakes_in(lab_viewer(), :closed, Wanted {}).items.map(((key, _)) => key.0)
+  expect state.all_remakes_with_status(lab_viewer(), :closed, Wanted {}).items
+      .map(((key, _)) => key.0)
     == [4, 3, 2, 1]
   own = state.remakes_of_shop(viewer_of("ann"), "ann", Wanted {}, :closed)
   expect own.items.map(((key, _)) => key.0) == [1, 2, 3, 4]
@@ -966,7 +967,7 @@ fn Model.expect_to_match(self, state: State) {
     saved = state.remakes.get((made.number, 1)) else panic("a remake is never removed")
     expect (saved.decision.reason != :lab_error) == made.is_good
     expect (saved.decision.outcome == :allowance) == (made.used_on is not none)
-    expect saved.used_at() == made.used_on.map(day => Moment.epoch() + 24h * day)
+    expect saved.current_use_date() == made.used_on.map(day => Moment.epoch() + 24h * day)
     expect saved.decision.price == made.price and saved.status() == made.status()
     expect saved.decision.late == made.is_late and saved.latest_decision().late == made.is_late
   }
@@ -992,7 +993,7 @@ test "inspections and acceptances match a plain model, and break no rule" (steps
 
   for status in Status.all {
     expected = model.remakes.filter(it => it.status() == status)
-    all_shops = state.remakes_in(lab_viewer(), status, Wanted {})
+    all_shops = state.all_remakes_with_status(lab_viewer(), status, Wanted {})
     expect all_shops.items.map(((key, _)) => key.0) == expected.map(it => it.number)
     for shop in ModelShop.all {
       own = state.remakes_of_shop(viewer_of(shop.id), shop.id, Wanted {}, status)
@@ -1067,7 +1068,7 @@ test "a shop never has more uses than it had earned when each was first taken" (
 
     for shop in ModelShop.all {
       own = state.remakes.all().values().filter(it => it.shop == shop.id)
-      uses = own.filter_map(it => it.used_at())
+      uses = own.filter_map(it => it.current_use_date())
       for taken in uses {
         first_day = model_policy.first_day(time.date(taken))
         expect uses.count(other => other <= taken and time.date(other) >= first_day)

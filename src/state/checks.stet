@@ -203,8 +203,8 @@ fn remakes_fit_max_price(before: State, after: State) -> Bool {
 fn takes_no_new_use(before: State, after: State) -> Bool {
   after.remakes.all_changes(before.remakes, ((number, sequence), old_remake, new) => {
     remake = new else return true
-    used_at = remake.used_at() else return true
-    old_remake?.used_at() == used_at
+    used_at = remake.current_use_date() else return true
+    old_remake?.current_use_date() == used_at
       or before.given_back.get((remake.shop, number, sequence)) == used_at
   })
 }
@@ -213,7 +213,7 @@ fn takes_one_earned_use(before: State, after: State, now: Moment) -> Bool {
   touches_at_most_one_remake(before, after)
     and after.remakes.all_changes(before.remakes, (_, _, new) => {
       new is some(remake)
-        and remake.used_at() == now
+        and remake.current_use_date() == now
         and before.has_room(remake.shop, time.date(now))
     })
 }
@@ -223,7 +223,7 @@ fn gives_back_only_real_uses(before: State, after: State) -> Bool {
     used_at = new else return true
     before.remakes.get((number, sequence)) is some(earlier)
       and earlier.shop == shop
-      and earlier.used_at() == used_at
+      and earlier.current_use_date() == used_at
   })
 }
 

@@ -12,7 +12,7 @@ fn State.restorable_use(self, shop: Str, number: Int, sequence: Int) -> Moment? 
 // Keeps `given_back` up to date, when an inspection turns `earlier` into `later`.
 fn State.track_use(edit self, number: Int, sequence: Int, earlier: Remake, later: Remake) {
   key = (earlier.shop, number, sequence)
-  match (earlier.used_at(), later.used_at()) {
+  match (earlier.current_use_date(), later.current_use_date()) {
     // It gave its use back.
     (some(used_at), none) => @given_back.put(key, used_at)
 
@@ -50,12 +50,12 @@ spec fn State.has_tracked_use(
   later: Remake,
 ) -> Bool {
   earlier = before.remakes.row((number, sequence)) else return false
-  if (earlier.used_at() is none) == (later.used_at() is none) {
+  if (earlier.current_use_date() is none) == (later.current_use_date() is none) {
     identical(@given_back, before.given_back)
-  } else if earlier.used_at() is none and before.use_to_restore(number, sequence) is none {
+  } else if earlier.current_use_date() is none and before.use_to_restore(number, sequence) is none {
     @has_forgotten(before, earlier.shop)
   } else {
-    @use_to_restore(number, sequence) == earlier.used_at()
+    @use_to_restore(number, sequence) == earlier.current_use_date()
       and @given_back.differs_only_at(before.given_back, (earlier.shop, number, sequence))
   }
 }

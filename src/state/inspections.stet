@@ -72,7 +72,9 @@ spec fn Remake.follows(self, earlier: Remake, use_date: Moment, finding: Decisio
   is_too_dear = earlier.review?.max_price is some(most) and finding.price > most
   @decision == (if is_too_dear { earlier.decision } else { finding })
     and @review?.proposed == (if is_too_dear { some(finding) } else { none })
-    and if @decision.outcome == :allowance { @used_at() == (earlier.used_at() else use_date) }
+    and if @decision.outcome == :allowance {
+      @current_use_date() == (earlier.current_use_date() else use_date)
+    }
 }
 
 // `offered_use` is the date of the use that it may have if it needs one.

@@ -1,4 +1,5 @@
-// Pages of shops, jobs and remakes.
+// Pages of shops, jobs and remakes. Each public method checks who is asking. The `unchecked_` walks
+// that they use don't, so they stay private.
 part of state
 
 pub fn State.list_shops(self, _lab: http.Staff<Text>, wanted: Wanted) -> store.Page<(Text, Shop)> {
@@ -18,15 +19,15 @@ pub fn State.jobs_of_shop(
 
   // A proof only learns which rows an index has from `keys`, so this supposes that they can be
   // listed.
-  claim if succeeds and @shops_jobs(shop).keys() returns _ {
+  claim if succeeds and @unchecked_job_walk(shop).keys() returns _ {
     every (number, job) in result.items { @jobs.row(number) == job and job.shop == shop }
   }
 
   @check_visible(viewer, shop)
-  @shops_jobs(shop).page(wanted.from, wanted.limit, (number, job) => (number, job))
+  @unchecked_job_walk(shop).page(wanted.from, wanted.limit, (number, job) => (number, job))
 }
 
-fn State.shops_jobs(self, shop: Str) -> JobWalk {
+fn State.unchecked_job_walk(self, shop: Str) -> JobWalk {
   claim not result.has_started
   claim if result.keys() returns _ {
     every number: Int {
@@ -74,11 +75,13 @@ pub fn State.remakes_of_shop(
   status: Status? = none,
 ) -> RemakePage {
   claim succeeds == @shows_shop(viewer, shop)
-  claim if succeeds and status is none and @shops_remakes(shop).keys() returns _ {
+  claim if succeeds and status is none and @unchecked_remake_walk(shop).keys() returns _ {
     every (key, remake) in result.items { @remakes.row(key) == remake and remake.shop == shop }
   }
 
-  claim if succeeds and status is some(only) and @shops_remakes_in(shop, only).keys() returns _ {
+  claim if succeeds
+      and status is some(only)
+      and @unchecked_status_walk(shop, only).keys() returns _ {
     every (key, remake) in result.items {
       @remakes.row(key) == remake and remake.shop == shop and remake.status() == only
     }
@@ -86,14 +89,14 @@ pub fn State.remakes_of_shop(
 
   @check_visible(viewer, shop)
   if status is some(only) {
-    return @shops_remakes_in(shop, only)
+    return @unchecked_status_walk(shop, only)
       .page(wanted.from, wanted.limit, (key, remake) => (key, remake))
   }
 
-  @shops_remakes(shop).page(wanted.from, wanted.limit, (key, remake) => (key, remake))
+  @unchecked_remake_walk(shop).page(wanted.from, wanted.limit, (key, remake) => (key, remake))
 }
 
-fn State.shops_remakes(self, shop: Str) -> RemakeWalk<ShopAndPlace> {
+fn State.unchecked_remake_walk(self, shop: Str) -> RemakeWalk<ShopAndPlace> {
   claim not result.has_started
   claim if result.keys() returns _ {
     every key: (Int, Int) {
@@ -117,7 +120,7 @@ fn State.shops_remakes(self, shop: Str) -> RemakeWalk<ShopAndPlace> {
   rows
 }
 
-fn State.shops_remakes_in(self, shop: Str, status: Status) -> RemakeWalk<ShopAndStatus> {
+fn State.unchecked_status_walk(self, shop: Str, status: Status) -> RemakeWalk<ShopAndStatus> {
   claim not result.has_started
   claim if result.keys() returns _ {
     every key: (Int, Int) {
@@ -131,7 +134,12 @@ fn State.shops_remakes_in(self, shop: Str, status: Status) -> RemakeWalk<ShopAnd
 }
 
 // Every shop's remakes of this status. The first that were submitted come first.
-pub fn State.remakes_in(self, viewer: Viewer, status: Status, wanted: Wanted) -> RemakePage {
+pub fn State.all_remakes_with_status(
+  self,
+  viewer: Viewer,
+  status: Status,
+  wanted: Wanted,
+) -> RemakePage {
   claim succeeds == viewer.is_lab
 
   if not viewer.is_lab {

@@ -1,7 +1,7 @@
 // Proves that a refusal tells a shop nothing about another (NOTES.md, rule 6). Nothing calls this
 // code. Add a claim here for each new method that takes a Viewer. `add_remake` claims to refuse as
-// `quote` does, and `accept` as `accepted` does. `inspect` and `remakes_in` refuse a shop before
-// they read anything.
+// `quote` does, and `accept` as `accepted` does. `inspect` and `all_remakes_with_status` refuse a
+// shop before they read anything.
 part of state
 
 // How a call was refused, or none if it wasn't.

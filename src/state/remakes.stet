@@ -33,8 +33,8 @@ fn Remake.latest_measured(self) -> Lenses { @review?.inspections.last()?.measure
 // The decision that those lead to, whether or not the shop has agreed to it.
 fn Remake.latest_decision(self) -> Decision { @review?.proposed else @decision }
 
-// The date of its use of the allowance, if it uses any.
-fn Remake.used_at(self) -> Moment? {
+// The date of its use of the allowance, if it uses any now.
+fn Remake.current_use_date(self) -> Moment? {
   if @decision.outcome == :allowance { @review?.used_at else @submitted_at } else { none }
 }
 
@@ -60,7 +60,7 @@ RemakeIndexes is store.Indexes<(Int, Int), Remake> {
     @shop_and_status.add((remake.shop, status, remake.place, remake.submitted_at))
     @status_and_place.add((status, remake.lab_place, remake.submitted_at, remake.place))
     if remake.status() == :held { @held_in_job.add(key.0) }
-    if remake.used_at() is some(used_at) {
+    if remake.current_use_date() is some(used_at) {
       @allowance_used.add((remake.shop, time.date(used_at).day_number()))
     }
   }

@@ -190,7 +190,7 @@ pub fn State.add_remake(
     measured: submission.measured,
     pair: Pair { specification: submission.specification, tolerances: current.tolerances },
     decision: quoted,
-    place: @shops_remakes(viewer.id).count() + 1,
+    place: @unchecked_remake_walk(viewer.id).count() + 1,
     lab_place: @remakes.size() + 1,
     review: Review {
       prices: current.prices,

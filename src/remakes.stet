@@ -52,14 +52,20 @@ data RemakeResponse is Json {
   inspections: List<Inspection>,
 }
 
-fn remake_response(job: Int, sequence: Int, remake: Remake, waits_for: Int?) -> RemakeResponse {
+fn remake_response(
+  state: State,
+  viewer: Viewer,
+  number: JobNumber,
+  sequence: Int,
+  remake: Remake,
+) -> RemakeResponse {
   RemakeResponse {
-    job,
+    job: number,
     sequence,
     shop: remake.shop,
     submitted_at: remake.submitted_at,
     status: remake.status(),
-    waits_for,
+    waits_for: state.waits_for(viewer, number, sequence),
     decision: remake.decision,
     first_decision: remake.review?.first_decision else remake.decision,
     proposed: remake.review?.proposed,
@@ -72,7 +78,7 @@ fn remake_response(job: Int, sequence: Int, remake: Remake, waits_for: Int?) -> 
 
 fn page_response(state: State, viewer: Viewer, page: RemakePage) -> Page<RemakeResponse> {
   paging.respond(page, (((number, sequence), remake)) => {
-    remake_response(number, sequence, remake, state.waits_for(viewer, number, sequence))
+    remake_response(state, viewer, number, sequence, remake)
   })
 }
 
@@ -87,9 +93,7 @@ fn submit(caller: SignedIn<Text>, request: Request, number: JobNumber, new: NewR
   database.write(request, caller, (state, tx) => {
     viewer = access.writer_for(tx)
     remake = state.add_remake(viewer, number, new.replaces, new.submission(), tx.now)
-    sequence = new.replaces + 1
-    waits_for = state.waits_for(viewer, number, sequence)
-    Created(remake_response(number, sequence, remake, waits_for)).respond()
+    Created(remake_response(state, viewer, number, new.replaces + 1, remake)).respond()
   })
 }
 
@@ -105,8 +109,7 @@ fn inspect(
   database.write(request, caller, (state, tx) => {
     viewer = access.writer_for(tx)
     remake = state.inspect(viewer, number, sequence, new.measured, tx.now)
-    waits_for = state.waits_for(viewer, number, sequence)
-    Created(remake_response(number, sequence, remake, waits_for)).respond()
+    Created(remake_response(state, viewer, number, sequence, remake)).respond()
   })
 }
 
@@ -122,8 +125,7 @@ fn accept(
   database.write(request, caller, (state, tx) => {
     viewer = access.writer_for(tx)
     remake = state.accept(viewer, number, sequence, sent.max_price)
-    waits_for = state.waits_for(viewer, number, sequence)
-    http.json_of(200, remake_response(number, sequence, remake, waits_for))
+    http.json_of(200, remake_response(state, viewer, number, sequence, remake))
   })
 }
 

@@ -1,5 +1,6 @@
 import ./decision { Pair }
 import ./samples { lenses, specification }
+import ./state { sample_state, viewer_of }
 
 test "a remake from before inspections is closed, and its decision is its first" {
   used = Decision {
@@ -18,7 +19,7 @@ test "a remake from before inspections is closed, and its decision is its first"
     decision: used,
   }
 
-  shown = remake_response(1, 1, saved, waits_for: none)
+  shown = remake_response(sample_state(), viewer_of("ann"), 1, 1, saved)
   expect shown.status == :closed and shown.inspections.is_empty()
   expect shown.decision == used and shown.first_decision == used
 }

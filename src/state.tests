@@ -9,7 +9,7 @@ const today = time.date(Moment.epoch())
 const pair = Pair { specification, tolerances: tolerances.usual }
 const anns_job = Job { shop: "ann", ordered_on: today, pair }
 
-fn viewer_of(id: Str) -> Viewer { access.writer_for(saved_state.fake_tx(id, Moment.epoch())) }
+pub fn viewer_of(id: Str) -> Viewer { access.writer_for(saved_state.fake_tx(id, Moment.epoch())) }
 
 fn lab_viewer() -> Viewer {
   access.writer_for(saved_state.fake_tx("lab", Moment.epoch(), lab_role))
@@ -34,7 +34,7 @@ fn Remake.with_review(self, make_edit: fn(edit Review)) -> Remake {
 }
 
 // Ann's ten jobs have earned her one free remake, and job 10 has had a lab error. Bo has job 20.
-fn sample_state() -> State {
+pub fn sample_state() -> State {
   var state = State { terms: Terms { prices } }
   for id in ["ann", "bo"] { state.add_shop(id, Shop { name: id }) }
   for number in 1..=10 { state.jobs.insert(number, anns_job) }

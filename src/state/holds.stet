@@ -1,11 +1,21 @@
 // Held remakes: what a hold stops, and how the shop's acceptance ends it.
 part of state
 
+// The lowest sequence among this job's remakes that are held.
+fn State.first_held(self, number: Int) -> Int? {
+  claim if result is some(first) { @is_held(number, first) }
+  claim every sequence: Int {
+    if @is_held(number, sequence) { result is some(first) and first <= sequence }
+  }
+
+  @remakes.all_with_key(it => it.held_in_job, number).keys().map(key => key.1).min()
+}
+
 fn State.is_on_hold(self, number: Int) -> Bool {
   // The rules and the code both call this.
   claim result == @has_held_remake(number)
 
-  @remakes.all().under(number).keys().any(key => @remakes.get(key)?.status() == :held)
+  @first_held(number) is not none
 }
 
 spec fn State.has_held_remake(self, number: Int) -> Bool {
@@ -30,8 +40,7 @@ pub fn State.waits_for(self, viewer: Viewer, number: JobNumber, sequence: Int) -
   }
 
   _ = @job(viewer, number)
-  held = @remakes.all_with_key(it => it.held_in_job, number).keys()
-  first = try held.map(key => key.1).min()
+  first = try @first_held(number)
   if first < sequence { first } else { none }
 }
 

@@ -9,11 +9,12 @@ const today = time.date(Moment.epoch())
 const pair = Pair { specification, tolerances: tolerances.usual }
 const anns_job = Job { shop: "ann", ordered_on: today, pair }
 
-pub fn viewer_of(id: Str) -> Viewer { access.writer_for(saved_state.fake_tx(id, Moment.epoch())) }
-
-fn lab_viewer() -> Viewer {
-  access.writer_for(saved_state.fake_tx("lab", Moment.epoch(), lab_role))
+// A change by this user. Only "lab" has the lab's role.
+fn tx_for(user_id: Str, now: Moment = Moment.epoch()) -> Tx {
+  saved_state.fake_tx(user_id, now, if user_id == "lab" { lab_role } else { 0 })
 }
+
+pub fn viewer_of(user_id: Str) -> Viewer { access.writer_for(tx_for(user_id)) }
 
 fn remake(measured: Lenses, outcome: decision.Outcome, price: Money = 0) -> Remake {
   verdict = Decision { reason: :no_fault_found, outcome, price, faults: [], changes: [] }
@@ -43,17 +44,19 @@ pub fn sample_state() -> State {
   state
 }
 
-// Returns the name of the rule that `user_id` would break by this edit of the sample state.
-fn broken_rule(user_id: Str, make_edit: fn(edit State)) -> Text? {
-  broken_rule_from(sample_state(), user_id, make_edit)
+// Returns the name of the first rule that `user_id` would break by this edit.
+fn broken_rule(user_id: Str, make_edit: fn(edit State), from: State = sample_state()) -> Text? {
+  var after = copy from, tx = tx_for(user_id)
+  make_edit(edit after)
+  saved_state.run_rules(from, after, edit tx)
+  tx.broken_rule.map(failure => "{failure.text()}")
 }
 
-fn broken_rule_from(before: State, user_id: Str, make_edit: fn(edit State)) -> Text? {
-  role = if user_id == "lab" { lab_role } else { 0 }
-  var after = copy before, tx = saved_state.fake_tx(user_id, Moment.epoch(), role)
-  make_edit(edit after)
-  saved_state.run_rules(before, after, edit tx)
-  tx.broken_rule.map(failure => "{failure.text()}")
+// The same, for changing job 10's remake from `earlier` to `later`.
+fn broken_rule_by_change(user_id: Str, earlier: Remake, later: Remake) -> Text? {
+  var before = sample_state()
+  before.remakes.put((10, 1), earlier)
+  broken_rule(user_id, state => state.remakes.put((10, 1), later), from: before)
 }
 
 test "only the lab changes terms, shops and jobs" {
@@ -80,13 +83,6 @@ test "a job is never changed" {
 // This remake with one more inspection, and with its decision as it was.
 fn Remake.with_inspection(self, measured: Lenses) -> Remake {
   @with_review(it => it.inspections.push(Inspection { inspected_at: Moment.epoch(), measured }))
-}
-
-// The rule that `user_id` would break by changing job 10's remake from `earlier` to `later`.
-fn broken_rule_by_change(user_id: Str, earlier: Remake, later: Remake) -> Text? {
-  var before = sample_state()
-  before.remakes.put((10, 1), earlier)
-  broken_rule_from(before, user_id, state => state.remakes.put((10, 1), later))
 }
 
 test "a remake's history is never changed" {
@@ -133,9 +129,10 @@ test "only the lab's inspection or the shop's acceptance changes a remake" {
 
 test "a change to a remake changes no other" {
   free = remake(faulty, :free)
-  expect broken_rule_from(state_with_remakes(1, free), "lab", state => {
+  before = state_with_remakes(1, free)
+  expect broken_rule("lab", state => {
     for number in [1, 10] { state.remakes.put((number, 1), free.with_inspection(faulty)) }
-  }) == "a change to a remake changes no other"
+  }, from: before) == "a change to a remake changes no other"
 }
 
 test "a remake replaces a pair of the shop's own job" {
@@ -159,11 +156,9 @@ fn state_with_remakes(count: Int, made: Remake) -> State {
 test "a job gets no remake after its 20th" {
   count = each(19, 20, 25)
   free = remake(faulty, :free)
-  expect broken_rule_from(
-    state_with_remakes(count, free),
-    "ann",
-    state => state.remakes.insert((1, count + 1), free),
-  ) == if count == 19 { none } else { "a job gets no remake after its 20th" }
+  before = state_with_remakes(count, free)
+  expect broken_rule("ann", state => state.remakes.insert((1, count + 1), free), from: before)
+    == if count == 19 { none } else { "a job gets no remake after its 20th" }
 }
 
 test "a job that has a remake is never removed" {
@@ -172,30 +167,32 @@ test "a job that has a remake is never removed" {
     == "a job that has a remake is never removed"
 }
 
-// Ann has the lab's role here, so that no other rule stops her.
-fn broken_rule_with_remake(make_edit: fn(edit State)) -> Text? {
-  before = sample_state()
-  var after = copy before, tx = saved_state.fake_tx("ann", Moment.epoch(), lab_role)
-  after.remakes.insert((1, 1), remake(faulty, :free))
-  make_edit(edit after)
-  saved_state.run_rules(before, after, edit tx)
-  tx.broken_rule.map(failure => "{failure.text()}")
-}
+type SideEdit = nothing | add_job | remove_job | swap_job | change_terms
 
+// The lab remakes a job of its own here, so that no other rule stops it.
 test "a remake leaves the jobs and the terms as they were" {
-  rule = "a remake leaves the jobs and the terms as they were"
-  expect broken_rule_with_remake(_ => {}) is none
-  expect broken_rule_with_remake(state => state.jobs.insert(11, anns_job)) == rule
-  expect broken_rule_with_remake(state => state.jobs.remove(2)) == rule
-
-  // This leaves as many jobs as there were, but one more of them is Ann's.
-  expect broken_rule_with_remake(state => {
-    state.jobs.remove(20)
-    state.jobs.insert(11, anns_job)
-  }) == rule
-
+  var before = sample_state()
+  before.jobs.put(1, Job { ..anns_job, shop: "lab" })
+  also = each(SideEdit.all)
   generous = Terms { prices, allowance: Policy { percent: 100, days: 90 } }
-  expect broken_rule_with_remake(state => state.terms = generous) == rule
+  broken = broken_rule("lab", state => {
+    state.remakes.insert((1, 1), Remake { ..remake(faulty, :free), shop: "lab" })
+    match also {
+      :nothing => {}
+      :add_job => state.jobs.insert(11, anns_job)
+      :remove_job => state.jobs.remove(2)
+      :change_terms => state.terms = generous
+
+      // This leaves as many jobs as there were, but one more of them is Ann's.
+      :swap_job => {
+        state.jobs.remove(20)
+        state.jobs.insert(11, anns_job)
+      }
+    }
+  }, from: before)
+
+  expect broken
+    == if also == :nothing { none } else { "a remake leaves the jobs and the terms as they were" }
 }
 
 test "a lab error never uses allowance" {
@@ -229,16 +226,11 @@ test "a good pair uses allowance or costs the full price" {
     == if is_allowed { none } else { "a good pair uses allowance or costs the full price" }
 }
 
-// The rule that Ann would break by saving this as job 1's remake.
-fn broken_rule_at_price(
-  measured: Lenses,
-  new_product: Product,
-  outcome: decision.Outcome,
-  price: Money,
-) -> Text? {
-  var made = remake(measured, outcome, price)
-  made.pair.specification = Specification { lenses, product: new_product }
-  broken_rule("ann", state => state.remakes.insert((1, 1), made))
+fn Remake.with_product(self, new_product: Product) -> Remake {
+  Remake {
+    ..self,
+    pair: Pair { ..@pair, specification: Specification { lenses, product: new_product } },
+  }
 }
 
 // These all give `no_fault_found` as the reason, so the rule has to go by the measurements.
@@ -246,19 +238,26 @@ test "a lab error costs just the difference to a dearer product" {
   cheaper = Product { ..product, material: :standard }
   (new_product, difference): (Product, Money) = each((product, 0), (coated, 30.50), (cheaper, 0))
   outcome: decision.Outcome = if difference == 0 { :free } else { :price }
-  expect broken_rule_at_price(faulty, new_product, outcome, difference) is none
+  right = remake(faulty, outcome, difference).with_product(new_product)
+  expect broken_rule("ann", state => state.remakes.insert((1, 1), right)) is none
 
-  wrong = each(prices.price_of(new_product), difference + 0.01, difference - 0.01)
-  expect broken_rule_at_price(faulty, new_product, :price, wrong)
+  wrong_price = each(prices.price_of(new_product), difference + 0.01, difference - 0.01)
+  wrong = remake(faulty, :price, wrong_price).with_product(new_product)
+  expect broken_rule("ann", state => state.remakes.insert((1, 1), wrong))
     == "a lab error costs just the difference to a dearer product"
 }
 
 test "a remake that's free or uses allowance costs nothing" {
   rule = "a remake that's free or uses allowance costs nothing"
-  expect broken_rule_at_price(lenses, product, :allowance, 0) is none
+  expect broken_rule("ann", state => state.remakes.insert((1, 1), remake(lenses, :allowance)))
+    is none
   price: Money = each(60, 0.01, -0.01)
-  expect broken_rule_at_price(lenses, product, :allowance, price) == rule
-  expect broken_rule_at_price(faulty, coated, :free, 30.50) == rule
+  for made in [
+    remake(lenses, :allowance, price),
+    remake(faulty, :free, 30.50).with_product(coated),
+  ] {
+    expect broken_rule("ann", state => state.remakes.insert((1, 1), made)) == rule
+  }
 }
 
 test "a job isn't dated in the future" {
@@ -268,7 +267,7 @@ test "a job isn't dated in the future" {
 }
 
 test "a job is entered only once the lab has terms" {
-  expect broken_rule_from(State {}, "lab", state => state.jobs.insert(1, anns_job))
+  expect broken_rule("lab", state => state.jobs.insert(1, anns_job), from: State {})
     == "a job is entered only once the lab has terms"
 }
 
@@ -331,7 +330,7 @@ test "an inspection uses only allowance that's left, and from its own date" {
 
   var spent = state_with_remakes(1, remake(lenses, :allowance))
   spent.remakes.put((10, 1), free)
-  expect broken_rule_from(spent, "lab", state => state.remakes.put((10, 1), use)) == rule
+  expect broken_rule("lab", state => state.remakes.put((10, 1), use), from: spent) == rule
 
   // A use that's confirmed needs no room, but its date can't move.
   confirmed = use.with_inspection(lenses)
@@ -356,26 +355,25 @@ test "a use is restored with no room, but only to its own remake and with its ow
   before.remakes.insert((2, 1), free)
   (number, used_at) = (each(10, 2), each(yesterday, yesterday - 1ms, Moment.epoch()))
   restored = overturned(free, lenses, :allowance).with_review(it => it.used_at = used_at)
-  expect broken_rule_from(before, "lab", state => state.remakes.put((number, 1), restored))
+  expect broken_rule("lab", state => state.remakes.put((number, 1), restored), from: before)
     == if number == 10 and used_at == yesterday { none } else { rule }
 }
 
 test "only a use that a remake had is given back" {
   (shop, number, used_at) = (each("ann", "bo"), each(1, 2, 10), each(Moment.epoch(), yesterday))
   is_right = shop == "ann" and number == 1 and used_at == Moment.epoch()
-  expect broken_rule_from(
-    state_with_remakes(1, remake(lenses, :allowance)),
-    "lab",
-    state => state.given_back.put((shop, number, 1), used_at),
-  ) == if is_right { none } else { "only a use that a remake had is given back" }
+  before = state_with_remakes(1, remake(lenses, :allowance))
+  expect broken_rule("lab", state => state.given_back.put((shop, number, 1), used_at), from: before)
+    == if is_right { none } else { "only a use that a remake had is given back" }
 }
 
 test "a new use leaves its shop none to restore" {
   is_forgotten = each(true, false)
-  expect broken_rule_from(state_with_use_given_back(), "ann", state => {
+  before = state_with_use_given_back()
+  expect broken_rule("ann", state => {
     state.remakes.insert((1, 1), remake(lenses, :allowance))
     if is_forgotten { state.forget_given_back("ann") }
-  }) == if is_forgotten { none } else { "a new use leaves its shop none to restore" }
+  }, from: before) == if is_forgotten { none } else { "a new use leaves its shop none to restore" }
 }
 
 test "a remake costs no more than its max_price" {
@@ -400,8 +398,8 @@ test "a job gets no remake while one of its remakes is held" {
   free = remake(faulty, :free)
   var before = state_with_remakes(2, free)
   before.remakes.put((1, each(1, 2)), held_remake())
-  expect broken_rule_from(before, "ann", state => state.remakes.insert((2, 1), free)) is none
-  expect broken_rule_from(before, "ann", state => state.remakes.insert((1, 3), free))
+  expect broken_rule("ann", state => state.remakes.insert((2, 1), free), from: before) is none
+  expect broken_rule("ann", state => state.remakes.insert((1, 3), free), from: before)
     == "a job gets no remake while one of its remakes is held"
 }
 
@@ -437,20 +435,21 @@ fn Remake.as_late(self) -> Remake {
   })
 }
 
-// The rule that Ann would break by saving this as the remake of a job that's `age` days old.
-fn broken_rule_at_age(days: Deadline, age: Int, made: Remake) -> Text? {
-  var before = sample_state()
-  before.terms = Terms { prices, deadline: days }
-  before.jobs.insert(11, Job { ..anns_job, ordered_on: time.date(Moment.epoch() - 24h * age) })
-  broken_rule_from(before, "ann", state => state.remakes.insert((11, 1), made))
+// The sample state with that deadline, and with a job 11 that's `age` days old.
+fn state_with_old_job(days: Deadline, age: Int) -> State {
+  var state = sample_state()
+  state.terms = Terms { prices, deadline: days }
+  state.jobs.insert(11, Job { ..anns_job, ordered_on: time.date(Moment.epoch() - 24h * age) })
+  state
 }
 
 test "a new remake is late just if its job's deadline has passed" {
   (days, age, is_late) = each((30, 30, false), (30, 31, true), (0, 31, false), (30, -31, false))
   paid = remake(lenses, :price, 60)
   (right, wrong) = if is_late { (paid.as_late(), paid) } else { (paid, paid.as_late()) }
-  expect broken_rule_at_age(days, age, right) is none
-  expect broken_rule_at_age(days, age, wrong)
+  before = state_with_old_job(days, age)
+  expect broken_rule("ann", state => state.remakes.insert((11, 1), right), from: before) is none
+  expect broken_rule("ann", state => state.remakes.insert((11, 1), wrong), from: before)
     == "a new remake is late just if its job's deadline has passed"
 }
 
@@ -471,7 +470,8 @@ test "whether a remake is late never changes" {
 
 test "a late remake never uses allowance" {
   rule = "a late remake never uses allowance"
-  expect broken_rule_at_age(30, 31, remake(lenses, :allowance).as_late()) == rule
+  (before, use) = (state_with_old_job(30, 31), remake(lenses, :allowance).as_late())
+  expect broken_rule("ann", state => state.remakes.insert((11, 1), use), from: before) == rule
 
   free = remake(faulty, :free).as_late()
   expect broken_rule_by_change("lab", free, overturned(free, lenses, :price, 60)) is none
@@ -631,7 +631,7 @@ test "a job that's already past the quota keeps its remakes, and gets no more" {
 
 test "a remake from before inspections still counts, and can't be inspected" {
   var state = state_with_remakes(1, Remake { ..remake(lenses, :allowance), review: none })
-  expect state.inspect(lab_viewer(), 1, 1, faulty, Moment.epoch()) fails error.Error {
+  expect state.inspect(viewer_of("lab"), 1, 1, faulty, Moment.epoch()) fails error.Error {
     status: 409,
     code: "closed",
     ..,
@@ -649,7 +649,7 @@ test "a remake from before deadlines isn't late, still counts, and can be inspec
 
   state.change_terms(TermsChange { prices: none, tolerances: none, allowance: none, deadline: 30 })
   expect state.balance(viewer_of("ann"), "ann", today).used == 1
-  inspected = state.inspect(lab_viewer(), 1, 1, lenses, Moment.epoch())
+  inspected = state.inspect(viewer_of("lab"), 1, 1, lenses, Moment.epoch())
   expect inspected.decision.outcome == :allowance and not inspected.decision.late
   expect state.balance(viewer_of("ann"), "ann", today).used == 1
 }
@@ -661,7 +661,7 @@ test "a use that was given back before they were kept isn't restored" {
   has_one_left = each(true, false)
   if not has_one_left { state.remove_job(2) }
 
-  inspected = state.inspect(lab_viewer(), 1, 1, lenses, Moment.epoch())
+  inspected = state.inspect(viewer_of("lab"), 1, 1, lenses, Moment.epoch())
   expect inspected.current_use_date() == if has_one_left { some(Moment.epoch()) } else { none }
   expect inspected.decision.price == if has_one_left { 0 } else { 60 }
 }
@@ -739,7 +739,7 @@ test "closed remakes are listed by time, and then in the order that their shop m
     })
   }
 
-  expect state.all_remakes_with_status(lab_viewer(), :closed, Wanted {}).items
+  expect state.all_remakes_with_status(viewer_of("lab"), :closed, Wanted {}).items
       .map(((key, _)) => key.0)
     == [4, 3, 2, 1]
   own = state.remakes_of_shop(viewer_of("ann"), "ann", Wanted {}, :closed)
@@ -842,7 +842,7 @@ fn Model.try_as(
   change: fn(edit State, Viewer) fails error.Error,
 ) -> Text? {
   before = copy state
-  var tx = saved_state.fake_tx(user_id, @now(), if user_id == "lab" { lab_role } else { 0 })
+  var tx = tx_for(user_id, @now())
   change(edit state, access.writer_for(tx)) catch e { return "{e.code}" }
   saved_state.run_rules(before, state, edit tx)
   expect tx.broken_rule is none
@@ -973,7 +973,7 @@ fn Model.expect_to_match(self, state: State) {
   }
 
   for shop in ModelShop.all {
-    expect state.balance(lab_viewer(), shop.id, time.date(@now())).used == @used(shop)
+    expect state.balance(viewer_of("lab"), shop.id, time.date(@now())).used == @used(shop)
   }
 }
 
@@ -993,7 +993,7 @@ test "inspections and acceptances match a plain model, and break no rule" (steps
 
   for status in Status.all {
     expected = model.remakes.filter(it => it.status() == status)
-    all_shops = state.all_remakes_with_status(lab_viewer(), status, Wanted {})
+    all_shops = state.all_remakes_with_status(viewer_of("lab"), status, Wanted {})
     expect all_shops.items.map(((key, _)) => key.0) == expected.map(it => it.number)
     for shop in ModelShop.all {
       own = state.remakes_of_shop(viewer_of(shop.id), shop.id, Wanted {}, status)
@@ -1042,7 +1042,7 @@ test "a shop never has more uses than it had earned when each was first taken" (
   for index, step in giving_back + steps {
     now += if step is :next_day { 24h } else { 1s }
     for shop in ModelShop.all {
-      earned[(shop, now.ms())] = state.balance(lab_viewer(), shop.id, time.date(now)).earned
+      earned[(shop, now.ms())] = state.balance(viewer_of("lab"), shop.id, time.date(now)).earned
     }
 
     match step.as_review_step() {
@@ -1058,7 +1058,7 @@ test "a shop never has more uses than it had earned when each was first taken" (
       :inspect(back, is_good) => {
         number = remade.get(remade.size - 1 - back) else continue
         measured = if is_good { lenses } else { faulty }
-        _ = state.inspect(lab_viewer(), number, 1, measured, now) catch e {
+        _ = state.inspect(viewer_of("lab"), number, 1, measured, now) catch e {
           expect e.code == "too_many_inspections"
           continue
         }

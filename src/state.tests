@@ -8,6 +8,7 @@ import ./samples { coated, faulty, lenses, prices, product, right_axis, specific
 const today = time.date(Moment.epoch())
 const pair = Pair { specification, tolerances: tolerances.usual }
 const anns_job = Job { shop: "ann", ordered_on: today, pair }
+const no_change = TermsChange { prices: none, tolerances: none, allowance: none, deadline: none }
 
 // A change by this user. Only "lab" has the lab's role.
 fn tx_for(user_id: Str, now: Moment = Moment.epoch()) -> Tx {
@@ -647,7 +648,7 @@ test "a remake from before deadlines isn't late, still counts, and can be inspec
   state.jobs.put(1, Job { ..anns_job, ordered_on: time.date(Moment.epoch() - 24h * 60) })
   expect state.current_terms().deadline == 0
 
-  state.change_terms(TermsChange { prices: none, tolerances: none, allowance: none, deadline: 30 })
+  state.change_terms(TermsChange { ..no_change, deadline: 30 })
   expect state.balance(viewer_of("ann"), "ann", today).used == 1
   inspected = state.inspect(viewer_of("lab"), 1, 1, lenses, Moment.epoch())
   expect inspected.decision.outcome == :allowance and not inspected.decision.late
@@ -856,109 +857,119 @@ fn Model.order(edit self, edit state: State, shop: ModelShop, age: JobAge = 0) -
   @orders.size
 }
 
+fn Model.change_prices(edit self, edit state: State) {
+  @is_dearer = not @is_dearer
+  changed = PriceList { ..prices, single_vision: if @is_dearer { 45 } else { 40 } }
+  state.change_terms(TermsChange { ..no_change, prices: changed })
+}
+
+fn Model.change_deadline(edit self, edit state: State, days: ShortDeadline) {
+  @deadline = days
+  state.change_terms(TermsChange { ..no_change, deadline: days })
+}
+
+// Enters a job that's `age` days old, and submits its remake.
+fn Model.submit(
+  edit self,
+  edit state: State,
+  shop: ModelShop,
+  is_good: Bool,
+  is_upgrade: Bool,
+  offer: Offer?,
+  age: JobAge,
+) {
+  number = @order(edit state, shop, age)
+  is_late = @deadline > 0 and age > @deadline
+  var whole_price: Money = if @is_dearer { 65 } else { 60 }
+  if is_upgrade { whole_price += 30.50 }
+  undecided = ModelRemake { shop, number, is_upgrade, is_late, whole_price, most: offer?.most }
+  made = undecided.decided(is_good, @has_one(shop), @day)
+
+  submission = Submission {
+    measured: if is_good { lenses } else { faulty },
+    specification: Specification { lenses, product: if is_upgrade { coated } else { product } },
+    max_price: made.most,
+  }
+
+  refused = @try_as(shop.id, edit state, (it, viewer) => {
+    _ = it.add_remake(viewer, number, 0, submission, @now())
+  })
+
+  expect refused == if made.is_agreed() { none } else { "price_too_high" }
+  if made.is_agreed() { @remakes.push(made) }
+  if made.used_on is not none { @takers.push(shop) }
+}
+
+fn Model.inspect(edit self, edit state: State, back: Back, is_good: Bool) {
+  at = @remakes.size - 1 - back
+  made = @remakes.get(at) else return
+  measured = if is_good { lenses } else { faulty }
+  refused = @try_as("lab", edit state, (it, viewer) => {
+    _ = it.inspect(viewer, made.number, 1, measured, @now())
+  })
+
+  expect refused == if made.inspections < 5 { none } else { "too_many_inspections" }
+  if refused is none { @record_finding(at, is_good) }
+}
+
+// Changes the remake at that position as an inspection should.
+fn Model.record_finding(edit self, at: Int, is_good: Bool) {
+  var made = @remakes[at]
+  made.inspections += 1
+  made.is_held = false
+  if is_good and made.given_back is some(use) and not @takers[use.after..].has(made.shop) {
+    made = ModelRemake { ..made, is_good, used_on: use.used_on, given_back: none }
+  } else if is_good != made.is_good {
+    if made.used_on is some(used_on) {
+      made.given_back = GivenBack { used_on, after: @takers.size }
+    }
+
+    next = made.decided(is_good, @has_one(made.shop), @day)
+    if next.is_agreed() { made = next } else { made.is_held = true }
+    if made.used_on is not none { @takers.push(made.shop) }
+  }
+
+  @remakes[at] = made
+}
+
+fn Model.accept(edit self, edit state: State, back: Back, offer: Offer) {
+  at = @remakes.size - 1 - back
+  made = @remakes.get(at) else return
+  refused = @try_as(made.shop.id, edit state, (it, viewer) => {
+    _ = it.accept(viewer, made.number, 1, offer.most)
+  })
+
+  expect refused
+    == if not made.is_held {
+      "not_held"
+    } else if made.whole_price > offer.most {
+      "price_too_high"
+    } else {
+      none
+    }
+
+  if refused is none {
+    @remakes[at] = ModelRemake {
+      ..made,
+      is_held: false,
+      is_good: true,
+      price: made.whole_price,
+      most: offer.most,
+    }
+  }
+}
+
+// Takes the step in both the model and the state.
 fn Model.step(edit self, edit state: State, step: ReviewStep) {
   match step {
     :next_day => @day += 1
     :order(shop) => _ = @order(edit state, shop)
-    :change_prices => {
-      @is_dearer = not @is_dearer
-      state.change_terms(TermsChange {
-        prices: PriceList { ..prices, single_vision: if @is_dearer { 45 } else { 40 } },
-        tolerances: none,
-        allowance: none,
-        deadline: none,
-      })
-    }
-    :change_deadline(days) => {
-      @deadline = days
-      state.change_terms(TermsChange {
-        prices: none,
-        tolerances: none,
-        allowance: none,
-        deadline: days,
-      })
-    }
-    :submit(shop, is_good, is_upgrade, offer, age) => {
-      number = @order(edit state, shop, age)
-      is_late = @deadline > 0 and age > @deadline
-      var whole_price: Money = if @is_dearer { 65 } else { 60 }
-      if is_upgrade { whole_price += 30.50 }
-      made = ModelRemake {
-        shop,
-        number,
-        is_upgrade,
-        is_late,
-        whole_price,
-        most: offer?.most,
-      }.decided(is_good, @has_one(shop), @day)
-
-      submission = Submission {
-        measured: if is_good { lenses } else { faulty },
-        specification: Specification { lenses, product: if is_upgrade { coated } else { product } },
-        max_price: made.most,
-      }
-
-      refused = @try_as(shop.id, edit state, (it, viewer) => {
-        _ = it.add_remake(viewer, number, 0, submission, @now())
-      })
-
-      expect refused == if made.is_agreed() { none } else { "price_too_high" }
-      if made.is_agreed() { @remakes.push(made) }
-      if made.used_on is not none { @takers.push(shop) }
-    }
-    :inspect(back, is_good) => {
-      at = @remakes.size - 1 - back
-      var made = @remakes.get(at) else return
-      measured = if is_good { lenses } else { faulty }
-      refused = @try_as("lab", edit state, (it, viewer) => {
-        _ = it.inspect(viewer, made.number, 1, measured, @now())
-      })
-
-      expect refused == if made.inspections < 5 { none } else { "too_many_inspections" }
-      if refused is not none { return }
-
-      made.inspections += 1
-      made.is_held = false
-      if is_good and made.given_back is some(use) and not @takers[use.after..].has(made.shop) {
-        made = ModelRemake { ..made, is_good, used_on: use.used_on, given_back: none }
-      } else if is_good != made.is_good {
-        if made.used_on is some(used_on) {
-          made.given_back = GivenBack { used_on, after: @takers.size }
-        }
-
-        next = made.decided(is_good, @has_one(made.shop), @day)
-        if next.is_agreed() { made = next } else { made.is_held = true }
-        if made.used_on is not none { @takers.push(made.shop) }
-      }
-
-      @remakes[at] = made
-    }
-    :accept(back, offer) => {
-      at = @remakes.size - 1 - back
-      made = @remakes.get(at) else return
-      refused = @try_as(made.shop.id, edit state, (it, viewer) => {
-        _ = it.accept(viewer, made.number, 1, offer.most)
-      })
-
-      expect refused
-        == if not made.is_held {
-          "not_held"
-        } else if made.whole_price > offer.most {
-          "price_too_high"
-        } else {
-          none
-        }
-
-      if refused is none {
-        @remakes[at] = ModelRemake {
-          ..made,
-          is_held: false,
-          is_good: true,
-          price: made.whole_price,
-          most: offer.most,
-        }
-      }
-    }
+    :change_prices => @change_prices(edit state)
+    :change_deadline(days) => @change_deadline(edit state, days)
+    :submit(shop, is_good, is_upgrade, offer, age) =>
+      @submit(edit state, shop, is_good, is_upgrade, offer, age)
+    :inspect(back, is_good) => @inspect(edit state, back, is_good)
+    :accept(back, offer) => @accept(edit state, back, offer)
   }
 }
 

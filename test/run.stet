@@ -12,7 +12,7 @@ import web
 
 data Login is Json { name: Text, password: Text }
 data Session is Json { id: Text, token: Text }
-data Shop is Json { id: Text }
+data Account is Json { id: Text }
 data Job is Json { number: Int }
 data Decision is Json { outcome: Text, price: Money, late: Bool = false }
 data Inspection is Json { inspected_at: Moment }
@@ -23,8 +23,11 @@ data Balance is Json { orders: Int, used: Int, remaining: Int }
 type Money = Decimal(2)
 
 const last_job = 999_999_999_999_999
-const remade_jobs = 50
 const max_remakes = 20
+const largest_page = 200
+
+// An order this many days old is past the longest deadline, and earns no allowance.
+const old_age = 4_000
 
 const dearest_terms = `{"deadline":3660,"allowance":{"percent":100,"days":3660},"prices":{"single_vision":1000000,"bifocal":1000000,"progressive":1000000,"standard":1000000,"polycarbonate":1000000,"high_index":1000000,"anti_reflective":1000000,"photochromic":1000000,"polarized":1000000}}`
 
@@ -36,8 +39,11 @@ const weakest_lens =
 
 const dearest_product = `{"design":"progressive","material":"high_index","anti_reflective":true,"photochromic":true,"polarized":true}`
 
+const free = Decision { outcome: "free", price: 0 }
+const on_allowance = Decision { outcome: "allowance", price: 0 }
+const full_price = Decision { outcome: "price", price: 5_000_000 }
+
 const lab_login = Login { name: "lab", password: "the lab's password" }
-const shop_login = Login { name: "ann", password: "a long password" }
 
 // Starts the server, and waits until it says that it's ready.
 fn start() -> exec.Child {
@@ -65,104 +71,159 @@ fn log_in(login: Login) -> web.Client {
   api
 }
 
-// No proof covers the store's count of a range of an index, so this has it count one of thousands
-// of rows, next to others that don't count. No date is near the start of the window, so that it
-// doesn't matter if midnight passes.
-const busy_login = Login { name: "bo", password: "a long password" }
-const recent_orders = 2_000
-const old_orders = 1_000
+// ## Requests
 
-fn record_many_orders(lab: web.Client, shop_id: Str, specification: json.Tree) {
-  today = time.date(Clock.now())
-  for i in 0..(recent_orders + old_orders) {
-    age = if i < recent_orders { i } else { 2_000 + i }
-    job = json.object()
-      .put("number", i + 1)
-      .put("shop", shop_id)
-      .put("ordered_on", today.plus_days(-age) else panic("the clock is set to a real date"))
-      .put("specification", specification)
-    _ = lab.post_json<Job>("/jobs", job.finish())
+data Shop { id: Text, api: web.Client }
+
+fn open_shop(lab: web.Client, name: Str) -> Shop {
+  login = Login { name, password: "a long password" }
+  id = lab.post_json<Account>("/shops", json.encode(login)).id
+  Shop { id, api: log_in(login) }
+}
+
+fn tree(text: Str) -> json.Tree { json.parse(text).root().tree() }
+fn pair_of(lens: Str) -> json.Tree { tree("\{\"right\":{lens},\"left\":{lens}}") }
+
+// Every pair is ordered with the strongest lenses, so one that measures as the weakest is faulty.
+fn specification() -> json.Tree {
+  tree(
+    json.object()
+      .put("lenses", pair_of(strongest_lens))
+      .put("product", tree(dearest_product))
+      .finish()
+  )
+}
+
+// `age` is in days. Without it, the server dates the job.
+fn record_job(lab: web.Client, shop: Shop, number: Int, age: Int? = none) {
+  var job =
+    json.object().put("number", number).put("shop", shop.id).put("specification", specification())
+  if age is some(days) {
+    job = job.put("ordered_on", time.date(Clock.now() - 24h * days))
+  }
+
+  _ = lab.post_json<Job>("/jobs", job.finish())
+}
+
+fn submit(shop: Shop, number: Int, replaces: Int, lens: Str, max_price: Int? = none) -> Decision {
+  var body = json.object()
+    .put("replaces", replaces)
+    .put("measured", pair_of(lens))
+    .put("specification", specification())
+  if max_price is some(most) { body = body.put("max_price", most) }
+  shop.api.post_json<Remake>("/jobs/{number}/remakes", body.finish()).decision
+}
+
+fn inspect(lab: web.Client, number: Int, sequence: Int, lens: Str) -> Decision {
+  body = json.object().put("measured", pair_of(lens)).finish()
+  lab.post_json<Remake>("/jobs/{number}/remakes/{sequence}/inspection", body).decision
+}
+
+fn check_balance(api: web.Client, shop: Shop, expected: Balance) {
+  if api.get_json<Balance>("/shops/{shop.id}/allowance") != expected {
+    panic("a shop's allowance is miscounted")
   }
 }
 
-fn check_many_orders(lab: web.Client, shop_id: Str) {
-  balance = lab.get_json<Balance>("/shops/{shop_id}/allowance")
-  if balance != (Balance { orders: recent_orders, used: 0, remaining: recent_orders }) {
-    panic("a busy shop's orders are miscounted")
-  }
+// ## Jobs with every remake that they can have
+// These have the highest numbers.
+
+const remade_jobs = 50
+
+// Each order earns one free remake, and its others cost the full price.
+fn good_pair_decision(sequence: Int) -> Decision {
+  if sequence == 1 { on_allowance } else { full_price }
 }
 
-// The oldest of those orders is past even the longest deadline, so none of its remakes gets any of
-// the shop's allowance.
-fn remake_oldest_order(lenses: json.Tree, specification: json.Tree) {
-  shop = log_in(busy_login)
-  for replaces in 0..max_remakes {
-    body = json.object()
-      .put("replaces", replaces)
-      .put("measured", lenses)
-      .put("specification", specification)
-    remake = shop.post_json<Remake>("/jobs/{recent_orders + old_orders}/remakes", body.finish())
-    if remake.decision != (Decision { outcome: "price", price: 5_000_000, late: true }) {
-      panic("a late remake has the wrong price")
-    }
-  }
-}
-
-// This fills the largest page with remakes that have had all five inspections. The last agrees with
-// the shop, so each ends as it began.
-const inspected_jobs = 10
-
-fn inspect_many(lab: web.Client) {
-  for number in (last_job - inspected_jobs + 1)..=last_job {
-    for sequence in 1..=max_remakes {
-      for lens in [weakest_lens, weakest_lens, strongest_lens, weakest_lens, strongest_lens] {
-        measured = json.parse(lens).root().tree()
-        body = json
-          .object()
-          .object("measured", json.object().put("right", measured).put("left", measured))
-          .finish()
-        remake = lab.post_json<Remake>("/jobs/{number}/remakes/{sequence}/inspection", body)
-        expected = if lens == weakest_lens {
-          Decision { outcome: "free", price: 0 }
-        } else if sequence == 1 {
-          Decision { outcome: "allowance", price: 0 }
-        } else {
-          Decision { outcome: "price", price: 5_000_000 }
-        }
-
-        if remake.decision != expected { panic("an inspected remake has the wrong price") }
+fn remake_many(lab: web.Client, shop: Shop) {
+  for number in (last_job - remade_jobs + 1)..=last_job {
+    record_job(lab, shop, number)
+    for replaces in 0..max_remakes {
+      if submit(shop, number, replaces, strongest_lens) != good_pair_decision(replaces + 1) {
+        panic("a remake has the wrong price")
       }
     }
   }
 }
 
-// This fills the largest page with held remakes, which are late and so can't use allowance. Every
-// one but a job's first waits.
-const held_jobs = 10
+fn check_many_remade(shop: Shop) {
+  check_balance(shop.api, shop, Balance { orders: remade_jobs, used: remade_jobs, remaining: 0 })
+  page = shop.api.get_json<Remakes>("/shops/{shop.id}/remakes?limit={largest_page}")
+  if page.items.size != largest_page { panic("remakes are lost") }
+}
 
-fn hold_many(lab: web.Client, lenses: json.Tree, specification: json.Tree) {
-  shop = log_in(busy_login)
-  weakest = json.parse(weakest_lens).root().tree()
-  for number in (recent_orders + 1)..=(recent_orders + held_jobs) {
-    for replaces in 0..max_remakes {
-      body = json.object()
-        .put("replaces", replaces)
-        .object("measured", json.object().put("right", weakest).put("left", weakest))
-        .put("specification", specification)
-        .put("max_price", 0)
-      _ = shop.post_json<Remake>("/jobs/{number}/remakes", body.finish())
-    }
-
+// This gives a page of those remakes all five inspections. The last agrees with the shop, so each
+// ends as it began.
+fn inspect_many(lab: web.Client) {
+  for number in (last_job - largest_page / max_remakes + 1)..=last_job {
     for sequence in 1..=max_remakes {
-      body = json.object().put("measured", lenses).finish()
-      _ = lab.post_json<Remake>("/jobs/{number}/remakes/{sequence}/inspection", body)
+      for lens in [weakest_lens, weakest_lens, strongest_lens, weakest_lens, strongest_lens] {
+        expected = if lens == weakest_lens { free } else { good_pair_decision(sequence) }
+        if inspect(lab, number, sequence, lens) != expected {
+          panic("an inspected remake has the wrong price")
+        }
+      }
     }
   }
 }
 
+fn check_many_inspected(lab: web.Client) {
+  page = lab.get_json<Remakes>("/remakes?status=inspected&limit={largest_page}")
+  if page.items.count(remake => remake.inspections.size == 5) != largest_page {
+    panic("inspections are lost")
+  }
+}
+
+// ## Thousands of orders
+// No proof covers the store's count of a range of an index, so this has it count one of thousands
+// of rows, next to others that don't count. No date is near the start of the window, so that it
+// doesn't matter if midnight passes.
+
+const recent_orders = 2_000
+const old_orders = 1_000
+
+fn record_many_orders(lab: web.Client, shop: Shop) {
+  for i in 0..recent_orders { record_job(lab, shop, 1 + i, age: i) }
+  for i in 0..old_orders {
+    record_job(lab, shop, 1 + recent_orders + i, age: old_age + i)
+  }
+}
+
+fn check_many_orders(lab: web.Client, shop: Shop) {
+  check_balance(lab, shop, Balance { orders: recent_orders, used: 0, remaining: recent_orders })
+}
+
+// ## Late remakes
+// Each of these enters old jobs of its own. Their remakes get no allowance, however much the shop
+// has left.
+
+const late_job = 10_000
+const first_held_job = 20_000
+
+fn remake_late(lab: web.Client, shop: Shop) {
+  record_job(lab, shop, late_job, old_age)
+  for replaces in 0..max_remakes {
+    if submit(shop, late_job, replaces, strongest_lens) != (Decision { ..full_price, late: true }) {
+      panic("a late remake has the wrong price")
+    }
+  }
+}
+
+// This fills the largest page with held remakes. Every one but a job's first waits.
+fn hold_many(lab: web.Client, shop: Shop) {
+  for number in first_held_job..(first_held_job + largest_page / max_remakes) {
+    record_job(lab, shop, number, old_age)
+    for replaces in 0..max_remakes {
+      _ = submit(shop, number, replaces, weakest_lens, max_price: 0)
+    }
+
+    for sequence in 1..=max_remakes { _ = inspect(lab, number, sequence, strongest_lens) }
+  }
+}
+
 fn check_many_held(lab: web.Client) {
-  held = lab.get_json<Remakes>("/remakes?status=held&limit=200").items
-  if held.size != 200 { panic("holds are lost") }
+  held = lab.get_json<Remakes>("/remakes?status=held&limit={largest_page}").items
+  if held.size != largest_page { panic("holds are lost") }
   for i, remake in held {
     expected: Int? = if i % max_remakes == 0 { none } else { 1 }
     if remake.waits_for != expected { panic("a remake has the wrong waits_for") }
@@ -172,63 +233,25 @@ fn check_many_held(lab: web.Client) {
 fn main() {
   var server = start()
   lab = log_in(lab_login)
-  shop_id = lab.post_json<Shop>("/shops", json.encode(shop_login)).id
   _ = lab.request("/terms", web.Request { method: "PUT", body: :json(dearest_terms) })
 
-  lenses = json.parse("\{\"right\":{strongest_lens},\"left\":{strongest_lens}}").root().tree()
-  specification =
-    json.object().put("lenses", lenses).put("product", json.parse(dearest_product).root().tree())
-  shop = log_in(shop_login)
-  for number in (last_job - remade_jobs + 1)..=last_job {
-    job = json.object()
-      .put("number", number)
-      .put("shop", shop_id)
-      .object("specification", specification)
-    _ = lab.post_json<Job>("/jobs", job.finish())
-
-    // Each order earns one free remake, and its others cost the full price.
-    for replaces in 0..max_remakes {
-      body = json.object()
-        .put("replaces", replaces)
-        .put("measured", lenses)
-        .object("specification", specification)
-      decision = shop.post_json<Remake>("/jobs/{number}/remakes", body.finish()).decision
-      expected = if replaces == 0 {
-        Decision { outcome: "allowance", price: 0 }
-      } else {
-        Decision { outcome: "price", price: 5_000_000 }
-      }
-
-      if decision != expected { panic("a remake has the wrong price") }
-    }
-  }
-
+  ann = open_shop(lab, "ann")
+  remake_many(lab, ann)
   inspect_many(lab)
 
-  busy_id = lab.post_json<Shop>("/shops", json.encode(busy_login)).id
-  ordered = json.parse(specification.finish()).root().tree()
-  record_many_orders(lab, busy_id, ordered)
-  remake_oldest_order(lenses, ordered)
-  hold_many(lab, lenses, ordered)
-  check_many_orders(lab, busy_id)
+  bo = open_shop(lab, "bo")
+  record_many_orders(lab, bo)
+  remake_late(lab, bo)
+  hold_many(lab, bo)
+  check_many_orders(lab, bo)
 
   // It's all really on the disk.
   _ = exec.stop(server, :kill, 0s)
   server = start()
-  balance = shop.get_json<Balance>("/shops/{shop_id}/allowance")
-  if balance != (Balance { orders: remade_jobs, used: remade_jobs, remaining: 0 }) {
-    panic("the allowance is wrong")
-  }
-
-  check_many_orders(lab, busy_id)
+  check_many_remade(ann)
+  check_many_inspected(lab)
+  check_many_orders(lab, bo)
   check_many_held(lab)
-  page = shop.get_json<Remakes>("/shops/{shop_id}/remakes?limit=200")
-  if page.items.size != 200 { panic("remakes are lost") }
-
-  inspected = lab.get_json<Remakes>("/remakes?status=inspected&limit=200")
-  if inspected.items.count(remake => remake.inspections.size == 5) != 200 {
-    panic("inspections are lost")
-  }
 
   // On Windows, :term is a kill.
   stopped = exec.stop(server, :term, 10s)

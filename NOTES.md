@@ -31,24 +31,27 @@ Comments in src/ give a rule's number beside its check and its proof, so `git gr
 - An axis isn't compared if the ordered or the measured cylinder is 0.
 - A new specification that's within tolerance of the old one isn't a changed prescription.
 - An upgrade is a product that costs more than the returned pair's, with both at the prices in force when the remake is submitted. A cheaper product earns no refund, and going back to the dearer one later is an upgrade.
+- The message of a `price_too_high` has the price.
 - A quote reserves nothing, so the allowance or the prices may have changed, or the deadline passed, by the time that the remake is submitted.
 
 **The allowance**
 - What a shop has earned is rounded down, and one use covers a whole pair, whatever it costs.
 - Days are in UTC, and today is one of the days that count. A use counts for that many days from its own date, even once the orders that earned it have dropped out. If the clock is set back, orders and uses that are then in the future still count.
-- A change to the allowance or the deadline applies at once, even partway through a day, and to jobs that are already entered. It doesn't itself change a decision that has been made.
+- A change to the allowance or the deadline applies at once, even partway through a day, and to jobs that are already entered. It doesn't itself change a decision that has been made, and the deadline has no bearing on which orders earn allowance.
 - Allowance that comes back, or is earned later, doesn't go to a remake that already has a price. A held remake gets it only if it was in time and the lab inspects it again, and not by being accepted.
 - A use can be restored however old it is, and however often it was given back.
 
 **Inspections**
 - Any of a job's remakes can be inspected, however old it is, and even once its own pair has come back. An inspection that holds it, or changes nothing, still counts as one of its five.
 - A shop can't dispute an inspection.
-- Accepting a closed remake gets 409 `not_held`.
+- A sixth inspection gets 409 `too_many_inspections`. Accepting a remake that isn't held, or is closed, gets 409 `not_held`, and accepting below the proposed price gets 409 `price_too_high`.
+- A remake's `measured` is always the shop's, and its `inspections` are oldest first. One that waits can be inspected and accepted as usual, and any other has no `waits_for`.
 
 **Requests and lists**
 - A null `max_price`, or a null in `PUT /terms`, gets 400. A job's null `ordered_on` or `tolerances` is taken as left out, and so is an empty `status` on a shop's list.
+- A shop's jobs are listed by `ordered_on`, and within a day by highest number. A page has 50 items unless `limit` is given.
 - The lab's list of remakes is in the order that they were submitted, whatever the clock did. Closed ones go by `submitted_at`.
 
 **Staff**
-- LAB_REVOKE ignores case and surrounding spaces, as a login does. It names one account, which has to be there before that start, and may be the lab's only one. A start that it stops adds nobody by LAB_NAME.
+- LAB_REVOKE ignores case and surrounding spaces, as a login does. It names one account, which has to be there before that start, and may be the lab's only one. Revoking it again is harmless, and an empty LAB_REVOKE is as if unset. A start that it stops adds nobody by LAB_NAME.
 - A revoked account's name can't be used again, even by a shop.
